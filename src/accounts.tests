@@ -1,0 +1,26 @@
+import keys
+import server/scenarios { anonymous }
+import ./scenes { new_account, bookseller, test_keys, with_server }
+
+with scenarios
+with Keys, keys.KeyChecks = test_keys()
+
+test "only a bookseller adds accounts and hands out tokens" {
+  with_server(() => {
+    ann = new_account("ann", each("organizer", "dealer"))
+    new = `{"name":"bo","role":"bookseller"}`
+    expect anonymous().post("/accounts", new).status() == 401
+    expect ann.post("/accounts", new).status() == 403
+    expect ann.post("/accounts/2/token", "").status() == 403
+  })
+}
+
+test "a new token ends the last one" {
+  with_server(() => {
+    ann = new_account("ann", "bookseller")
+    new = `{"name":"bo","role":"dealer"}`
+    expect ann.post("/accounts", new).status() == 201
+    expect bookseller().post("/accounts/2/token", "").status() == 201
+    expect ann.post("/accounts", new).status() == 401
+  })
+}
