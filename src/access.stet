@@ -6,6 +6,7 @@ import keys
 import sql { Row }
 import server/auth
 import server/http { Staff }
+import server/row_ids { Id }
 import server/tables
 
 // ## Callers
@@ -47,4 +48,64 @@ Accounts is tables.OfMember {
 
 pub fn accounts_for_staff(staff: Staff<Text>) -> sql.Writable<Accounts, sql.Everyone> {
   Accounts.whole().for_staff(staff)
+}
+
+// ## The catalog
+// Anyone who's signed in reads it, and booksellers write it.
+
+pub type Works {}
+pub data Work is Json, Row { id: Id<Works>, title: Text }
+
+Works is tables.Unowned {
+  name = "work"
+  Public = Work
+}
+
+pub Works is row_ids.Table {
+  Key = Int
+  fn column() -> row_ids.Column { Works.whole().ids_in("id") }
+}
+
+pub fn works() -> sql.Rows<Work> { Works.readable() }
+
+pub fn works_for_staff(staff: Staff<Text>) -> sql.Writable<Works, sql.Everyone> {
+  Works.whole().for_staff(staff)
+}
+
+pub type Editions {}
+pub data Edition is Json, Row { id: Id<Editions>, work_id: Int, name: Text }
+
+Editions is tables.Unowned {
+  name = "edition"
+  Public = Edition
+}
+
+pub Editions is row_ids.Table {
+  Key = Int
+  fn column() -> row_ids.Column { Editions.whole().ids_in("id") }
+}
+
+pub fn editions() -> sql.Rows<Edition> { Editions.readable() }
+
+pub fn editions_for_staff(staff: Staff<Text>) -> sql.Writable<Editions, sql.Everyone> {
+  Editions.whole().for_staff(staff)
+}
+
+pub type Printings {}
+pub data Printing is Json, Row { id: Id<Printings>, work_id: Int, edition_id: Int, name: Text }
+
+Printings is tables.Unowned {
+  name = "printing"
+  Public = Printing
+}
+
+pub Printings is row_ids.Table {
+  Key = Int
+  fn column() -> row_ids.Column { Printings.whole().ids_in("id") }
+}
+
+pub fn printings() -> sql.Rows<Printing> { Printings.readable() }
+
+pub fn printings_for_staff(staff: Staff<Text>) -> sql.Writable<Printings, sql.Everyone> {
+  Printings.whole().for_staff(staff)
 }

@@ -22,5 +22,23 @@ pub Migrations is db.Schema {
         insert into account (name, role) values ('admin', 'bookseller')
         """,
     ),
+    db.step(
+      "create_catalog",
+      """
+        create table work (id bigserial primary key, title text not null);
+        create table edition (
+          id bigserial primary key,
+          work_id bigint not null references work,
+          name text not null,
+          unique (work_id, id));
+        create table printing (
+          id bigserial primary key,
+          work_id bigint not null,
+          edition_id bigint not null,
+          name text not null,
+          unique (work_id, id),
+          foreign key (work_id, edition_id) references edition (work_id, id))
+        """,
+    ),
   ]
 }

@@ -1,4 +1,8 @@
 // The kinds of value that requests may hold.
+import server/owned
+
+// A list's `after` and `limit`, from the query string.
+pub type Paging = owned.Wanted<100>
 
 pub type Name = Text
   where not it.is_blank() and it.char_count() <= 200,

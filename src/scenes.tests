@@ -3,7 +3,7 @@
 import json
 import keys { FakeKeys }
 import server/db { Schema }
-import server/scenarios { TestClient, as_user }
+import server/scenarios { Reply, TestClient, as_user }
 import server/test_db
 import ./database
 import ./main
@@ -27,4 +27,23 @@ pub fn new_account(name: Str, role: Str) -> TestClient {
   body = json.object().text("name", name).text("role", role).finish()
   id = bookseller().post("/accounts", body).int_at("id")
   with_token(name, bookseller().post("/accounts/{id}/token", "").text_at("token"))
+}
+
+pub fn created_id(reply: Reply) -> Int {
+  expect reply.status() == 201
+  reply.int_at("id")
+}
+
+pub fn named(name: Str) -> Text { json.object().text("name", name).finish() }
+
+pub fn new_work(title: Str) -> Int {
+  created_id(bookseller().post("/works", json.object().text("title", title).finish()))
+}
+
+pub fn new_edition(work: Int, name: Str) -> Int {
+  created_id(bookseller().post("/works/{work}/editions", named(name)))
+}
+
+pub fn new_printing(edition: Int) -> Int {
+  created_id(bookseller().post("/editions/{edition}/printings", named("A printing")))
 }
