@@ -1,13 +1,15 @@
 // Who is calling, and which rows they may reach. A statement takes each table from one of these
 // functions, and the library adds the owner's condition, so a handler can't forget it.
 
+import error
 import json { Json }
 import keys
 import sql { Row }
 import server/auth
-import server/http { Staff }
+import server/http { MaybeStaff, SignedIn, Staff }
 import server/row_ids { Id }
 import server/tables
+import server/verbs
 
 // ## Callers
 
@@ -35,6 +37,18 @@ pub fn sign_in(request: http.SignInRequest, admin_token: keys.Key) -> auth.SignI
     owner = Accounts.whole().find_by_token<TokenOwner>("token_hash", hash) else return :unknown
     :found("{owner.id}", Int(owner.role))
   })
+}
+
+fn has_role(user: SignedIn<Text>, role: Role) -> Bool { user.role == Int(role) }
+
+pub check Organizer { user: SignedIn<Text> }
+
+pub Organizer is verbs.Caller<Text> {
+  checks = ["organizer"]
+  fn admit(take by: SignedIn<Text>, _given: (), edit _tx: verbs.NoDatabase) -> Organizer {
+    if not has_role(by, :organizer) { fail error.forbidden("Only an organizer may do that.") }
+    Organizer { user: by }
+  }
 }
 
 // ## Accounts
@@ -108,4 +122,51 @@ pub fn printings() -> sql.Rows<Printing> { Printings.readable() }
 
 pub fn printings_for_staff(staff: Staff<Text>) -> sql.Writable<Printings, sql.Everyone> {
   Printings.whole().for_staff(staff)
+}
+
+// ## Groups
+// An organizer keeps their own, and booksellers see them all.
+
+pub type Groups {}
+
+Groups is tables.OfMember {
+  name = "reading_group"
+  member_column = "organizer_id"
+}
+
+pub Groups is row_ids.Table {
+  Key = Int
+  fn column() -> row_ids.Column { Groups.whole().ids_in("id") }
+}
+
+pub type Members {}
+
+Members is tables.OfParent {
+  Parent = Groups
+  name = "member"
+  parent_column = "group_id"
+}
+
+pub Members is row_ids.Table {
+  Key = Int
+  fn column() -> row_ids.Column { Members.whole(Groups.whole()).ids_in("id") }
+}
+
+pub fn Organizer.groups(self) -> sql.Writable<Groups> { Groups.writable(@user.owner()) }
+
+pub fn Organizer.members_of(self, group_id: Int) -> sql.Writable<Members> {
+  Members.under(@groups().as_parents()).writable().under_parent(group_id)
+}
+
+pub fn visible_groups(user: MaybeStaff<Text>) -> sql.Rows<Groups> {
+  if user.staff is some(staff) { return Groups.whole().for_staff(staff).read_only() }
+  Groups.readable(user.caller.owner())
+}
+
+pub fn visible_members(user: MaybeStaff<Text>) -> sql.Rows<Members> {
+  if user.staff is some(staff) {
+    return Members.whole(Groups.whole()).for_staff(staff).read_only()
+  }
+
+  Members.under(Groups.writable(user.caller.owner()).as_parents()).readable()
 }

@@ -40,5 +40,20 @@ pub Migrations is db.Schema {
           foreign key (work_id, edition_id) references edition (work_id, id))
         """,
     ),
+    db.step(
+      "create_groups",
+      """
+        create table reading_group (
+          id bigserial primary key,
+          organizer_id bigint not null references account,
+          name text not null);
+        create index group_by_organizer on reading_group (organizer_id, id);
+        create table member (
+          id bigserial primary key,
+          group_id bigint not null references reading_group,
+          name text not null,
+          unique (group_id, id))
+        """,
+    ),
   ]
 }

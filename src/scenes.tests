@@ -47,3 +47,12 @@ pub fn new_edition(work: Int, name: Str) -> Int {
 pub fn new_printing(edition: Int) -> Int {
   created_id(bookseller().post("/editions/{edition}/printings", named("A printing")))
 }
+
+pub fn new_group(organizer: TestClient, size: Int) -> Int {
+  group = created_id(organizer.post("/groups", named("Latin circle")))
+  for n in 1..=size {
+    _ = created_id(organizer.post("/groups/{group}/members", named("Member {n}")))
+  }
+
+  group
+}
