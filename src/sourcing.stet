@@ -1,0 +1,65 @@
+// Chooses among dealers' offers: which edition to buy, and whose copies of it.
+import ./fields { Cents, Count }
+
+// `remaining` leaves out the copies that have already been ordered.
+pub data Offer {
+  id: Int,
+  dealer_id: Int,
+  edition_id: Int,
+  price_cents: Cents,
+  remaining: Count,
+  made_at: Moment,
+}
+
+pub data Pick { offer: Offer, copies: Count }
+
+pub spec fn supply(offers: [Offer], edition_id: Int) -> Int {
+  offers.filter(offer => offer.edition_id == edition_id).sum(offer => offer.remaining)
+}
+
+// Returns `wanted` copies of the edition, or all that there are. At one price, older offers go
+// first.
+pub fn cheapest_copies(offers: [Offer], edition_id: Int, wanted: Size) -> List<Pick> {
+  claim result.sum(pick => pick.copies) == min(wanted, supply(offers, edition_id))
+  claim every pick in result {
+    offers.has(pick.offer)
+      and pick.offer.edition_id == edition_id
+      and 1 <= pick.copies <= pick.offer.remaining
+  }
+
+  var ranked = offers.filter(offer => offer.edition_id == edition_id)
+  ranked.sort_by(offer => (offer.price_cents, offer.id))
+  var picks = List<Pick>(), missing = wanted
+  for at, offer in ranked {
+    invariant picks.sum(pick => pick.copies) == wanted - missing
+    invariant wanted - missing == min(wanted, ranked[..at].sum(each => each.remaining))
+
+    copies = min(missing, offer.remaining)
+    if copies > 0 { picks.push(Pick { offer, copies }) }
+    missing -= copies
+  }
+
+  picks
+}
+
+pub fn can_cover(offers: [Offer], edition_id: Int, wanted: Size) -> Bool {
+  claim result == (supply(offers, edition_id) >= wanted)
+
+  offers.filter(offer => offer.edition_id == edition_id).sum(offer => offer.remaining) >= wanted
+}
+
+// Returns the edition whose `wanted` copies cost least in all. A tie goes to the one recorded
+// first.
+pub fn cheapest_edition(offers: [Offer], wanted: Size) -> Int? {
+  claim if result is some(edition_id) { supply(offers, edition_id) >= wanted }
+  claim if result is none {
+    every offer in offers { supply(offers, offer.edition_id) < wanted }
+  }
+
+  editions = Set.of(offers.map(offer => offer.edition_id)).keys()
+  editions
+    .filter(edition_id => can_cover(offers, edition_id, wanted))
+    .min_by(edition_id => (cost(cheapest_copies(offers, edition_id, wanted)), edition_id))
+}
+
+fn cost(picks: [Pick]) -> Int { picks.sum(pick => pick.copies * pick.offer.price_cents) }
