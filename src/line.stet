@@ -1,0 +1,140 @@
+// A line is one group's need for one work: the members who each want a copy, and the orders that
+// were placed for them. These are its rules, on plain values, with no database and no clock.
+import ./fields { Cents, Count }
+import ./sourcing { Offer, supply }
+
+pub const time_to_answer = 48h
+
+// An order is open while it's placed or accepted.
+pub type OrderStatus = placed | accepted | delivered | refused | lapsed | canceled
+
+pub data Order {
+  offer_id: Int,
+  dealer_id: Int,
+  edition_id: Int,
+  price_cents: Cents,
+  status: OrderStatus,
+  ordered: Count,
+  due: Count,           // The copies that the line still expects.
+  released: Count = 0,  // The copies that were given back to the offer.
+  deadline: Moment,
+}
+
+// A member's copy, and what they're charged for it. An order's number is its place in `orders`.
+pub data HeldCopy { order_number: Int, printing_id: Int, edition_id: Int, price_cents: Cents }
+
+pub data Reader { held: HeldCopy? = none }
+
+pub type Refusal = already_reading
+
+pub type Line {
+  pub readonly edition_id: Int? = none,
+  pub readonly readers: Map<Int, Reader> = Map(),  // By member, in the order that they joined.
+  pub readonly orders: List<Order> = [],
+}
+  // Every copy that a member has, or that's on order, is of the line's edition.
+  claim every _, reader in @readers {
+    if reader.held is some(held) { @edition_id == held.edition_id }
+  }
+  claim every order in @orders {
+    if order.due > 0 { @edition_id == order.edition_id }
+  }
+
+  // No copy is on order twice: all dealers together owe no more copies than members lack.
+  claim @orders.sum(order => order.due) <= @readers.count((_, reader) => reader.held is none)
+
+pub fn Line.new() -> Line { Line {} }
+
+pub fn Line.waiting(self) -> Size { @readers.count((_, reader) => reader.held is none) }
+
+pub fn Line.on_order(self) -> Size { @orders.sum(order => order.due) }
+
+// The copies that are needed, and that no dealer has been asked for.
+pub fn Line.unsourced(self) -> Size { @waiting() - @on_order() }
+
+// Whether it's too late to change the edition.
+pub fn Line.is_settled(self) -> Bool {
+  @waiting() < @readers.size or @orders.any(order => order.status is :accepted and order.due > 0)
+}
+
+pub fn Line.join(edit self, member_id: Int) {
+  claim fails == (old @readers).has(member_id)
+  claim if succeeds { @readers.get(member_id) == Reader { held: none } }
+
+  if @readers.has(member_id) { fail Refusal.already_reading }
+  @readers[member_id] = Reader {}
+}
+
+// Orders the copies that are still unsourced, and first chooses an edition if it has to.
+pub fn Line.source(edit self, offers: [Offer], now: Moment) {
+  // An edition is only chosen if it covers everyone.
+  claim if @edition_id != old @edition_id { @on_order() == @readers.size }
+
+  // A line that's free to change its edition is covered in full if any edition can do that.
+  claim every offer in offers {
+    if not (old self).is_settled() and supply(offers, offer.edition_id) >= @waiting() {
+      @on_order() == @waiting()
+    }
+  }
+
+  // A line that's under way orders all that it needs, or else all that there is of its edition.
+  claim if (old self).is_settled() or (old self).on_order() > 0 {
+    if old @edition_id is some(edition_id) {
+      @on_order() >= min(@waiting(), (old self).on_order() + supply(offers, edition_id))
+    }
+  }
+
+  if @unsourced() == 0 { return }
+  is_covered = @edition_id is some(current) and sourcing.can_cover(offers, current, @unsourced())
+  if not is_covered and not @is_settled() {
+    if sourcing.cheapest_edition(offers, @waiting()) is some(other) {
+      @switch_to(other)
+    } else if @on_order() == 0 {
+      return  // Buying a few copies now would tie the group to an edition that can't cover it.
+    }
+  }
+
+  @place_orders(offers, now)
+}
+
+fn Line.switch_to(edit self, edition_id: Int) {
+  proved require @waiting() == @readers.size
+  claim @edition_id == edition_id and @on_order() == 0 and identical(@readers, old @readers)
+
+  for at, edit order in @orders {
+    invariant @orders[..at].all(each => each.due == 0)
+
+    order.cut(order.due)
+  }
+
+  @edition_id = edition_id
+}
+
+fn Line.place_orders(edit self, offers: [Offer], now: Moment) {
+  claim @edition_id == old @edition_id and identical(@readers, old @readers)
+  claim if @edition_id is some(edition_id) {
+    @on_order() == min(@waiting(), (old self).on_order() + supply(offers, edition_id))
+  }
+
+  edition_id = @edition_id else return
+  picks = sourcing.cheapest_copies(offers, edition_id, @unsourced())
+  @orders += picks.map(pick => Order {
+    offer_id: pick.offer.id,
+    dealer_id: pick.offer.dealer_id,
+    edition_id: pick.offer.edition_id,
+    price_cents: pick.offer.price_cents,
+    status: :placed,
+    ordered: pick.copies,
+    due: pick.copies,
+    deadline: now + time_to_answer,
+  })
+}
+
+// Stops expecting some copies. Once the dealer has accepted they may be in the post, so only until
+// then do they go back on offer.
+fn Order.cut(edit self, copies: Count) {
+  if copies == 0 { return }
+  if @status is :placed { @released += copies }
+  @due -= copies
+  if @due == 0 { @status = :canceled }
+}

@@ -1,0 +1,50 @@
+const start = Moment.epoch()
+
+// Each dealer has one offer, with the dealer's own id.
+fn offer(dealer_id: Int, edition_id: Int, remaining: Count, price_cents: Cents = 500) -> Offer {
+  Offer { id: dealer_id, dealer_id, edition_id, price_cents, remaining, made_at: start }
+}
+
+fn line_for(members: Int) -> Line {
+  var line = Line()
+  for member_id in 1..=members { line.join(member_id) }
+  line
+}
+
+// Each open order's dealer, and how many copies they owe.
+fn Line.owed(self) -> List<(Int, Int)> {
+  @orders.filter(order => order.due > 0).map(order => (order.dealer_id, Int(order.due)))
+}
+
+test "a group's copies are ordered from several dealers, in one edition" {
+  var line = line_for(12)
+  line.source([offer(1, 1, 5), offer(2, 2, 11, 100), offer(3, 1, 5, 400), offer(4, 1, 5)], start)
+  expect line.edition_id == 1 and line.owed() == [(3, 5), (1, 5), (4, 2)]
+}
+
+test "nothing is ordered until one edition can cover the group" {
+  var line = line_for(12)
+  line.source([offer(1, 1, 11), offer(2, 2, 11)], start)
+  expect line.edition_id is none and line.orders.is_empty() and line.unsourced() == 12
+}
+
+test "a line that's covered orders no more, even for less" {
+  var line = line_for(2)
+  line.source([offer(1, 1, 2)], start)
+  line.source([offer(2, 1, 2, 1), offer(3, 2, 2, 1)], start)
+  expect line.owed() == [(1, 2)]
+}
+
+test "a group that outgrows its edition moves to one that covers it" {
+  var line = line_for(2)
+  line.source([offer(1, 1, 2)], start)
+  line.join(3)
+  line.source([offer(2, 2, 3)], start)
+  expect line.edition_id == 2 and line.owed() == [(2, 3)]
+  expect line.orders[0].status == :canceled and line.orders[0].released == 2
+}
+
+test "a member joins only once" {
+  var line = line_for(1)
+  expect line.join(1) fails :already_reading
+}
