@@ -51,6 +51,16 @@ pub Organizer is verbs.Caller<Text> {
   }
 }
 
+pub check Dealer { user: SignedIn<Text> }
+
+pub Dealer is verbs.Caller<Text> {
+  checks = ["dealer"]
+  fn admit(take by: SignedIn<Text>, _given: (), edit _tx: verbs.NoDatabase) -> Dealer {
+    if not has_role(by, :dealer) { fail error.forbidden("Only a dealer may do that.") }
+    Dealer { user: by }
+  }
+}
+
 // ## Accounts
 
 pub type Accounts {}
@@ -170,3 +180,25 @@ pub fn visible_members(user: MaybeStaff<Text>) -> sql.Rows<Members> {
 
   Members.under(Groups.writable(user.caller.owner()).as_parents()).readable()
 }
+
+// ## Offers
+// A dealer keeps their own, and booksellers see them all.
+
+pub type Offers {}
+
+Offers is tables.OfMember {
+  name = "offer"
+  member_column = "dealer_id"
+}
+
+pub fn Dealer.offers(self) -> sql.Writable<Offers> { Offers.writable(@user.owner()) }
+
+pub fn visible_offers(user: MaybeStaff<Text>) -> sql.Rows<Offers> {
+  if user.staff is some(staff) { return Offers.whole().for_staff(staff).read_only() }
+  Offers.readable(user.caller.owner())
+}
+
+// ## Everyone's rows
+// package.stet lets only store.stet call these.
+
+pub fn all_works() -> sql.Writable<Works, sql.Everyone> { Works.whole().shared() }

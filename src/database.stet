@@ -55,5 +55,25 @@ pub Migrations is db.Schema {
           unique (group_id, id))
         """,
     ),
+    db.step(
+      "create_offer",
+      """
+        create table offer (
+          id bigserial primary key,
+          dealer_id bigint not null references account,
+          work_id bigint not null,
+          printing_id bigint not null,
+          price_cents bigint not null check (price_cents >= 0),
+          copies bigint not null check (copies > 0),
+          remaining bigint not null check (remaining between 0 and copies),
+          is_withdrawn boolean not null default false,
+          made_at timestamptz not null,
+          foreign key (work_id, printing_id) references printing (work_id, id));
+        create index offer_by_dealer on offer (dealer_id, id);
+        create index offer_by_work on offer (work_id, id);
+        create index offer_by_printing on offer (printing_id);
+        create index open_offer on offer (work_id) where remaining > 0 and not is_withdrawn
+        """,
+    ),
   ]
 }

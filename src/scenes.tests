@@ -56,3 +56,15 @@ pub fn new_group(organizer: TestClient, size: Int) -> Int {
 
   group
 }
+
+pub fn offer_json(printing: Int, copies: Int, cents: Int) -> Text {
+  json.object()
+    .int("printing_id", printing)
+    .int("copies", copies)
+    .int("price_cents", cents)
+    .finish()
+}
+
+pub fn new_offer(dealer: TestClient, printing: Int, copies: Int, cents: Int = 500) -> Int {
+  created_id(dealer.post("/offers", offer_json(printing, copies, cents)))
+}

@@ -1,0 +1,48 @@
+import keys
+import server/scenarios
+import ./scenes {
+  bookseller, new_account, new_edition, new_offer, new_printing, new_work, offer_json, test_keys,
+  with_server,
+}
+
+with scenarios
+with Keys, keys.KeyChecks = test_keys()
+
+fn a_printing() -> Int { new_printing(new_edition(new_work("Aeneid"), "Oxford")) }
+
+test "an offer is seen by its dealer and the bookseller, and withdrawn by its dealer" {
+  with_server(() => {
+    (dee, rival) = (new_account("dee", "dealer"), new_account("rival", "dealer"))
+    id = new_offer(dee, a_printing(), 3, 750)
+    for reader in [dee, bookseller()] {
+      expect reader.get("/offers").int_at("items.0.remaining") == 3
+    }
+
+    expect dee.get("/offers?work_id=99").int_at("items.size") == 0
+    expect rival.get("/offers").int_at("items.size") == 0
+    expect rival.post("/offers/{id}/withdraw", "").status() == 404
+    expect dee.post("/offers/{id}/withdraw", "").json_at("is_withdrawn") == "true"
+  })
+}
+
+test "an offer needs a dealer, a known printing and numbers in range" {
+  with_server(() => {
+    (dee, printing) = (new_account("dee", "dealer"), a_printing())
+    expect new_account("ann", "organizer").post("/offers", offer_json(printing, 1, 1)).status()
+      == 403
+    expect dee.post("/offers", offer_json(99, 1, 1)).status() == 404
+    for (copies, cents) in [(0, 1), (1_001, 1), (1, -1), (1, 100_000_001)] {
+      expect dee.post("/offers", offer_json(printing, copies, cents)).status() == 400
+    }
+  })
+}
+
+test "a dealer at the limit can withdraw an offer to make another" {
+  with_server(() => {
+    (dee, printing) = (new_account("dee", "dealer"), a_printing())
+    ids = List.filled_by(max_open_offers, _ => new_offer(dee, printing, 1))
+    expect dee.post("/offers", offer_json(printing, 1, 1)).status() == 409
+    expect dee.post("/offers/{ids[0]}/withdraw", "").status() == 200
+    expect dee.post("/offers", offer_json(printing, 1, 1)).status() == 201
+  })
+}
