@@ -198,7 +198,35 @@ pub fn visible_offers(user: MaybeStaff<Text>) -> sql.Rows<Offers> {
   Offers.readable(user.caller.owner())
 }
 
+// ## Lines and orders
+// Only store.stet writes these. A line is seen with its group.
+
+pub type Lines {}
+
+Lines is tables.Shared {
+  name = "line"
+  fixed = ["group_id", "work_id"]
+}
+
+pub type Readers {}
+Readers is tables.Shared { name = "reader" }
+
+pub type Orders {}
+Orders is tables.Shared { name = "dealer_order" }
+
+fn lines_of(groups: sql.Rows<Groups>) -> sql.Rows<Lines> {
+  Lines.rows().where("group_id in (select id from {groups})").read_only()
+}
+
+pub fn Organizer.lines(self) -> sql.Rows<Lines> { lines_of(@groups().read_only()) }
+
+pub fn visible_lines(user: MaybeStaff<Text>) -> sql.Rows<Lines> { lines_of(visible_groups(user)) }
+
 // ## Everyone's rows
 // package.stet lets only store.stet call these.
 
 pub fn all_works() -> sql.Writable<Works, sql.Everyone> { Works.whole().shared() }
+pub fn all_offers() -> sql.Writable<Offers, sql.Everyone> { Offers.whole().shared() }
+pub fn all_lines() -> sql.Writable<Lines, sql.Everyone> { Lines.rows() }
+pub fn all_readers() -> sql.Writable<Readers, sql.Everyone> { Readers.rows() }
+pub fn all_orders() -> sql.Writable<Orders, sql.Everyone> { Orders.rows() }

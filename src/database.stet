@@ -75,5 +75,45 @@ pub Migrations is db.Schema {
         create index open_offer on offer (work_id) where remaining > 0 and not is_withdrawn
         """,
     ),
+    db.step(
+      "create_lines",
+      """
+        create table line (
+          id bigserial primary key,
+          group_id bigint not null references reading_group,
+          work_id bigint not null references work,
+          edition_id bigint,
+          unsourced bigint not null default 0 check (unsourced >= 0),
+          unique (group_id, work_id),
+          foreign key (work_id, edition_id) references edition (work_id, id));
+        create index line_by_edition on line (edition_id);
+        create index short_line on line (work_id, id) where unsourced > 0;
+        create table reader (
+          id bigserial primary key,
+          line_id bigint not null references line,
+          member_id bigint not null references member,
+          unique (line_id, member_id));
+        create table dealer_order (
+          id bigserial primary key,
+          line_id bigint not null references line,
+          number bigint not null,
+          work_id bigint not null references work,
+          offer_id bigint not null references offer,
+          dealer_id bigint not null references account,
+          printing_id bigint not null references printing,
+          price_cents bigint not null,
+          status text not null,
+          ordered bigint not null check (ordered > 0),
+          due bigint not null check (due >= 0),
+          released bigint not null default 0 check (released >= 0),
+          deadline timestamptz not null,
+          unique (line_id, number),
+          check (due + released <= ordered),
+          constraint open_while_due check ((status in ('placed', 'accepted')) = (due > 0)));
+        create index order_by_dealer on dealer_order (dealer_id, id);
+        create index order_by_offer on dealer_order (offer_id);
+        create index order_by_printing on dealer_order (printing_id)
+        """,
+    ),
   ]
 }

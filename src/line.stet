@@ -1,5 +1,7 @@
 // A line is one group's need for one work: the members who each want a copy, and the orders that
 // were placed for them. These are its rules, on plain values, with no database and no clock.
+import json { Json }
+import sql { Row }
 import ./fields { Cents, Count }
 import ./sourcing { Offer, supply }
 
@@ -7,10 +9,13 @@ pub const time_to_answer = 48h
 
 // An order is open while it's placed or accepted.
 pub type OrderStatus = placed | accepted | delivered | refused | lapsed | canceled
+pub OrderStatus is Json
+pub OrderStatus is Row
 
-pub data Order {
+pub data Order is Row {
   offer_id: Int,
   dealer_id: Int,
+  printing_id: Int,
   edition_id: Int,
   price_cents: Cents,
   status: OrderStatus,
@@ -43,7 +48,19 @@ pub type Line {
   // No copy is on order twice: all dealers together owe no more copies than members lack.
   claim @orders.sum(order => order.due) <= @readers.count((_, reader) => reader.held is none)
 
-pub fn Line.new() -> Line { Line {} }
+// Returns the line that has these parts, or none if they break its rules.
+pub fn Line.restore(
+  edition_id: Int?,
+  take readers: Map<Int, Reader>,
+  take orders: List<Order>,
+) -> Line? {
+  is_one_edition = readers.all(
+    (_, reader) => reader.held is none or reader.held?.edition_id == edition_id
+  ) and orders.all(order => order.due == 0 or edition_id == order.edition_id)
+  is_ordered_once =
+    orders.sum(order => order.due) <= readers.count((_, reader) => reader.held is none)
+  if is_one_edition and is_ordered_once { Line { edition_id, readers, orders } } else { none }
+}
 
 pub fn Line.waiting(self) -> Size { @readers.count((_, reader) => reader.held is none) }
 
@@ -121,6 +138,7 @@ fn Line.place_orders(edit self, offers: [Offer], now: Moment) {
   @orders += picks.map(pick => Order {
     offer_id: pick.offer.id,
     dealer_id: pick.offer.dealer_id,
+    printing_id: pick.offer.printing_id,
     edition_id: pick.offer.edition_id,
     price_cents: pick.offer.price_cents,
     status: :placed,

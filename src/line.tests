@@ -2,11 +2,19 @@ const start = Moment.epoch()
 
 // Each dealer has one offer, with the dealer's own id.
 fn offer(dealer_id: Int, edition_id: Int, remaining: Count, price_cents: Cents = 500) -> Offer {
-  Offer { id: dealer_id, dealer_id, edition_id, price_cents, remaining, made_at: start }
+  Offer {
+    id: dealer_id,
+    dealer_id,
+    printing_id: edition_id,
+    edition_id,
+    price_cents,
+    remaining,
+    made_at: start,
+  }
 }
 
 fn line_for(members: Int) -> Line {
-  var line = Line()
+  var line = Line {}
   for member_id in 1..=members { line.join(member_id) }
   line
 }

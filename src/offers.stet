@@ -45,11 +45,13 @@ fn make_offer(dealer: Dealer, edit tx: Tx, new: NewOffer) -> Created<OfferView> 
     fail error.conflict("Withdraw one of your offers of this work first.", code: "too_many_offers")
   }
 
-  Created(row.required(tx.execute_one<OfferView>("""
+  id = row.required(tx.execute_one<Int>("""
     insert into {offers} (work_id, printing_id, price_cents, copies, remaining, made_at)
-    values ({work.id}, {printing.id}, {new.price_cents}, {new.copies}, {new.copies}, {Clock.now()})
-    returning *
-    """)))
+    values ({work.id}, {printing.id}, {new.price_cents}, {new.copies}, {new.copies}, {work.now})
+    returning id
+    """))
+  store.source_waiting_lines(edit tx, work)
+  Created(row.required(tx.find<OfferView>(offers, id)))
 }
 
 data Filter is http.Query { work_id: Int? = none }

@@ -68,3 +68,51 @@ pub fn offer_json(printing: Int, copies: Int, cents: Int) -> Text {
 pub fn new_offer(dealer: TestClient, printing: Int, copies: Int, cents: Int = 500) -> Int {
   created_id(dealer.post("/offers", offer_json(printing, copies, cents)))
 }
+
+// One work in two editions, with an organizer and three dealers. The Oxford edition has two
+// printings.
+pub data Shop {
+  work: Int,
+  oxford: Int,
+  oxford_1969: Int,
+  oxford_1990: Int,
+  loeb: Int,
+  loeb_1999: Int,
+  ann: TestClient,
+  dee: TestClient,
+  eli: TestClient,
+  fay: TestClient,
+}
+
+pub fn with_shop(scene: fn(Shop)) {
+  with_server(() => {
+    work = new_work("Aeneid")
+    (oxford, loeb) = (new_edition(work, "Oxford"), new_edition(work, "Loeb"))
+    scene(Shop {
+      work,
+      oxford,
+      oxford_1969: new_printing(oxford),
+      oxford_1990: new_printing(oxford),
+      loeb,
+      loeb_1999: new_printing(loeb),
+      ann: new_account("ann", "organizer"),
+      dee: new_account("dee", "dealer"),
+      eli: new_account("eli", "dealer"),
+      fay: new_account("fay", "dealer"),
+    })
+  })
+}
+
+pub fn Shop.request_line(self, group: Int) -> Reply {
+  @ann.post("/groups/{group}/lines", json.object().int("work_id", @work).finish())
+}
+
+// Opens a line for a new group of this size.
+pub fn Shop.new_line(self, size: Int) -> Int { created_id(@request_line(new_group(@ann, size))) }
+
+// How many copies are left of each of the dealer's offers.
+pub fn remaining_of(dealer: TestClient) -> List<Int> { column(dealer.get("/offers"), "remaining") }
+
+pub fn column(page: Reply, field: Str) -> List<Int> {
+  List.filled_by(page.int_at("items.size"), i => page.int_at("items.{i}.{field}"))
+}

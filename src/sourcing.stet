@@ -1,10 +1,12 @@
 // Chooses among dealers' offers: which edition to buy, and whose copies of it.
+import sql { Row }
 import ./fields { Cents, Count }
 
 // `remaining` leaves out the copies that have already been ordered.
-pub data Offer {
+pub data Offer is Row {
   id: Int,
   dealer_id: Int,
+  printing_id: Int,
   edition_id: Int,
   price_cents: Cents,
   remaining: Count,

@@ -1,5 +1,13 @@
 fn offer(id: Int, edition_id: Int, remaining: Count, price_cents: Cents) -> Offer {
-  Offer { id, dealer_id: id, edition_id, price_cents, remaining, made_at: Moment.epoch() }
+  Offer {
+    id,
+    dealer_id: id,
+    printing_id: id,
+    edition_id,
+    price_cents,
+    remaining,
+    made_at: Moment.epoch(),
+  }
 }
 
 test "the cheapest copies go first, and then the oldest offer" {

@@ -1,13 +1,155 @@
-// Lines compete for their work's offers, so every change to either first locks the work's row.
+// Loads a line, applies its rules and saves what changed. Lines compete for their work's offers, so
+// every change to either first locks the work's row.
 import error
+import sql { Row }
 import server/db { Tx }
+import server/row
 import ./access
+import ./line { Line, Order, Reader, Refusal }
+import ./sourcing { Offer }
 
 // Shows that this transaction has locked the work. Read its rows after getting one, and not before.
-pub check LockedWork { pub readonly id: Int }
+// `now` is when it got the lock, so it's later than every change that came before.
+pub check LockedWork { pub readonly id: Int, pub readonly now: Moment }
 
 pub fn lock_work(edit tx: Tx, id: Int) -> LockedWork {
-  LockedWork {
-    id: error.found(tx.one<Int>("select id from {access.all_works()} where id = {id} for update")),
+  _ = error.found(tx.one<Int>("select id from {access.all_works()} where id = {id} for update"))
+  LockedWork { id, now: Clock.now() }
+}
+
+// Returns the id of a new line, which has no members yet.
+pub fn add_line(edit tx: Tx, work: LockedWork, group_id: Int) -> Int {
+  tx.execute_one<Int>("""
+    insert into {access.all_lines()} (group_id, work_id) values ({group_id}, {work.id})
+    on conflict (group_id, work_id) do nothing returning id
+    """)
+    else fail error.conflict("The group has a line for that work.", code: "line_exists")
+}
+
+// Makes a change to one of the work's lines, and then orders whatever it still needs.
+pub fn change_line(edit tx: Tx, work: LockedWork, id: Int, change: fn(edit Line) fails Refusal) {
+  before = load(edit tx, work, id)
+  var after = copy before
+  change(edit after) catch refusal { fail refusal_error(refusal) }
+  if after.unsourced() > 0 { after.source(open_offers(edit tx, work), work.now) }
+  save(edit tx, work, id, before, after)
+  if released(after) > released(before) { source_waiting_lines(edit tx, work) }
+}
+
+fn refusal_error(refusal: Refusal) -> error.Error {
+  match refusal {
+    :already_reading => error.conflict("That member is on the line.", code: "already_reading")
   }
+}
+
+// Shares what's on offer among the lines that are short of copies, oldest line first.
+pub fn source_waiting_lines(edit tx: Tx, work: LockedWork) {
+  // A line only releases copies by moving to an edition that covers it, so it does that once.
+  while source_until_copies_are_released(edit tx, work) {}
+}
+
+// Returns whether it stopped early, so that older lines get the first pick of the released copies.
+fn source_until_copies_are_released(edit tx: Tx, work: LockedWork) -> Bool {
+  var offers = open_offers(edit tx, work)
+  ids = tx.all<Int>(
+    "select id from {access.all_lines()} where work_id = {work.id} and unsourced > 0 order by id"
+  )
+  for id in ids {
+    if offers.is_empty() { break }
+    before = load(edit tx, work, id)
+    var after = copy before
+    after.source(offers, work.now)
+    if after == before { continue }
+    save(edit tx, work, id, before, after)
+    if released(after) > released(before) { return true }
+    offers = open_offers(edit tx, work)
+  }
+
+  false
+}
+
+fn released(line: Line) -> Int { line.orders.sum(order => order.released) }
+
+// ## Loading
+
+fn open_offers(edit tx: Tx, work: LockedWork) -> List<Offer> {
+  tx.all<Offer>("""
+    select offer.*, printing.edition_id
+    from {access.all_offers()} join {access.printings()} on printing.id = offer.printing_id
+    where offer.work_id = {work.id} and remaining > 0 and not is_withdrawn
+    """)
+}
+
+data LineRow is Row { edition_id: Int? }
+
+fn load(edit tx: Tx, work: LockedWork, id: Int) -> Line {
+  found = row.required(
+    tx.one<LineRow>(
+      "select edition_id from {access.all_lines()} where id = {id} and work_id = {work.id}"
+    )
+  )
+  members =
+    tx.all<Int>("select member_id from {access.all_readers()} where line_id = {id} order by id")
+  orders = tx.all<Order>("""
+    select dealer_order.*, printing.edition_id
+    from {access.all_orders()} join {access.printings()} on printing.id = dealer_order.printing_id
+    where line_id = {id} order by number
+    """)
+
+  Line.restore(found.edition_id, Map.of(members, member_id => (member_id, Reader {})), orders)
+    else fail error.other("line {id} is stored in a state that breaks its rules")
+}
+
+// ## Saving
+
+fn save(edit tx: Tx, work: LockedWork, id: Int, before: Line, after: Line) {
+  tx.must_change("""
+    update {access.all_lines()} set edition_id = {after.edition_id}, unsourced = {after.unsourced()}
+    where id = {id}
+    """)
+
+  for number, order in after.orders {
+    match before.orders.get(number) {
+      some(was) => if order != was { update_order(edit tx, id, number, was, order) }
+      none => insert_order(edit tx, work, id, number, order)
+    }
+  }
+
+  for member_id, _ in after.readers {
+    if not before.readers.has(member_id) {
+      tx.execute(
+        "insert into {access.all_readers()} (line_id, member_id) values ({id}, {member_id})"
+      )
+    }
+  }
+}
+
+fn insert_order(edit tx: Tx, work: LockedWork, line_id: Int, number: Int, order: Order) {
+  tx.execute("""
+    insert into {access.all_orders()} (
+      line_id, number, work_id, offer_id, dealer_id, printing_id, price_cents, status, ordered, due,
+      deadline)
+    values (
+      {line_id}, {number}, {work.id}, {order.offer_id}, {order.dealer_id}, {order.printing_id},
+      {order.price_cents}, {order.status}, {order.ordered}, {order.due}, {order.deadline})
+    """)
+  add_to_offer(edit tx, order.offer_id, -order.ordered)
+}
+
+fn update_order(edit tx: Tx, line_id: Int, number: Int, was: Order, order: Order) {
+  tx.must_change("""
+    update {access.all_orders()}
+    set status = {order.status}, due = {order.due}, released = {order.released},
+      deadline = {order.deadline}
+    where line_id = {line_id} and number = {number}
+    """)
+  if order.released != was.released {
+    add_to_offer(edit tx, order.offer_id, order.released - was.released)
+  }
+}
+
+fn add_to_offer(edit tx: Tx, id: Int, copies: Int) {
+  tx.must_change(
+    "update {access.all_offers()} set remaining = remaining + {copies} where id = {id}"
+  )
 }
