@@ -199,7 +199,7 @@ pub fn visible_offers(user: MaybeStaff<Text>) -> sql.Rows<Offers> {
 }
 
 // ## Lines and orders
-// Only store.stet writes these. A line is seen with its group.
+// Only store.stet writes these. A line is seen with its group, and an order by its dealer.
 
 pub type Lines {}
 
@@ -221,6 +221,16 @@ fn lines_of(groups: sql.Rows<Groups>) -> sql.Rows<Lines> {
 pub fn Organizer.lines(self) -> sql.Rows<Lines> { lines_of(@groups().read_only()) }
 
 pub fn visible_lines(user: MaybeStaff<Text>) -> sql.Rows<Lines> { lines_of(visible_groups(user)) }
+
+fn orders_of(user: SignedIn<Text>) -> sql.Rows<Orders> {
+  Orders.rows().where("dealer_id = {user.id}::bigint").read_only()
+}
+
+pub fn Dealer.orders(self) -> sql.Rows<Orders> { orders_of(@user) }
+
+pub fn visible_orders(user: MaybeStaff<Text>) -> sql.Rows<Orders> {
+  if user.staff is not none { Orders.rows().read_only() } else { orders_of(user.caller) }
+}
 
 // ## Everyone's rows
 // package.stet lets only store.stet call these.

@@ -115,5 +115,6 @@ pub Migrations is db.Schema {
         create index order_by_printing on dealer_order (printing_id)
         """,
     ),
+    db.step("add_fell_short_at", "alter table dealer_order add fell_short_at timestamptz"),
   ]
 }

@@ -2,10 +2,11 @@
 // were placed for them. These are its rules, on plain values, with no database and no clock.
 import json { Json }
 import sql { Row }
-import ./fields { Cents, Count }
+import ./fields { Cents, Copies, Count }
 import ./sourcing { Offer, supply }
 
 pub const time_to_answer = 48h
+pub const time_to_deliver = 24h * 14  // from when the dealer accepts
 
 // An order is open while it's placed or accepted.
 pub type OrderStatus = placed | accepted | delivered | refused | lapsed | canceled
@@ -23,6 +24,7 @@ pub data Order is Row {
   due: Count,           // The copies that the line still expects.
   released: Count = 0,  // The copies that were given back to the offer.
   deadline: Moment,
+  fell_short_at: Moment? = none,  // When the dealer last failed to supply some of it.
 }
 
 // A member's copy, and what they're charged for it. An order's number is its place in `orders`.
@@ -30,7 +32,7 @@ pub data HeldCopy { order_number: Int, printing_id: Int, edition_id: Int, price_
 
 pub data Reader { held: HeldCopy? = none }
 
-pub type Refusal = already_reading
+pub type Refusal = already_reading | order_closed | already_accepted | too_many_copies
 
 pub type Line {
   pub readonly edition_id: Int? = none,
@@ -82,8 +84,54 @@ pub fn Line.join(edit self, member_id: Int) {
   @readers[member_id] = Reader {}
 }
 
+// ## Dealers' answers
+
+// The dealer will send `copies`, and has refused any others.
+pub fn Line.accept(edit self, number: Size, copies: Copies, now: Moment) {
+  claim if succeeds { @orders[number].due == copies }
+
+  edit order = @orders[number]
+  if order.due == 0 { fail Refusal.order_closed }
+  if order.status is :accepted { fail Refusal.already_accepted }
+  if copies > order.due { fail Refusal.too_many_copies }
+  if copies < order.due { order.fell_short_at = now }
+  order.due = copies
+  order.status = :accepted
+  order.deadline = now + time_to_deliver
+}
+
+// A dealer may also back out after accepting.
+pub fn Line.refuse(edit self, number: Size, now: Moment) {
+  claim fails == ((old @orders)[number].due == 0)
+  claim @on_order() == (old self).on_order() - (old @orders)[number].due
+
+  if @orders[number].due == 0 { fail Refusal.order_closed }
+  @orders[number].fall_through(:refused, now)
+}
+
+// The dealer evidently lacks these copies, so they don't go back on offer.
+fn Order.fall_through(edit self, status: OrderStatus, at: Moment) {
+  @status = status
+  @due = 0
+  @fell_short_at = at
+}
+
+// ## Placing orders
+
 // Orders the copies that are still unsourced, and first chooses an edition if it has to.
 pub fn Line.source(edit self, offers: [Offer], now: Moment) {
+  @source_from(offers.filter(offer => @may_ask(offer)), now)
+}
+
+// A dealer who has let this line down isn't asked again, except for an offer that they've made
+// since.
+fn Line.may_ask(self, offer: Offer) -> Bool {
+  not @orders.any(order => {
+    order.dealer_id == offer.dealer_id and order.fell_short_at is some(at) and offer.made_at <= at
+  })
+}
+
+fn Line.source_from(edit self, offers: [Offer], now: Moment) {
   // An edition is only chosen if it covers everyone.
   claim if @edition_id != old @edition_id { @on_order() == @readers.size }
 

@@ -56,3 +56,40 @@ test "a member joins only once" {
   var line = line_for(1)
   expect line.join(1) fails :already_reading
 }
+
+test "a dealer who refused is passed over, until they make a new offer" {
+  var line = line_for(2)
+  line.source([offer(1, 1, 2)], start)
+  line.refuse(0, start + 1h)
+  line.source([Offer { ..offer(1, 1, 2), id: 7, made_at: start + 1h }], start + 2h)
+  expect line.owed() == []
+
+  line.source([Offer { ..offer(1, 1, 2), id: 8, made_at: start + 2h }], start + 2h)
+  expect line.owed() == [(1, 2)]
+}
+
+test "when no edition can cover the group, its open orders stand and it orders what there is" {
+  var line = line_for(5)
+  line.source([offer(1, 1, 2), offer(2, 1, 3)], start)
+  line.refuse(1, start)
+  line.source([offer(3, 1, 1), offer(4, 2, 4)], start)
+  expect line.owed() == [(1, 2), (3, 1)] and line.unsourced() == 2
+}
+
+test "a line that has lost all of its orders doesn't begin again with too few copies" {
+  var line = line_for(5)
+  line.source([offer(1, 1, 5)], start)
+  line.refuse(0, start)
+  line.source([offer(2, 1, 4)], start)
+  expect line.owed() == []
+}
+
+test "an order is accepted once, and can be refused until it's closed" {
+  var line = line_for(2)
+  line.source([offer(1, 1, 2)], start)
+  line.accept(0, 2, start)
+  expect line.accept(0, 2, start + 1h) fails :already_accepted
+  line.refuse(0, start)
+  expect line.accept(0, 2, start) fails :order_closed
+  expect line.refuse(0, start) fails :order_closed
+}

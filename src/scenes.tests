@@ -116,3 +116,14 @@ pub fn remaining_of(dealer: TestClient) -> List<Int> { column(dealer.get("/offer
 pub fn column(page: Reply, field: Str) -> List<Int> {
   List.filled_by(page.int_at("items.size"), i => page.int_at("items.{i}.{field}"))
 }
+
+// How many copies Dee, Eli and Fay each owe.
+pub fn Shop.due(self) -> List<Int> {
+  [@dee, @eli, @fay].map(dealer => column(dealer.get("/orders"), "due").sum())
+}
+
+pub fn accept(dealer: TestClient, order: Int, copies: Int) -> Reply {
+  dealer.post("/orders/{order}/accept", json.object().int("copies", copies).finish())
+}
+
+pub fn refuse(dealer: TestClient, order: Int) -> Reply { dealer.post("/orders/{order}/refuse", "") }

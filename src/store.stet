@@ -39,6 +39,10 @@ pub fn change_line(edit tx: Tx, work: LockedWork, id: Int, change: fn(edit Line)
 fn refusal_error(refusal: Refusal) -> error.Error {
   match refusal {
     :already_reading => error.conflict("That member is on the line.", code: "already_reading")
+    :order_closed => error.conflict("That order is no longer open.", code: "order_closed")
+    :already_accepted => error.conflict("That order has been accepted.", code: "already_accepted")
+    :too_many_copies =>
+      error.conflict("That's more than the order has left.", code: "too_many_copies")
   }
 }
 
@@ -140,7 +144,7 @@ fn update_order(edit tx: Tx, line_id: Int, number: Int, was: Order, order: Order
   tx.must_change("""
     update {access.all_orders()}
     set status = {order.status}, due = {order.due}, released = {order.released},
-      deadline = {order.deadline}
+      deadline = {order.deadline}, fell_short_at = {order.fell_short_at}
     where line_id = {line_id} and number = {number}
     """)
   if order.released != was.released {
