@@ -7,6 +7,6 @@ limits src/main.stet
 
   // One file says which rows a statement can reach. Plain SQL can reach any.
   only src/access may use server/tables
-  only src/store may use src/access.all_works, src/access.all_offers
+  only src/store may use src/access.work_deadlines, src/access.all_works, src/access.all_offers
   only src/store may use src/access.all_lines, src/access.all_readers, src/access.all_orders
   nobody may use db.unchecked

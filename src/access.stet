@@ -7,6 +7,7 @@ import keys
 import sql { Row }
 import server/auth
 import server/http { MaybeStaff, SignedIn, Staff }
+import server/jobs_sql
 import server/row_ids { Id }
 import server/tables
 import server/verbs
@@ -234,6 +235,10 @@ pub fn visible_orders(user: MaybeStaff<Text>) -> sql.Rows<Orders> {
 
 // ## Everyone's rows
 // package.stet lets only store.stet call these.
+
+pub fn work_deadlines() -> jobs_sql.Times<Works, tables.Nobody> {
+  jobs_sql.times(Works.whole(), "next_deadline", key: "id")
+}
 
 pub fn all_works() -> sql.Writable<Works, sql.Everyone> { Works.whole().shared() }
 pub fn all_offers() -> sql.Writable<Offers, sql.Everyone> { Offers.whole().shared() }

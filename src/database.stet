@@ -1,6 +1,7 @@
 // The tables, and the rules that the database itself keeps.
 import server/db
 import server/idempotency_sql
+import server/jobs_sql
 
 pub type Migrations {}
 
@@ -116,5 +117,14 @@ pub Migrations is db.Schema {
         """,
     ),
     db.step("add_fell_short_at", "alter table dealer_order add fell_short_at timestamptz"),
+    jobs_sql.create_calls_table,
+    db.step(
+      "add_next_deadline",
+      """
+        alter table work add next_deadline timestamptz;
+        create index work_by_deadline on work (next_deadline, id) where next_deadline is not null;
+        create index open_order on dealer_order (work_id, deadline) where due > 0
+        """,
+    ),
   ]
 }

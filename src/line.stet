@@ -84,7 +84,7 @@ pub fn Line.join(edit self, member_id: Int) {
   @readers[member_id] = Reader {}
 }
 
-// ## Dealers' answers
+// ## Dealers' answers and deadlines
 
 // The dealer will send `copies`, and has refused any others.
 pub fn Line.accept(edit self, number: Size, copies: Copies, now: Moment) {
@@ -107,6 +107,22 @@ pub fn Line.refuse(edit self, number: Size, now: Moment) {
 
   if @orders[number].due == 0 { fail Refusal.order_closed }
   @orders[number].fall_through(:refused, now)
+}
+
+// Closes each order whose deadline has come.
+pub fn Line.lapse(edit self, now: Moment) {
+  claim @orders.size == (old @orders).size
+  claim every number, was in old @orders {
+    if was.due > 0 and was.deadline <= now {
+      @orders[number].due == 0 and @orders[number].status is :lapsed
+    } else {
+      @orders[number] == was
+    }
+  }
+
+  for edit order in @orders {
+    if order.due > 0 and order.deadline <= now { order.fall_through(:lapsed, order.deadline) }
+  }
 }
 
 // The dealer evidently lacks these copies, so they don't go back on offer.

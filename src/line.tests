@@ -93,3 +93,15 @@ test "an order is accepted once, and can be refused until it's closed" {
   expect line.accept(0, 2, start) fails :order_closed
   expect line.refuse(0, start) fails :order_closed
 }
+
+test "an order lapses at its deadline and not before, and accepting sets a new one" {
+  var line = line_for(2)
+  line.source([offer(1, 1, 1), offer(2, 1, 1)], start)
+  line.accept(1, 1, start + 1h)
+  line.lapse(start + 48h - 1us)
+  expect line.owed() == [(1, 1), (2, 1)]
+  line.lapse(start + 48h)
+  expect line.owed() == [(2, 1)]
+  line.lapse(start + 1h + 24h * 14)
+  expect line.owed() == [] and line.orders.all(order => order.status is :lapsed)
+}

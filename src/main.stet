@@ -11,6 +11,7 @@ import server/http
 import ./access { Role }
 import ./accounts
 import ./database
+import ./store
 import ./orders
 import ./lines
 import ./offers
@@ -24,6 +25,7 @@ fn add_routes(edit router: http.Router<Text>) {
   offers.add_routes(edit router)
   lines.add_routes(edit router)
   orders.add_routes(edit router)
+  router.background(store.watch_deadlines)
   router.health("/healthz", () => true)
 }
 

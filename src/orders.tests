@@ -1,8 +1,8 @@
 import keys
 import tasks
-import server/scenarios
+import server/scenarios { becomes_true, wait }
 import ./scenes {
-  accept, bookseller, column, new_offer, refuse, remaining_of, test_keys, with_shop,
+  accept, bookseller, column, new_offer, refuse, remaining_of, restart_after, test_keys, with_shop,
 }
 
 with scenarios
@@ -59,5 +59,32 @@ test "a refusal that's sent twice at once moves the copies once" {
     _ = shop.new_line(3)
     expect tasks.map_index(2, _ => refuse(shop.dee, 1).status()).sorted() == [200, 409]
     expect shop.due() == [0, 3, 0]
+  })
+}
+
+test "an order that isn't answered in two days goes to the next dealer" {
+  with_shop(shop => {
+    for dealer in [shop.dee, shop.eli] { _ = new_offer(dealer, shop.oxford_1969, 9) }
+    _ = shop.new_line(3)
+    restart_after(48h - 30s)
+    wait(20s)
+    expect shop.due() == [3, 0, 0]
+    wait(15s)
+    expect shop.due() == [0, 3, 0] and shop.dee.get("/orders/1").text_at("status") == "lapsed"
+    expect accept(shop.dee, 1, 3).status() == 409
+  })
+}
+
+test "an accepted order that isn't delivered in two weeks goes to the next dealer" {
+  with_shop(shop => {
+    for dealer in [shop.dee, shop.eli] { _ = new_offer(dealer, shop.oxford_1969, 9) }
+    _ = shop.new_line(3)
+    _ = accept(shop.dee, 1, 3)
+    restart_after(24h * 13)
+    wait(5s)
+    expect shop.due() == [3, 0, 0]
+    restart_after(24h)
+    expect accept(shop.dee, 1, 3).contains("order_closed")
+    expect becomes_true(5s, () => shop.due() == [0, 3, 0])
   })
 }

@@ -3,7 +3,7 @@
 import json
 import keys { FakeKeys }
 import server/db { Schema }
-import server/scenarios { Reply, TestClient, as_user }
+import server/scenarios { Reply, TestClient, as_user, kill, start, wait }
 import server/test_db
 import ./database
 import ./main
@@ -127,3 +127,10 @@ pub fn accept(dealer: TestClient, order: Int, copies: Int) -> Reply {
 }
 
 pub fn refuse(dealer: TestClient, order: Int) -> Reply { dealer.post("/orders/{order}/refuse", "") }
+
+// Time passes quickest while the server is off.
+pub fn restart_after(time: Duration) {
+  kill()
+  wait(time)
+  start([])
+}

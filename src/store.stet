@@ -30,6 +30,7 @@ pub fn add_line(edit tx: Tx, work: LockedWork, group_id: Int) -> Int {
 pub fn change_line(edit tx: Tx, work: LockedWork, id: Int, change: fn(edit Line) fails Refusal) {
   before = load(edit tx, work, id)
   var after = copy before
+  after.lapse(work.now)  // So an answer that's late is refused, even if the job is behind.
   change(edit after) catch refusal { fail refusal_error(refusal) }
   if after.unsourced() > 0 { after.source(open_offers(edit tx, work), work.now) }
   save(edit tx, work, id, before, after)
@@ -73,6 +74,32 @@ fn source_until_copies_are_released(edit tx: Tx, work: LockedWork) -> Bool {
 }
 
 fn released(line: Line) -> Int { line.orders.sum(order => order.released) }
+
+// ## Deadlines
+
+// The job locks the row that holds its time. So that's in the work's row and not in each order's,
+// where it would take its locks in the opposite order to a request.
+pub fn watch_deadlines() { access.work_deadlines().when_due(lapse_overdue_orders) }
+
+fn lapse_overdue_orders(_: Text, edit tx: Tx, work_id: Str) {
+  work = lock_work(edit tx, work_id.to_int() else panic("a work's id is a number"))
+  line_ids = tx.all<Int>("""
+    select distinct line_id from {access.all_orders()}
+    where work_id = {work.id} and due > 0 and deadline <= {work.now} order by line_id
+    """)
+  for id in line_ids {
+    change_line(edit tx, work, id, _ => {})
+  }
+}
+
+fn save_next_deadline(edit tx: Tx, work: LockedWork) {
+  tx.must_change("""
+    update {access.all_works()}
+    set next_deadline =
+      (select min(deadline) from {access.all_orders()} where work_id = {work.id} and due > 0)
+    where id = {work.id}
+    """)
+}
 
 // ## Loading
 
@@ -118,6 +145,8 @@ fn save(edit tx: Tx, work: LockedWork, id: Int, before: Line, after: Line) {
       none => insert_order(edit tx, work, id, number, order)
     }
   }
+
+  if after.orders != before.orders { save_next_deadline(edit tx, work) }
 
   for member_id, _ in after.readers {
     if not before.readers.has(member_id) {
