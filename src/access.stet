@@ -215,6 +215,9 @@ Readers is tables.Shared { name = "reader" }
 pub type Orders {}
 Orders is tables.Shared { name = "dealer_order" }
 
+pub type HeldCopies {}
+HeldCopies is tables.Shared { name = "held_copy" }
+
 fn lines_of(groups: sql.Rows<Groups>) -> sql.Rows<Lines> {
   Lines.rows().where("group_id in (select id from {groups})").read_only()
 }
@@ -223,14 +226,34 @@ pub fn Organizer.lines(self) -> sql.Rows<Lines> { lines_of(@groups().read_only()
 
 pub fn visible_lines(user: MaybeStaff<Text>) -> sql.Rows<Lines> { lines_of(visible_groups(user)) }
 
+pub fn visible_readers(user: MaybeStaff<Text>) -> sql.Rows<Readers> {
+  Readers.rows().where("line_id in (select id from {visible_lines(user)})").read_only()
+}
+
+pub fn visible_copies(user: MaybeStaff<Text>) -> sql.Rows<HeldCopies> {
+  HeldCopies.rows().where("line_id in (select id from {visible_lines(user)})").read_only()
+}
+
 fn orders_of(user: SignedIn<Text>) -> sql.Rows<Orders> {
   Orders.rows().where("dealer_id = {user.id}::bigint").read_only()
 }
 
 pub fn Dealer.orders(self) -> sql.Rows<Orders> { orders_of(@user) }
 
+pub fn orders_for_staff(_: Staff<Text>) -> sql.Rows<Orders> { Orders.rows().read_only() }
+
 pub fn visible_orders(user: MaybeStaff<Text>) -> sql.Rows<Orders> {
-  if user.staff is not none { Orders.rows().read_only() } else { orders_of(user.caller) }
+  if user.staff is some(staff) { orders_for_staff(staff) } else { orders_of(user.caller) }
+}
+
+// ## Arrivals
+// Only booksellers see these.
+
+pub type Arrivals {}
+Arrivals is tables.Unowned { name = "arrival" }
+
+pub fn arrivals_for_staff(staff: Staff<Text>) -> sql.Writable<Arrivals, sql.Everyone> {
+  Arrivals.whole().for_staff(staff)
 }
 
 // ## Everyone's rows
@@ -245,3 +268,4 @@ pub fn all_offers() -> sql.Writable<Offers, sql.Everyone> { Offers.whole().share
 pub fn all_lines() -> sql.Writable<Lines, sql.Everyone> { Lines.rows() }
 pub fn all_readers() -> sql.Writable<Readers, sql.Everyone> { Readers.rows() }
 pub fn all_orders() -> sql.Writable<Orders, sql.Everyone> { Orders.rows() }
+pub fn all_copies() -> sql.Writable<HeldCopies, sql.Everyone> { HeldCopies.rows() }

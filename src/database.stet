@@ -126,5 +126,32 @@ pub Migrations is db.Schema {
         create index open_order on dealer_order (work_id, deadline) where due > 0
         """,
     ),
+    db.step(
+      "create_arrivals",
+      """
+        alter table dealer_order
+          add received bigint not null default 0 check (received >= 0),
+          add check (due + received <= ordered);
+        create table arrival (
+          id bigserial primary key,
+          order_id bigint not null references dealer_order,
+          printing_id bigint not null references printing,
+          copies bigint not null check (copies > 0),
+          spare bigint not null check (spare between 0 and copies),
+          arrived_at timestamptz not null);
+        create index arrival_by_order on arrival (order_id);
+        create index spare_arrival on arrival (id) where spare > 0;
+        create table held_copy (
+          line_id bigint not null,
+          member_id bigint not null,
+          order_number bigint not null,
+          printing_id bigint not null references printing,
+          price_cents bigint not null,
+          constraint charged_once primary key (line_id, member_id),
+          foreign key (line_id, member_id) references reader (line_id, member_id),
+          foreign key (line_id, order_number) references dealer_order (line_id, number));
+        create index held_copy_by_printing on held_copy (printing_id)
+        """,
+    ),
   ]
 }

@@ -21,14 +21,23 @@ pub data Order is Row {
   price_cents: Cents,
   status: OrderStatus,
   ordered: Count,
-  due: Count,           // The copies that the line still expects.
+  due: Count,  // The copies that the line still expects.
+  received: Count = 0,
   released: Count = 0,  // The copies that were given back to the offer.
   deadline: Moment,
   fell_short_at: Moment? = none,  // When the dealer last failed to supply some of it.
 }
 
 // A member's copy, and what they're charged for it. An order's number is its place in `orders`.
-pub data HeldCopy { order_number: Int, printing_id: Int, edition_id: Int, price_cents: Cents }
+pub data HeldCopy is Row {
+  order_number: Int,
+  printing_id: Int,
+  edition_id: Int,
+  price_cents: Cents,
+}
+
+// Copies of one printing, which came for one order.
+pub data Parcel { printing_id: Int, edition_id: Int, copies: Copies }
 
 pub data Reader { held: HeldCopy? = none }
 
@@ -48,7 +57,14 @@ pub type Line {
   }
 
   // No copy is on order twice: all dealers together owe no more copies than members lack.
-  claim @orders.sum(order => order.due) <= @readers.count((_, reader) => reader.held is none)
+  claim @orders.sum(order => order.due) <= lacking(@readers)
+
+  // A member who has a copy keeps it at its price, and is never given another.
+  claim every method {
+    every member_id, reader in old @readers {
+      if reader.held is not none { @readers.get(member_id) == reader }
+    }
+  }
 
 // Returns the line that has these parts, or none if they break its rules.
 pub fn Line.restore(
@@ -59,12 +75,13 @@ pub fn Line.restore(
   is_one_edition = readers.all(
     (_, reader) => reader.held is none or reader.held?.edition_id == edition_id
   ) and orders.all(order => order.due == 0 or edition_id == order.edition_id)
-  is_ordered_once =
-    orders.sum(order => order.due) <= readers.count((_, reader) => reader.held is none)
+  is_ordered_once = orders.sum(order => order.due) <= lacking(readers)
   if is_one_edition and is_ordered_once { Line { edition_id, readers, orders } } else { none }
 }
 
-pub fn Line.waiting(self) -> Size { @readers.count((_, reader) => reader.held is none) }
+fn lacking(readers: Map<Int, Reader>) -> Size { readers.count((_, reader) => reader.held is none) }
+
+pub fn Line.waiting(self) -> Size { lacking(@readers) }
 
 pub fn Line.on_order(self) -> Size { @orders.sum(order => order.due) }
 
@@ -130,6 +147,111 @@ fn Order.fall_through(edit self, status: OrderStatus, at: Moment) {
   @status = status
   @due = 0
   @fell_short_at = at
+}
+
+// ## Arrivals
+
+// Hands a parcel's copies to members who have none, even if its order has closed, and cuts any
+// orders that this leaves unneeded. Returns how many copies are spare.
+pub fn Line.receive(edit self, number: Size, parcel: Parcel, now: Moment) -> Count {
+  claim fails == (parcel.copies > (old @orders)[number].ordered - (old @orders)[number].received)
+
+  // Each copy either goes to one member or is spare. It's only spare if nobody waiting can use it.
+  claim if succeeds { (old self).waiting() - @waiting() + result == parcel.copies }
+  claim if succeeds and result > 0 { @waiting() == 0 or @edition_id != parcel.edition_id }
+
+  // A member who gets one is charged what the order was placed at.
+  claim every member_id, reader in @readers {
+    if reader.held is some(held) and (old @readers).get(member_id) != reader {
+      held.price_cents == (old @orders)[number].price_cents
+        and held.printing_id == parcel.printing_id
+    }
+  }
+
+  @orders[number].take_in(parcel, now)
+  if @edition_id != parcel.edition_id { return parcel.copies }
+
+  held = HeldCopy {
+    order_number: number,
+    printing_id: parcel.printing_id,
+    edition_id: parcel.edition_id,
+    price_cents: @orders[number].price_cents,
+  }
+
+  spare = hand_out(edit @readers, held, parcel.copies)
+  cut_down_to(edit @orders, lacking(@readers))
+  spare
+}
+
+// Copies of the wrong edition use up the order too, so that they're sought from the next dealer.
+fn Order.take_in(edit self, parcel: Parcel, now: Moment) {
+  if parcel.copies > @ordered - @received { fail Refusal.too_many_copies }
+  @received += parcel.copies
+  if parcel.edition_id != @edition_id { @fell_short_at = now }
+  if @due == 0 { return }
+  @due -= min(@due, parcel.copies)
+  if @due == 0 { @status = :delivered }
+}
+
+// Serves members in the order that they joined, and returns how many copies are left.
+fn hand_out(edit readers: Map<Int, Reader>, held: HeldCopy, copies: Count) -> Count {
+  claim result <= copies and (result == 0 or lacking(readers) == 0)
+  claim lacking(readers) == lacking(old readers) - (copies - result)
+  claim every member_id: Int {
+    readers.get(member_id) == (old readers).get(member_id)
+      or ((old readers).get(member_id) == Reader {} and readers.get(member_id) == Reader { held })
+  }
+
+  var left = copies
+  for _, edit reader in readers {
+    invariant if left > 0 {
+      every id, each in readers { _rest.has(id) or each.held is not none }
+    }
+
+    if left > 0 and reader.held is none {
+      reader.held = held
+      left -= 1
+    }
+  }
+
+  left
+}
+
+// Cuts orders until no more than `needed` copies are due. Those that no dealer has accepted go
+// first.
+fn cut_down_to(edit orders: List<Order>, needed: Size) {
+  claim orders.sum(order => order.due) == min(needed, (old orders).sum(order => order.due))
+  claim only_cut(old orders, orders)
+
+  surplus = orders.sum(order => order.due) - needed
+  if surplus <= 0 { return }
+  rest = cut_newest(edit orders, surplus, skips_accepted: true)
+  _ = cut_newest(edit orders, rest, skips_accepted: false)
+}
+
+// Returns how many of `copies` it couldn't cut.
+fn cut_newest(edit orders: List<Order>, copies: Size, skips_accepted: Bool) -> Size {
+  claim orders.sum(order => order.due) == (old orders).sum(order => order.due) - (copies - result)
+  claim result <= copies and only_cut(old orders, orders)
+  claim if not skips_accepted and result > 0 { orders.all(order => order.due == 0) }
+
+  var left = copies
+  for at, edit order in reverse orders {
+    invariant if not skips_accepted and left > 0 { orders[at..].all(each => each.due == 0) }
+
+    if skips_accepted and order.status is :accepted { continue }
+    share = min(left, order.due)
+    order.cut(share)
+    left -= share
+  }
+
+  left
+}
+
+spec fn only_cut(before: [Order], after: [Order]) -> Bool {
+  after.size == before.size and every number, order in after {
+    order.edition_id == before[number].edition_id and order.due <= before[number].due
+  }
 }
 
 // ## Placing orders

@@ -105,3 +105,74 @@ test "an order lapses at its deadline and not before, and accepting sets a new o
   line.lapse(start + 1h + 24h * 14)
   expect line.owed() == [] and line.orders.all(order => order.status is :lapsed)
 }
+
+fn parcel(edition_id: Int, copies: Copies) -> Parcel {
+  Parcel { printing_id: edition_id, edition_id, copies }
+}
+
+// What each member is charged, if they have a copy.
+fn Line.charges(self) -> List<Cents?> { @readers.map((_, reader) => reader.held?.price_cents) }
+
+// The first dealer's order has lapsed, and its copies are on order with the second.
+fn reordered_line(members: Count) -> Line {
+  var line = line_for(members)
+  line.source([offer(1, 1, members, 400)], start)
+  line.lapse(start + 48h)
+  line.source([offer(2, 1, members, 700)], start + 48h)
+  line
+}
+
+test "a late copy isn't charged to a member who already has one" {
+  var line = reordered_line(2)
+  expect line.receive(1, parcel(1, 2), start) == 0
+  expect line.receive(0, parcel(1, 2), start) == 2
+  expect line.charges() == [700, 700]
+    and line.orders.map(order => order.status) == [:lapsed, :delivered]
+}
+
+test "a late copy goes to a member who's waiting, and the order that replaced it is cut" {
+  var line = reordered_line(3)
+  line.accept(1, 3, start)
+  expect line.receive(0, parcel(1, 2), start) == 0
+  expect line.owed() == [(2, 1)] and line.orders[1].released == 0
+
+  // The second dealer had already sent all three.
+  expect line.receive(1, parcel(1, 3), start) == 2
+  expect line.charges() == [400, 400, 700]
+  expect line.receive(1, parcel(1, 1), start) fails :too_many_copies
+}
+
+test "an order that hasn't been accepted is cut before one that has" {
+  var line = line_for(4)
+  line.source([offer(1, 1, 4)], start)
+  line.refuse(0, start)
+  line.source([offer(2, 1, 2), offer(3, 1, 2)], start)
+  line.accept(2, 2, start)
+  _ = line.receive(0, parcel(1, 3), start)
+  expect line.owed() == [(3, 1)] and line.orders[1].released == 2
+}
+
+test "a late copy of the edition that a group has left is spare" {
+  var line = line_for(2)
+  line.source([offer(1, 1, 2)], start)
+  line.lapse(start + 48h)
+  line.source([offer(2, 2, 2)], start + 48h)
+  expect line.receive(0, parcel(1, 2), start) == 2 and line.owed() == [(2, 2)]
+}
+
+test "a copy of the wrong edition is spare, and the right one is sought from the next dealer" {
+  var line = line_for(2)
+  line.source([offer(1, 1, 9)], start)
+  expect line.receive(0, parcel(2, 1), start) == 1
+  line.source([offer(1, 1, 7), offer(2, 1, 1, 900)], start)
+  expect line.owed() == [(1, 1), (2, 1)] and line.waiting() == 2
+}
+
+test "once a member has a copy, the rest wait for that edition" {
+  var line = line_for(2)
+  line.source([offer(1, 1, 2)], start)
+  _ = line.receive(0, parcel(1, 1), start)
+  line.refuse(0, start)
+  line.source([offer(2, 2, 9)], start)
+  expect line.edition_id == 1 and line.owed() == [] and line.unsourced() == 1
+}

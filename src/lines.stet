@@ -1,5 +1,6 @@
 // An organizer opens a line to get a work for their group, and sees how far it has got.
 import error
+import format
 import json { Json }
 import sql { Row }
 import server/db { Page, Tx }
@@ -14,6 +15,7 @@ import ./store
 pub fn add_routes(edit router: http.Router<Text>) {
   router.change("POST /groups/:id/lines", open_line)
   router.read("GET /lines", list_lines)
+  router.query("GET /lines/:id", show_line)
 }
 
 data Summary { id: Int, group_id: Int, work_id: Int, edition_id: Int?, unsourced: Int }
@@ -50,4 +52,35 @@ fn list_lines(user: MaybeStaff<Text>, filter: Filter, paging: Paging) -> Page<Su
   var rows = access.visible_lines(user)
   if filter.group_id is some(group_id) { rows = rows.where("group_id = {group_id}") }
   db.page<Summary>(rows, "id", paging.page())
+}
+
+// A member who's still waiting has no printing and no charge.
+data MemberView { id: Int, name: Text, has_copy: Bool, printing_id: Int?, charged_cents: Int? }
+MemberView is Json { writes_null = true }
+MemberView is Row
+
+data LineView is Json {
+  summary: format.Flat<Summary>,
+  with_copy: Int,
+  waiting: Int,
+  on_order: Int,
+  members: List<MemberView>,
+}
+
+fn show_line(user: MaybeStaff<Text>, edit tx: Tx, id: Int) -> LineView {
+  summary = error.found(tx.find<Summary>(access.visible_lines(user), id))
+  members = tx.all<MemberView>("""
+    select member.id, member.name, held_copy.member_id is not null as has_copy,
+      held_copy.printing_id, held_copy.price_cents as charged_cents
+    from {access.visible_readers(user)}
+      join {access.visible_members(user)} on member.id = reader.member_id
+      left join {access.visible_copies(user)}
+        on held_copy.line_id = reader.line_id and held_copy.member_id = reader.member_id
+    where reader.line_id = {id} order by reader.id
+    """)
+
+  with_copy = members.count(member => member.has_copy)
+  waiting = members.size - with_copy
+  on_order = waiting - summary.unsourced
+  LineView { summary: format.Flat(summary), with_copy, waiting, on_order, members }
 }

@@ -11,6 +11,7 @@ import server/http
 import ./access { Role }
 import ./accounts
 import ./database
+import ./arrivals
 import ./store
 import ./orders
 import ./lines
@@ -26,6 +27,7 @@ fn add_routes(edit router: http.Router<Text>) {
   lines.add_routes(edit router)
   orders.add_routes(edit router)
   router.background(store.watch_deadlines)
+  arrivals.add_routes(edit router)
   router.health("/healthz", () => true)
 }
 

@@ -28,6 +28,7 @@ data OrderView is Json, Row {
   status: OrderStatus,
   ordered: Int,
   due: Int,
+  received: Int,
   deadline: Moment,
 }
 
@@ -61,7 +62,7 @@ fn refuse_order(dealer: Dealer, edit tx: Tx, id: Int) -> OrderView {
 }
 
 // These never change, so they can be read before the work is locked.
-data Place is Row { id: Int, work_id: Int, line_id: Int, number: Size }
+pub data Place is Row { id: Int, work_id: Int, line_id: Int, number: Size }
 
 fn change_order(
   edit tx: Tx,

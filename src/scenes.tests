@@ -134,3 +134,18 @@ pub fn restart_after(time: Duration) {
   wait(time)
   start([])
 }
+
+// Each parcel needs a `key` of its own.
+pub fn arrive(key: Str, order: Int, printing: Int, copies: Int) -> Reply {
+  body = json.object().int("printing_id", printing).int("copies", copies).finish()
+  bookseller().with_header("idempotency-key", key).post("/orders/{order}/arrivals", body)
+}
+
+// What each of the line's members has been charged, if they have a copy.
+pub fn Shop.charges(self, line: Int) -> List<Int?> {
+  view = @ann.get("/lines/{line}")
+  List.filled_by(
+    view.int_at("members.size"),
+    i => view.json_at("members.{i}.charged_cents").to_int(),
+  )
+}

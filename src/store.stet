@@ -5,7 +5,7 @@ import sql { Row }
 import server/db { Tx }
 import server/row
 import ./access
-import ./line { Line, Order, Reader, Refusal }
+import ./line { HeldCopy, Line, Order, Reader, Refusal }
 import ./sourcing { Offer }
 
 // Shows that this transaction has locked the work. Read its rows after getting one, and not before.
@@ -27,14 +27,20 @@ pub fn add_line(edit tx: Tx, work: LockedWork, group_id: Int) -> Int {
 }
 
 // Makes a change to one of the work's lines, and then orders whatever it still needs.
-pub fn change_line(edit tx: Tx, work: LockedWork, id: Int, change: fn(edit Line) fails Refusal) {
+pub fn change_line<T: Owned>(
+  edit tx: Tx,
+  work: LockedWork,
+  id: Int,
+  change: fn(edit Line) -> T fails Refusal,
+) -> T {
   before = load(edit tx, work, id)
   var after = copy before
   after.lapse(work.now)  // So an answer that's late is refused, even if the job is behind.
-  change(edit after) catch refusal { fail refusal_error(refusal) }
+  outcome = change(edit after) catch refusal { fail refusal_error(refusal) }
   if after.unsourced() > 0 { after.source(open_offers(edit tx, work), work.now) }
   save(edit tx, work, id, before, after)
   if released(after) > released(before) { source_waiting_lines(edit tx, work) }
+  outcome
 }
 
 fn refusal_error(refusal: Refusal) -> error.Error {
@@ -112,6 +118,7 @@ fn open_offers(edit tx: Tx, work: LockedWork) -> List<Offer> {
 }
 
 data LineRow is Row { edition_id: Int? }
+data HeldCopyRow is Row { member_id: Int, held: HeldCopy }
 
 fn load(edit tx: Tx, work: LockedWork, id: Int) -> Line {
   found = row.required(
@@ -119,16 +126,29 @@ fn load(edit tx: Tx, work: LockedWork, id: Int) -> Line {
       "select edition_id from {access.all_lines()} where id = {id} and work_id = {work.id}"
     )
   )
-  members =
-    tx.all<Int>("select member_id from {access.all_readers()} where line_id = {id} order by id")
   orders = tx.all<Order>("""
     select dealer_order.*, printing.edition_id
     from {access.all_orders()} join {access.printings()} on printing.id = dealer_order.printing_id
     where line_id = {id} order by number
     """)
 
-  Line.restore(found.edition_id, Map.of(members, member_id => (member_id, Reader {})), orders)
+  Line.restore(found.edition_id, load_readers(edit tx, id), orders)
     else fail error.other("line {id} is stored in a state that breaks its rules")
+}
+
+fn load_readers(edit tx: Tx, line_id: Int) -> Map<Int, Reader> {
+  members = tx.all<Int>(
+    "select member_id from {access.all_readers()} where line_id = {line_id} order by id"
+  )
+  copies = tx.all<HeldCopyRow>("""
+    select held_copy.*, printing.edition_id
+    from {access.all_copies()} join {access.printings()} on printing.id = held_copy.printing_id
+    where line_id = {line_id}
+    """)
+
+  var readers = Map.of(members, member_id => (member_id, Reader {}))
+  for found in copies { readers[found.member_id] = Reader { held: found.held } }
+  readers
 }
 
 // ## Saving
@@ -148,11 +168,22 @@ fn save(edit tx: Tx, work: LockedWork, id: Int, before: Line, after: Line) {
 
   if after.orders != before.orders { save_next_deadline(edit tx, work) }
 
-  for member_id, _ in after.readers {
-    if not before.readers.has(member_id) {
+  save_readers(edit tx, id, before.readers, after.readers)
+}
+
+fn save_readers(edit tx: Tx, line_id: Int, before: Map<Int, Reader>, after: Map<Int, Reader>) {
+  for member_id, reader in after {
+    if not before.has(member_id) {
       tx.execute(
-        "insert into {access.all_readers()} (line_id, member_id) values ({id}, {member_id})"
+        "insert into {access.all_readers()} (line_id, member_id) values ({line_id}, {member_id})"
       )
+    }
+
+    if reader.held is some(held) and before.get(member_id) != reader {
+      tx.execute("""
+        insert into {access.all_copies()} (line_id, member_id, order_number, printing_id, price_cents)
+        values ({line_id}, {member_id}, {held.order_number}, {held.printing_id}, {held.price_cents})
+        """)
     }
   }
 }
@@ -172,8 +203,9 @@ fn insert_order(edit tx: Tx, work: LockedWork, line_id: Int, number: Int, order:
 fn update_order(edit tx: Tx, line_id: Int, number: Int, was: Order, order: Order) {
   tx.must_change("""
     update {access.all_orders()}
-    set status = {order.status}, due = {order.due}, released = {order.released},
-      deadline = {order.deadline}, fell_short_at = {order.fell_short_at}
+    set status = {order.status}, due = {order.due}, received = {order.received},
+      released = {order.released}, deadline = {order.deadline},
+      fell_short_at = {order.fell_short_at}
     where line_id = {line_id} and number = {number}
     """)
   if order.released != was.released {
