@@ -41,7 +41,13 @@ pub data Parcel { printing_id: Int, edition_id: Int, copies: Copies }
 
 pub data Reader { held: HeldCopy? = none }
 
-pub type Refusal = already_reading | order_closed | already_accepted | too_many_copies
+pub type Refusal =
+  | already_reading
+  | not_reading
+  | has_copy
+  | order_closed
+  | already_accepted
+  | too_many_copies
 
 pub type Line {
   pub readonly edition_id: Int? = none,
@@ -93,12 +99,28 @@ pub fn Line.is_settled(self) -> Bool {
   @waiting() < @readers.size or @orders.any(order => order.status is :accepted and order.due > 0)
 }
 
+// ## Members
+
 pub fn Line.join(edit self, member_id: Int) {
   claim fails == (old @readers).has(member_id)
   claim if succeeds { @readers.get(member_id) == Reader { held: none } }
 
   if @readers.has(member_id) { fail Refusal.already_reading }
   @readers[member_id] = Reader {}
+}
+
+// A member who's still waiting may drop out, and then one copy fewer is needed.
+pub fn Line.leave(edit self, member_id: Int) {
+  claim succeeds == ((old @readers).get(member_id) == Reader { held: none })
+  claim if succeeds { not @readers.has(member_id) }
+  claim every other: Int {
+    other == member_id or @readers.get(other) == (old @readers).get(other)
+  }
+
+  reader = @readers.get(member_id) else fail Refusal.not_reading
+  if reader.held is not none { fail Refusal.has_copy }
+  @readers.retain((id, _) => id != member_id)
+  cut_down_to(edit @orders, lacking(@readers))
 }
 
 // ## Dealers' answers and deadlines

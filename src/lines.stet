@@ -16,6 +16,8 @@ pub fn add_routes(edit router: http.Router<Text>) {
   router.change("POST /groups/:id/lines", open_line)
   router.read("GET /lines", list_lines)
   router.query("GET /lines/:id", show_line)
+  router.change("POST /lines/:id/members", join_line)
+  router.change("DELETE /lines/:id/members/:member_id", leave_line)
 }
 
 data Summary { id: Int, group_id: Int, work_id: Int, edition_id: Int?, unsourced: Int }
@@ -33,9 +35,7 @@ fn open_line(organizer: Organizer, edit tx: Tx, id: Int, new: NewLine) -> Create
     fail error.bad_request("A line needs a member.", code: "no_members")
   }
 
-  if not Set.of(everyone).has_all(Set.of(member_ids)) {
-    fail error.not_found("That member isn't in the group.")
-  }
+  if not Set.of(everyone).has_all(Set.of(member_ids)) { fail not_in_group() }
 
   work = store.lock_work(edit tx, new.work_id)
   line_id = store.add_line(edit tx, work, id)
@@ -44,6 +44,27 @@ fn open_line(organizer: Organizer, edit tx: Tx, id: Int, new: NewLine) -> Create
   })
 
   Created(row.required(tx.find<Summary>(organizer.lines(), line_id)))
+}
+
+data Joining is Json { member_id: Int }
+
+fn join_line(organizer: Organizer, edit tx: Tx, id: Int, new: Joining) -> Created<Summary> {
+  summary = error.found(tx.find<Summary>(organizer.lines(), id))
+  members = organizer.members_of(summary.group_id)
+  member_id =
+    tx.one<Int>("select id from {members} where id = {new.member_id}") else fail not_in_group()
+
+  work = store.lock_work(edit tx, summary.work_id)
+  store.change_line(edit tx, work, id, line => line.join(member_id))
+  Created(row.required(tx.find<Summary>(organizer.lines(), id)))
+}
+
+fn not_in_group() -> error.Error { error.not_found("That member isn't in the group.") }
+
+fn leave_line(organizer: Organizer, edit tx: Tx, id: Int, member_id: Int) {
+  summary = error.found(tx.find<Summary>(organizer.lines(), id))
+  work = store.lock_work(edit tx, summary.work_id)
+  store.change_line(edit tx, work, id, line => line.leave(member_id))
 }
 
 data Filter is http.Query { group_id: Int? = none }

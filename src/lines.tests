@@ -1,7 +1,10 @@
 import keys
 import tasks
 import server/scenarios
-import ./scenes { column, new_account, new_group, new_offer, remaining_of, test_keys, with_shop }
+import ./scenes {
+  arrive, column, created_id, named, new_account, new_group, new_offer, remaining_of, test_keys,
+  with_shop,
+}
 
 with scenarios
 with Keys, keys.KeyChecks = test_keys()
@@ -57,5 +60,52 @@ test "a line is for members of the organizer's own group, and there's one for ea
     expect shop.ann.post(path, `{"work_id":1,"member_ids":[1,1]}`).status() == 409
     expect shop.ann.post(path, `{"work_id":1,"member_ids":[2]}`).int_at("unsourced") == 1
     expect shop.request_line(group).status() == 409
+  })
+}
+
+test "a member who joins later gets the group's edition, though another is cheaper" {
+  with_shop(shop => {
+    _ = new_offer(shop.dee, shop.oxford_1969, 1)
+    path = "/lines/{shop.new_line(1)}/members"
+    _ = arrive("a", 1, shop.oxford_1969, 1)
+    _ = new_offer(shop.eli, shop.oxford_1990, 5, 900)
+    _ = new_offer(shop.fay, shop.loeb_1999, 5, 100)
+
+    expect created_id(shop.ann.post("/groups/1/members", named("Newcomer"))) == 2
+    expect shop.ann.post(path, `{"member_id":2}`).status() == 201
+    expect shop.ann.post(path, `{"member_id":2}`).status() == 409
+    expect shop.due() == [0, 1, 0]
+
+    _ = new_group(shop.ann, 1)
+    expect shop.ann.post(path, `{"member_id":3}`).status() == 404
+  })
+}
+
+test "the copy of a member who drops out goes to a group that's waiting" {
+  with_shop(shop => {
+    _ = new_offer(shop.dee, shop.oxford_1969, 3)
+    (first, second) = (shop.new_line(3), shop.new_line(1))
+    expect shop.ann.delete("/lines/{first}/members/2").status() == 204
+    expect shop.ann.delete("/lines/{first}/members/2").status() == 404
+    orders = shop.dee.get("/orders")
+    expect column(orders, "line_id") == [first, second] and column(orders, "due") == [2, 1]
+  })
+}
+
+test "a group that shrinks can be covered by fewer copies" {
+  with_shop(shop => {
+    _ = new_offer(shop.dee, shop.oxford_1969, 2)
+    _ = shop.ann.delete("/lines/{shop.new_line(3)}/members/1")
+    expect shop.due() == [2, 0, 0]
+  })
+}
+
+test "a member who has a copy can't drop out, and so be charged again" {
+  with_shop(shop => {
+    _ = new_offer(shop.dee, shop.oxford_1969, 2)
+    line_id = shop.new_line(1)
+    _ = arrive("a", 1, shop.oxford_1969, 1)
+    expect shop.ann.delete("/lines/{line_id}/members/1").status() == 409
+    expect shop.charges(line_id) == [500]
   })
 }

@@ -46,6 +46,8 @@ pub fn change_line<T: Owned>(
 fn refusal_error(refusal: Refusal) -> error.Error {
   match refusal {
     :already_reading => error.conflict("That member is on the line.", code: "already_reading")
+    :not_reading => error.not_found("That member isn't on the line.")
+    :has_copy => error.conflict("That member has their copy.", code: "has_copy")
     :order_closed => error.conflict("That order is no longer open.", code: "order_closed")
     :already_accepted => error.conflict("That order has been accepted.", code: "already_accepted")
     :too_many_copies =>
@@ -172,6 +174,14 @@ fn save(edit tx: Tx, work: LockedWork, id: Int, before: Line, after: Line) {
 }
 
 fn save_readers(edit tx: Tx, line_id: Int, before: Map<Int, Reader>, after: Map<Int, Reader>) {
+  for member_id, _ in before {
+    if not after.has(member_id) {
+      tx.must_change(
+        "delete from {access.all_readers()} where line_id = {line_id} and member_id = {member_id}"
+      )
+    }
+  }
+
   for member_id, reader in after {
     if not before.has(member_id) {
       tx.execute(
