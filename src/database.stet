@@ -1,5 +1,6 @@
 // The tables, and the rules that the database itself keeps.
 import server/db
+import server/db_rules
 import server/idempotency_sql
 import server/jobs_sql
 
@@ -153,5 +154,55 @@ pub Migrations is db.Schema {
         create index held_copy_by_printing on held_copy (printing_id)
         """,
     ),
+    // line.stet's rules are proved on values. These check the rows that were really saved.
+    db_rules.always(
+      "copies_are_one_edition",
+      "line",
+      """
+        not exists (
+          select 1 from held_copy join printing on printing.id = held_copy.printing_id
+          where held_copy.line_id = line.id and printing.edition_id is distinct from line.edition_id)
+        """,
+    ),
+    db_rules.always(
+      "orders_are_one_edition",
+      "line",
+      """
+        not exists (
+          select 1 from dealer_order join printing on printing.id = dealer_order.printing_id
+          where dealer_order.line_id = line.id and dealer_order.due > 0
+            and printing.edition_id is distinct from line.edition_id)
+        """,
+    ),
+    // `unsourced` can't be negative, so this also says that no copy is on order twice.
+    db_rules.always(
+      "line_adds_up",
+      "line",
+      """
+        unsourced = (select count(*) from reader where line_id = line.id)
+          - (select count(*) from held_copy where line_id = line.id)
+          - (select coalesce(sum(due), 0) from dealer_order where line_id = line.id)
+        """,
+    ),
+    // Nor can `remaining`, so no dealer is asked for more than they offered.
+    db_rules.always(
+      "offer_adds_up",
+      "offer",
+      """
+        remaining = copies
+          - (select coalesce(sum(ordered - released), 0) from dealer_order where offer_id = offer.id)
+        """,
+    ),
+    db_rules.always(
+      "arrivals_add_up",
+      "dealer_order",
+      """
+        received = (select coalesce(sum(spare), 0) from arrival where order_id = dealer_order.id)
+          + (select count(*) from held_copy
+            where line_id = dealer_order.line_id and order_number = dealer_order.number)
+        """,
+    ),
+    db_rules.on_update("charge_is_final", "held_copy", "false"),
+    db_rules.on_delete("charge_is_kept", "held_copy", "false"),
   ]
 }

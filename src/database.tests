@@ -1,0 +1,48 @@
+import keys
+import sql
+import server/scenarios
+import server/test_db
+import ./scenes { arrive, new_offer, test_keys, with_shop }
+
+with scenarios
+with Keys, keys.KeyChecks = test_keys()
+
+// Members 1 and 2 are on line 1. The first has a copy, and the second's is on order.
+fn expect_refused(rule: Str, statements: [sql.Statement]) {
+  with_shop(shop => {
+    _ = new_offer(shop.dee, shop.oxford_1969, 3)
+    _ = shop.new_line(2)
+    _ = arrive("a", 1, shop.oxford_1990, 1)
+    with db.Pool = db.new_pool(), db.Db = test_db.of_scene() {
+      db.transaction(tx => {
+        for statement in statements { tx.execute(statement) }
+      }) catch e {
+        expect "{e.detail()}".contains(rule)
+        return
+      }
+    }
+
+    panic("the database took a write that breaks {rule}")
+  })
+}
+
+test "the database refuses a second edition" {
+  expect_refused("copies_are_one_edition", ["update printing set edition_id = 2 where id = 2"])
+  expect_refused("orders_are_one_edition", ["update printing set edition_id = 2 where id = 1"])
+}
+
+test "the database refuses an order that nobody needs, or that wasn't offered" {
+  expect_refused("line_adds_up", ["delete from reader where member_id = 2"])
+  expect_refused("offer_adds_up", ["update dealer_order set ordered = 4"])
+}
+
+test "the database refuses a second charge, a changed one, and a copy that's unaccounted for" {
+  expect_refused("charged_once", ["insert into held_copy select * from held_copy"])
+  expect_refused("charge_is_final", ["update held_copy set price_cents = 1"])
+  expect_refused("arrivals_add_up", ["update arrival set spare = 1"])
+  expect_refused("charge_is_kept", [
+    "delete from held_copy",
+    "update line set unsourced = 1",
+    "update arrival set spare = 1",
+  ])
+}
