@@ -83,6 +83,29 @@ fn source_until_copies_are_released(edit tx: Tx, work: LockedWork) -> Bool {
 
 fn released(line: Line) -> Int { line.orders.sum(order => order.released) }
 
+// ## Corrections to the catalog
+
+// The caller has to move all of the edition's printings too.
+pub fn replace_edition(edit tx: Tx, work: LockedWork, old_id: Int, new_id: Int) {
+  tx.execute("""
+    update {access.all_lines()} set edition_id = {new_id}
+    where work_id = {work.id} and edition_id = {old_id}
+    """)
+}
+
+// Whether a line of any other edition has copies of the printing, or has some on order.
+pub fn is_used_outside(edit tx: Tx, work: LockedWork, printing_id: Int, edition_id: Int) -> Bool {
+  tx.one<Int>("""
+    select id from {access.all_lines()}
+    where work_id = {work.id} and edition_id <> {edition_id} and id in (
+      select line_id from {access.all_copies()} where printing_id = {printing_id}
+      union all
+      select line_id from {access.all_orders()} where printing_id = {printing_id} and due > 0)
+    limit 1
+    """)
+    is not none
+}
+
 // ## Deadlines
 
 // The job locks the row that holds its time. So that's in the work's row and not in each order's,
