@@ -280,7 +280,19 @@ spec fn only_cut(before: [Order], after: [Order]) -> Bool {
 
 // Orders the copies that are still unsourced, and first chooses an edition if it has to.
 pub fn Line.source(edit self, offers: [Offer], now: Moment) {
+  // The orders that it adds are on the terms of an offer, from a dealer who may be asked.
+  claim every order in @orders[(old @orders).size..] {
+    any offer in offers { is_from(order, offer) and (old self).may_ask(offer) }
+  }
+
   @source_from(offers.filter(offer => @may_ask(offer)), now)
+}
+
+spec fn is_from(order: Order, offer: Offer) -> Bool {
+  order.offer_id == offer.id
+    and order.dealer_id == offer.dealer_id
+    and order.price_cents == offer.price_cents
+    and 1 <= order.ordered <= offer.remaining
 }
 
 // A dealer who has let this line down isn't asked again, except for an offer that they've made
@@ -292,6 +304,11 @@ fn Line.may_ask(self, offer: Offer) -> Bool {
 }
 
 fn Line.source_from(edit self, offers: [Offer], now: Moment) {
+  claim @orders.size >= (old @orders).size
+  claim every order in @orders[(old @orders).size..] {
+    any offer in offers { is_from(order, offer) }
+  }
+
   // An edition is only chosen if it covers everyone.
   claim if @edition_id != old @edition_id { @on_order() == @readers.size }
 
@@ -324,6 +341,7 @@ fn Line.source_from(edit self, offers: [Offer], now: Moment) {
 
 fn Line.switch_to(edit self, edition_id: Int) {
   proved require @waiting() == @readers.size
+  claim @orders.size == (old @orders).size
   claim @edition_id == edition_id and @on_order() == 0 and identical(@readers, old @readers)
 
   for at, edit order in @orders {
@@ -336,6 +354,11 @@ fn Line.switch_to(edit self, edition_id: Int) {
 }
 
 fn Line.place_orders(edit self, offers: [Offer], now: Moment) {
+  claim @orders.size >= (old @orders).size
+  claim every order in @orders[(old @orders).size..] {
+    any offer in offers { is_from(order, offer) }
+  }
+
   claim @edition_id == old @edition_id and identical(@readers, old @readers)
   claim if @edition_id is some(edition_id) {
     @on_order() == min(@waiting(), (old self).on_order() + supply(offers, edition_id))

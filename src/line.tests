@@ -176,3 +176,113 @@ test "once a member has a copy, the rest wait for that edition" {
   line.source([offer(2, 2, 9)], start)
   expect line.edition_id == 1 and line.owed() == [] and line.unsourced() == 1
 }
+
+// ## Whole histories
+
+type Few = Int where 1 <= it <= 3
+type Choice = Int where 0 <= it <= 5
+
+// A step picks one of the line's orders by counting back from the newest.
+type Step =
+  | make_offer(dealer_id: Few, edition_id: Few, copies: Few)
+  | join(Choice)
+  | leave(Choice)
+  | accept(Choice, Few)
+  | refuse(Choice)
+  | deliver(Choice, Few)
+  | misdeliver(Choice, edition_id: Few)
+  | pass_days(Choice)
+
+// A line and its surroundings, with books that are kept apart from the line's own.
+type World {
+  line: Line,
+  now: Moment = start,
+  offers: List<Offer> = [],  // As they were made. An offer's id is its place here.
+  arrived: Int = 0,
+  spare: Int = 0,
+  charged: Map<Int, HeldCopy> = Map(),
+}
+
+fn World.taken_from(self, listed: Offer) -> Int {
+  @line.orders
+    .filter(order => order.offer_id == listed.id)
+    .sum(order => order.ordered - order.released)
+}
+
+fn World.on_offer(self) -> List<Offer> {
+  @offers.map(listed => Offer { ..listed, remaining: listed.remaining - @taken_from(listed) })
+}
+
+fn World.number(self, choice: Choice) -> Size? {
+  if @line.orders.is_empty() { none } else { @line.orders.size - 1 - choice % @line.orders.size }
+}
+
+fn World.deliver(edit self, number: Size, sent: Parcel) {
+  @spare += @line.receive(number, sent, @now)
+  @arrived += sent.copies
+}
+
+fn World.apply(edit self, step: Step) {
+  match step {
+    :make_offer(dealer_id, edition_id, copies) => {
+      id = @offers.size
+      @offers.push(Offer {
+        ..offer(dealer_id, edition_id, copies, 100 + id % 3),
+        id,
+        made_at: @now,
+      })
+    }
+    :join(member_id) => @line.join(member_id)
+    :leave(member_id) => @line.leave(member_id)
+    :accept(choice, copies) => @line.accept(@number(choice) else return, copies, @now)
+    :refuse(choice) => @line.refuse(@number(choice) else return, @now)
+    :deliver(choice, copies) => {
+      number = @number(choice) else return
+      @deliver(number, parcel(@line.orders[number].edition_id, copies))
+    }
+    :misdeliver(choice, edition_id) => @deliver(@number(choice) else return, parcel(edition_id, 1))
+    :pass_days(days) => {
+      @now += 72h * days
+      @line.lapse(@now)
+    }
+  }
+}
+
+fn World.expect_no_harm(edit self) {
+  for member_id, reader in @line.readers {
+    if reader.held is some(held) { _ = @charged.get_or_insert(member_id, held) }
+  }
+
+  // Everyone's first charge still stands, and every other copy that came is a spare.
+  expect @charged.all((member_id, held) => @line.readers.get(member_id)?.held == held)
+  expect @charged.size + @spare == @arrived
+
+  open = @line.orders.filter(order => order.status is :placed | :accepted)
+  editions = @charged.map((_, held) => held.edition_id) + open.map(order => order.edition_id)
+  expect Set.of(editions).size <= 1
+  expect @charged.size + open.sum(order => order.due) <= @line.readers.size
+  expect open.all(order => order.due > 0 and order.deadline > @now)
+  expect @offers.all(listed => 0 <= @taken_from(listed) <= listed.remaining)
+
+  // Nobody is left out while a dealer who has never failed the group has a copy that would do.
+  if editions.first() is some(edition_id) and @line.unsourced() > 0 {
+    for listed in @on_offer()
+        .filter(listed => listed.edition_id == edition_id and listed.remaining > 0) {
+      expect @line.orders.any(
+        order => order.dealer_id == listed.dealer_id and order.fell_short_at is not none
+      )
+    }
+  }
+}
+
+test "no history does harm" (members: Few, first: [(Few, Few, Few)], steps: [Step]) {
+  var world = World { line: line_for(members) }
+  for step in first.map(made => Step.make_offer(made.0, made.1, made.2)) + steps {
+    world.now += 1s
+    world.line.lapse(world.now)
+    before = copy world.line
+    world.apply(step) catch _ { expect world.line == before }
+    world.line.source(world.on_offer(), world.now)
+    world.expect_no_harm()
+  }
+}
