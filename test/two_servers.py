@@ -1,0 +1,61 @@
+#!/usr/bin/env python3
+"""Two copies of the server share a database, while dealers and booksellers act on both at once."""
+import random
+from concurrent.futures import ThreadPoolExecutor
+
+from shop import ADMIN, PORT, account, add, call, group, items, ok, server
+
+with server(PORT), server(PORT + 1), ThreadPoolExecutor(12) as pool:
+    rng = random.Random(1)
+    work = add(ADMIN, "/works", title="Aeneid")
+    editions = [add(ADMIN, f"/works/{work}/editions", name=name) for name in ["Oxford", "Loeb"]]
+    edition_of = {add(ADMIN, f"/editions/{id}/printings", name="Printing"): id for id in editions * 2}
+    dealers = [account("dealer") for _ in range(4)]
+    organizer = account("organizer")
+    groups = [group(organizer, 12) for _ in range(8)]
+
+    def at_once(posts):
+        rng.shuffle(posts)
+        replies = pool.map(
+            lambda i: call(posts[i][0], "POST", *posts[i][1:], port=PORT + i % 2), range(len(posts))
+        )
+        for status, reply in replies:
+            assert status in (200, 201, 409), (status, reply)
+
+    def offers():
+        return [
+            (dealer, "/offers", {"printing_id": id, "copies": 2, "price_cents": rng.randint(100, 900)})
+            for dealer in dealers
+            for id in edition_of
+        ]
+
+    def arrival(order, copies):
+        body = {"printing_id": order["printing_id"], "copies": copies}
+        return ADMIN, f"/orders/{order['id']}/arrivals", body
+
+    at_once(offers() + [(organizer, f"/groups/{id}/lines", {"work_id": work}) for id in groups])
+
+    # Any order may be accepted, refused and delivered at the same time, so many copies come late.
+    for _ in range(4):
+        posts = offers()
+        for dealer in dealers:
+            for order in items(dealer, "/orders?status=placed"):
+                acceptance = (dealer, f"/orders/{order['id']}/accept", {"copies": 1})
+                refusal = (dealer, f"/orders/{order['id']}/refuse", None)
+                posts += rng.sample([acceptance, refusal, arrival(order, 1)], 2)
+        at_once(posts)
+
+    # With enough on offer, and everything that was ever ordered delivered, nobody is left waiting.
+    for id in edition_of:
+        add(dealers[0], "/offers", printing_id=id, copies=100, price_cents=1000)
+    orders = [order for order in items(ADMIN, "/orders") if order["received"] < order["ordered"]]
+    at_once([arrival(order, order["ordered"] - order["received"]) for order in orders])
+
+    for id in [line["id"] for line in items(organizer, "/lines")]:
+        line = ok(organizer, "GET", f"/lines/{id}")
+        assert (line["with_copy"], line["on_order"]) == (12, 0), line
+        assert {edition_of[member["printing_id"]] for member in line["members"]} == {line["edition_id"]}
+
+    arrivals = items(ADMIN, "/arrivals")
+    assert sum(each["copies"] - each["spare"] for each in arrivals) == 12 * len(groups)
+    assert any(each["spare"] for each in arrivals)
