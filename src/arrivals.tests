@@ -86,3 +86,15 @@ test "a parcel that's recorded again after a fault only counts once" {
     expect shop.charges(line_id) == [500, none] and shop.due() == [1, 0, 0]
   })
 }
+
+test "a late parcel that serves everyone cancels the orders for another edition" {
+  with_shop(shop => {
+    _ = new_offer(shop.dee, shop.oxford_1969, 2, 400)
+    _ = new_offer(shop.eli, shop.loeb_1999, 2, 700)
+    line_id = shop.new_line(2)
+    restart_after(48h)
+    expect becomes_true(5s, () => shop.due() == [0, 2, 0])
+    expect arrive("a", 1, shop.oxford_1969, 2).int_at("spare") == 0
+    expect shop.charges(line_id) == [400, 400] and scenes.remaining_of(shop.eli) == [2]
+  })
+}

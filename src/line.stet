@@ -190,19 +190,33 @@ pub fn Line.receive(edit self, number: Size, parcel: Parcel, now: Moment) -> Cou
     }
   }
 
+  // It only changes the edition if that gives everyone a copy.
+  claim if @edition_id != old @edition_id { @waiting() == 0 }
+
+  price_cents = @orders[number].price_cents
   @orders[number].take_in(parcel, now)
+  if @should_return_to(number, parcel) { @switch_to(parcel.edition_id) }
   if @edition_id != parcel.edition_id { return parcel.copies }
 
   held = HeldCopy {
     order_number: number,
     printing_id: parcel.printing_id,
     edition_id: parcel.edition_id,
-    price_cents: @orders[number].price_cents,
+    price_cents,
   }
 
   spare = hand_out(edit @readers, held, parcel.copies)
   cut_down_to(edit @orders, lacking(@readers))
   spare
+}
+
+// A late parcel of an edition that the line has left can still serve everyone at once.
+fn Line.should_return_to(self, number: Size, parcel: Parcel) -> Bool {
+  is_as_ordered = parcel.edition_id == @orders[number].edition_id
+  is_as_ordered
+    and @edition_id != parcel.edition_id
+    and not @is_settled()
+    and parcel.copies >= @waiting()
 }
 
 // Copies of the wrong edition use up the order too, so that they're sought from the next dealer.

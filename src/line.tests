@@ -152,12 +152,30 @@ test "an order that hasn't been accepted is cut before one that has" {
   expect line.owed() == [(3, 1)] and line.orders[1].released == 2
 }
 
-test "a late copy of the edition that a group has left is spare" {
+// The first dealer's order has lapsed, and the line has moved to the second's edition.
+fn moved_line() -> Line {
   var line = line_for(2)
-  line.source([offer(1, 1, 2)], start)
+  line.source([offer(1, 1, 2, 400)], start)
   line.lapse(start + 48h)
   line.source([offer(2, 2, 2)], start + 48h)
+  line
+}
+
+test "late copies of the edition that a group has left are spare, if they're too few" {
+  var line = moved_line()
+  expect line.receive(0, parcel(1, 1), start) == 1 and line.owed() == [(2, 2)]
+}
+
+test "they're spare too if a dealer has accepted an order for the new edition" {
+  var line = moved_line()
+  line.accept(1, 2, start)
   expect line.receive(0, parcel(1, 2), start) == 2 and line.owed() == [(2, 2)]
+}
+
+test "otherwise they bring the group back to their edition" {
+  var line = moved_line()
+  expect line.receive(0, parcel(1, 2), start) == 0
+  expect line.edition_id == 1 and line.charges() == [400, 400] and line.owed() == []
 }
 
 test "a copy of the wrong edition is spare, and the right one is sought from the next dealer" {
