@@ -5,7 +5,7 @@ SPEC.md is a short brief. Each of these has an answer for now, which the owner m
 - **Should there be a price limit?** There's none. The cheapest copies on offer are ordered, however dear, so the shop should only give accounts to dealers whom it trusts.
 - **Who pays for a spare copy?** The shop does. A late copy goes to a member who has none, even if a second dealer has accepted an order for it. That order is cut, and whatever that dealer had already sent is a spare.
 - **Should members share the cost evenly?** They don't. Each is charged the dealer's price for their own copy, with no markup. The service records the charge, and takes no payment.
-- **What if a group's edition runs out once some members have copies?** The rest wait for a new offer of that edition, however long that takes. Copies are never recalled.
+- **What if a group's edition runs out once a member has a copy, or a dealer has accepted an order?** The rest wait for a new offer of that edition, however long that takes, even if another edition could cover everyone. Copies are never recalled.
 
 ## Rules that must always hold
 1. Everyone in my group gets a copy with the same page and line numbering.
@@ -15,3 +15,28 @@ SPEC.md is a short brief. Each of these has an answer for now, which the owner m
 5. When a dealer refuses or misses a deadline, the copies we still need go to the next dealer.
 6. As a dealer, I'm never asked for more copies than I offered.
 7. No other organizer sees my group, and no other dealer sees my offers or my orders.
+
+## Other rules
+**Choosing**
+- The edition is the one whose copies cost least for the whole group, and a tie goes to the one recorded first. Within it the cheapest copies are ordered first, and then the oldest offer's.
+- A line keeps its edition while that can cover it, even if a cheaper one turns up.
+- A line is settled while any member has a copy or an accepted order is open. Until then, if its edition can't cover it and another can, its orders are canceled and it moves.
+- A line with no copies and no open orders orders nothing until one edition can cover it. Any other line orders whatever there is of its edition.
+- New or released copies go to the oldest line that can use them.
+
+**Orders**
+- A dealer has 48 hours to answer, and 14 days from accepting to deliver. They can refuse after accepting. Nobody is notified, so dealers have to look at their orders.
+- A dealer who refuses, accepts only part, misses a deadline or sends another edition isn't asked again for that line, except for an offer that they make afterward. Those copies don't go back on offer.
+- When fewer copies are needed, orders that haven't been accepted are cut first, newest first. Only their copies go back on offer.
+- Withdrawing an offer doesn't cancel the orders that it already has.
+
+**Arrivals**
+- A parcel can be recorded for any order, open or closed, up to the number first ordered. That can't be undone.
+- Members get copies in the order that they joined the line. Any printing of the line's edition will do, whichever was ordered.
+- A parcel of another edition is spare, and its copies are ordered again. But a late parcel of the edition that it was ordered in brings an unsettled line back to that edition, if it's enough for everyone.
+- Spares are the shop's, and are only listed. To use one, the shop offers it from a dealer's account of its own.
+
+**Groups and the catalog**
+- A group has one line for each work. Someone who's added to the group later has to be put on its lines. A member can be taken off a line until they have a copy.
+- Two editions of a work can always be merged. A printing can't be moved to another edition while a group has it or has it on order.
+- A group has up to 500 members, and a dealer up to 100 open offers for one work. An offer is of 1 to 1,000 copies, at up to 100,000,000 cents each. A name or a title has up to 200 characters.

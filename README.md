@@ -1,3 +1,78 @@
 # One Edition for Everyone
 
-A bookshop's HTTP service that fills reading groups' orders from secondhand dealers, and keeps each group on one edition. Its data is in Postgres.
+A bookshop's HTTP service that fills reading groups' orders from secondhand dealers, and keeps each group on one edition. Its data is in Postgres, and any number of copies of the server can share it.
+
+The bookseller records each *work*, and sorts its *printings* into *editions*, within which they're interchangeable. Dealers *offer* copies. An organizer opens a *line* to get a work for their group. The service picks the cheapest edition that covers the group, places *orders*, and moves what's unfilled to the next dealer after a refusal or a deadline. The bookseller records each parcel's *arrival*, and its copies go to members who have none. NOTES.md has the finer rules.
+
+## Running it
+It needs Postgres 14 or later, and creates its own tables. It listens on 127.0.0.1:8080, unless you set HOST or PORT.
+
+```sh
+stet build
+export ADMIN_TOKEN=$(openssl rand -hex 16)  # the first bookseller's token
+kit/bin/with-database tmp/main &            # or set DATABASE_URL, and run tmp/main itself
+```
+
+Once it's listening, this takes a group of two from an empty database to its first copy:
+
+```sh
+post() { curl -s "127.0.0.1:8080$2" -H "Authorization: Bearer $1" -H "Idempotency-Key: $(openssl rand -hex 8)" --json "$3"; echo; }
+post $ADMIN_TOKEN /accounts '{"name": "Ann", "role": "organizer"}'
+post $ADMIN_TOKEN /accounts '{"name": "Dee", "role": "dealer"}'
+ANN=$(post $ADMIN_TOKEN /accounts/2/token '{}' | cut -d'"' -f4)
+DEE=$(post $ADMIN_TOKEN /accounts/3/token '{}' | cut -d'"' -f4)
+
+post $ADMIN_TOKEN /works '{"title": "Aeneid"}'
+post $ADMIN_TOKEN /works/1/editions '{"name": "Mynors, Oxford"}'
+post $ADMIN_TOKEN /editions/1/printings '{"name": "1969"}'
+post $DEE /offers '{"printing_id": 1, "copies": 3, "price_cents": 850}'
+
+post $ANN /groups '{"name": "Latin circle"}'
+post $ANN /groups/1/members '{"name": "Marcus"}'
+post $ANN /groups/1/members '{"name": "Julia"}'
+post $ANN /groups/1/lines '{"work_id": 1}'
+
+post $DEE /orders/1/accept '{"copies": 2}'
+post $ADMIN_TOKEN /orders/1/arrivals '{"printing_id": 1, "copies": 1}'
+curl -s 127.0.0.1:8080/lines/1 -H "Authorization: Bearer $ANN"  # Marcus has a copy, and Julia is waiting.
+```
+
+## Routes
+Every route but `GET /healthz` takes a bearer token. Organizers and dealers reach only their own rows, and booksellers read everyone's. A list has up to 100 `items`, and a `next` to pass as `?after=`. A write that's repeated with the same `Idempotency-Key` header is done once, except that asking for a token always makes a new one.
+
+| Who | Route | Body or query |
+|-|-|-|
+| Anyone | `GET /works`, `/works/:id/editions`, `/works/:id/printings` | |
+| Bookseller | `POST /accounts` | `name`, and `role`: `bookseller`, `organizer` or `dealer` |
+| | `POST /accounts/:id/token` | Replaces the account's last token |
+| | `POST /works` | `title` |
+| | `POST /works/:id/editions`, `/editions/:id/printings` | `name` |
+| | `POST /editions/:id/merge`, `/printings/:id/move` | `edition_id`, where it's to go |
+| | `POST /orders/:id/arrivals` | `printing_id`, `copies`. It needs an `Idempotency-Key` |
+| | `GET /arrivals` | `?has_spare=true` |
+| Organizer | `POST /groups`, `/groups/:id/members` | `name` |
+| | `POST /groups/:id/lines` | `work_id`, and `member_ids` unless it's for everyone |
+| | `POST /lines/:id/members` | `member_id` |
+| | `DELETE /lines/:id/members/:member_id` | |
+| | `GET /groups`, `/groups/:id/members`, `/lines` | `?group_id=` for lines |
+| | `GET /lines/:id` | Shows who has a copy, at what charge, and who is waiting |
+| Dealer | `POST /offers` | `printing_id`, `copies`, `price_cents` for each copy |
+| | `POST /offers/:id/withdraw`, `/orders/:id/refuse` | |
+| | `POST /orders/:id/accept` | `copies`, which may be fewer than are `due` |
+| | `GET /offers`, `/orders`, `/orders/:id` | `?work_id=` for offers, and `?line_id=` and `?status=` for orders |
+
+A line's `unsourced` copies are those that it needs and no dealer has been asked for. An order's `due` copies are those that it still expects. Its `status` is `placed` or `accepted` while any are, and then `delivered`, `refused`, `lapsed` or `canceled`.
+
+## What's proved, and what's tested
+**Proved,** for every change to a line once it's loaded (src/line.stet and src/sourcing.stet):
+- All the copies that its members have, or that are on order for it, are of one edition.
+- Its dealers together never owe more copies than there are members waiting.
+- A member who has a copy keeps it at its price, and is never given another.
+- Each copy that arrives goes to one member, at its order's price, or else is spare. It's only spare if nobody is waiting or it isn't of the line's edition.
+- An edition is only chosen if everyone then has a copy on order or in hand.
+- An open order lapses exactly when it's looked at on or after its deadline.
+- When a line that's under way looks for copies, it orders all that it needs, or else all that are on offer in its edition from the dealers whom it may ask. Which dealers those are is only tested.
+
+**Checked by the database at every commit:** the first three of those, that every copy received is a member's or a spare, and that no offer is ordered from beyond its size.
+
+**Only tested:** loading, saving and locking; that the cheapest edition and copies are chosen; when a line may still change its edition; that lines look for copies after each offer, refusal and deadline; corrections to the catalog; who may see and do what; and the replies. The tests include generated histories and requests, crashes and lost replies, two real servers racing on one database, and the largest group.

@@ -1,5 +1,8 @@
 // A bookshop's service that fills reading groups' orders from secondhand dealers, and keeps each
 // group on one edition. Any number of copies of it can share the database.
+//
+// line.stet and sourcing.stet have the rules, store.stet applies them to the rows, database.stet
+// has the tables, and access.stet says who may reach which. The other modules are routes.
 
 import cores
 import keys
@@ -10,14 +13,14 @@ import server/db { Db, Tx }
 import server/http
 import ./access { Role }
 import ./accounts
-import ./database
 import ./arrivals
-import ./store
-import ./orders
+import ./catalog
+import ./database
+import ./groups
 import ./lines
 import ./offers
-import ./groups
-import ./catalog
+import ./orders
+import ./store
 
 fn add_routes(edit router: http.Router<Text>) {
   accounts.add_routes(edit router)
@@ -26,8 +29,8 @@ fn add_routes(edit router: http.Router<Text>) {
   offers.add_routes(edit router)
   lines.add_routes(edit router)
   orders.add_routes(edit router)
-  router.background(store.watch_deadlines)
   arrivals.add_routes(edit router)
+  router.background(store.watch_deadlines)
   router.health("/healthz", () => true)
 }
 
