@@ -72,6 +72,10 @@ pub type Line {
     }
   }
 
+  // An edition is only chosen if everyone then has a copy, or has one on order. `switch_to` is the
+  // first half of such a change.
+  claim every method except [switch_to] { @edition_id == old @edition_id or @unsourced() == 0 }
+
 // Returns the line that has these parts, or none if they break its rules.
 pub fn Line.restore(
   edition_id: Int?,
