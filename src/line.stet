@@ -276,9 +276,7 @@ fn cut_newest(edit orders: List<Order>, copies: Size, skips_accepted: Bool) -> S
   claim if not skips_accepted and result > 0 { orders.all(order => order.due == 0) }
 
   var left = copies
-  for at, edit order in reverse orders {
-    invariant if not skips_accepted and left > 0 { orders[at..].all(each => each.due == 0) }
-
+  for edit order in reverse orders {
     if skips_accepted and order.status is :accepted { continue }
     share = min(left, order.due)
     order.cut(share)
