@@ -131,6 +131,10 @@ pub fn Line.leave(edit self, member_id: Int) {
 
 // The dealer will send `copies`, and has refused any others.
 pub fn Line.accept(edit self, number: Size, copies: Copies, now: Moment) {
+  claim if (old @orders)[number].status is :placed {
+    succeeds == (copies <= (old @orders)[number].due)
+  }
+
   claim if succeeds { @orders[number].due == copies }
 
   edit order = @orders[number]
