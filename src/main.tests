@@ -58,7 +58,7 @@ test "no sequence of requests breaks a rule of the database, or gets a 500" (
   seed: request_search.Seed,
 ) {
   set_time_limit(10m)
-  request_search.run(with_server, seed, set_up_customer)
+  request_search.run(with_server, seed, set_up_customer, requests: 250)
 }
 
 test "a lapsed order is replaced exactly once, whatever fails at its deadline" {
