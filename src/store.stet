@@ -12,9 +12,13 @@ import ./sourcing { Offer }
 // `now` is when it got the lock, so it's later than every change that came before.
 pub check LockedWork { pub readonly id: Int, pub readonly now: Moment }
 
+// Also acts on the deadlines that have passed, so that a request does the same whether or not the
+// job got there first.
 pub fn lock_work(edit tx: Tx, id: Int) -> LockedWork {
   _ = error.found(tx.one<Int>("select id from {access.all_works()} where id = {id} for update"))
-  LockedWork { id, now: Clock.now() }
+  work = LockedWork { id, now: Clock.now() }
+  lapse_overdue_orders(edit tx, work)
+  work
 }
 
 // Returns the id of a new line, which has no members yet.
@@ -33,9 +37,8 @@ pub fn change_line<T: Owned>(
   id: Int,
   change: fn(edit Line) -> T fails Refusal,
 ) -> T {
-  before = load(edit tx, work, id)
-  var after = copy before
-  after.lapse(work.now)  // So an answer that's late is refused, even if the job is behind.
+  (before, current) = load(edit tx, work, id)
+  var after = current
   outcome = change(edit after) catch refusal { fail refusal_error(refusal) }
   if after.unsourced() > 0 { after.source(open_offers(edit tx, work), work.now) }
   save(edit tx, work, id, before, after)
@@ -69,8 +72,8 @@ fn source_until_copies_are_released(edit tx: Tx, work: LockedWork) -> Bool {
   )
   for id in ids {
     if offers.is_empty() { break }
-    before = load(edit tx, work, id)
-    var after = copy before
+    (before, current) = load(edit tx, work, id)
+    var after = current
     after.source(offers, work.now)
     if after == before { continue }
     save(edit tx, work, id, before, after)
@@ -110,17 +113,24 @@ pub fn is_used_outside(edit tx: Tx, work: LockedWork, printing_id: Int, edition_
 
 // The job locks the row that holds its time. So that's in the work's row and not in each order's,
 // where it would take its locks in the opposite order to a request.
-pub fn watch_deadlines() { access.work_deadlines().when_due(lapse_overdue_orders) }
+pub fn watch_deadlines() { access.work_deadlines().when_due(meet_deadline) }
 
-fn lapse_overdue_orders(_: Text, edit tx: Tx, work_id: Str) {
-  work = lock_work(edit tx, work_id.to_int() else panic("a work's id is a number"))
+fn meet_deadline(_: Text, edit tx: Tx, work_id: Str) {
+  _ = lock_work(edit tx, work_id.to_int() else panic("a work's id is a number"))
+}
+
+// They all lapse before any line looks for copies, so that the oldest line still gets first pick.
+fn lapse_overdue_orders(edit tx: Tx, work: LockedWork) {
   line_ids = tx.all<Int>("""
     select distinct line_id from {access.all_orders()}
     where work_id = {work.id} and due > 0 and deadline <= {work.now} order by line_id
     """)
   for id in line_ids {
-    change_line(edit tx, work, id, _ => {})
+    (before, current) = load(edit tx, work, id)
+    save(edit tx, work, id, before, current)
   }
+
+  if not line_ids.is_empty() { source_waiting_lines(edit tx, work) }
 }
 
 fn save_next_deadline(edit tx: Tx, work: LockedWork) {
@@ -145,7 +155,8 @@ fn open_offers(edit tx: Tx, work: LockedWork) -> List<Offer> {
 data LineRow is Row { edition_id: Int? }
 data HeldCopyRow is Row { member_id: Int, held: HeldCopy }
 
-fn load(edit tx: Tx, work: LockedWork, id: Int) -> Line {
+// Returns the line as it's stored, and as it is once its overdue orders have lapsed.
+fn load(edit tx: Tx, work: LockedWork, id: Int) -> (Line, Line) {
   found = row.required(
     tx.one<LineRow>(
       "select edition_id from {access.all_lines()} where id = {id} and work_id = {work.id}"
@@ -157,8 +168,11 @@ fn load(edit tx: Tx, work: LockedWork, id: Int) -> Line {
     where line_id = {id} order by number
     """)
 
-  Line.restore(found.edition_id, load_readers(edit tx, id), orders)
+  stored = Line.restore(found.edition_id, load_readers(edit tx, id), orders)
     else fail error.other("line {id} is stored in a state that breaks its rules")
+  var current = copy stored
+  current.lapse(work.now)
+  (stored, current)
 }
 
 fn load_readers(edit tx: Tx, line_id: Int) -> Map<Int, Reader> {
