@@ -76,6 +76,28 @@ pub type Line {
   // first half of such a change.
   claim every method except [switch_to] { @edition_id == old @edition_id or @unsourced() == 0 }
 
+  // Orders are only added, and each one only moves forward.
+  claim every method { orders_follow(old @orders, @orders) }
+
+pub spec fn orders_follow(before: [Order], after: [Order]) -> Bool {
+  after.size >= before.size and every number, was in before { follows(was, after[number]) }
+}
+
+// An order keeps its terms, never asks for more, and stays as it was closed. Copies only go back on
+// offer if they were still due, and the dealer hadn't accepted.
+pub spec fn follows(was: Order, order: Order) -> Bool {
+  has_same_terms = order.offer_id == was.offer_id
+    and order.dealer_id == was.dealer_id
+    and order.printing_id == was.printing_id
+    and order.edition_id == was.edition_id
+    and order.price_cents == was.price_cents
+    and order.ordered == was.ordered
+  has_same_terms
+    and 0 <= order.released - was.released <= was.due - order.due
+    and (was.due > 0 or order.status == was.status)
+    and (was.status is :placed or (order.status is not :placed and order.released == was.released))
+}
+
 // Returns the line that has these parts, or none if they break its rules.
 pub fn Line.restore(
   edition_id: Int?,
@@ -291,9 +313,7 @@ fn cut_newest(edit orders: List<Order>, copies: Size, skips_accepted: Bool) -> S
 }
 
 spec fn only_cut(before: [Order], after: [Order]) -> Bool {
-  after.size == before.size and every number, order in after {
-    order.edition_id == before[number].edition_id and order.due <= before[number].due
-  }
+  after.size == before.size and orders_follow(before, after)
 }
 
 // ## Placing orders

@@ -84,7 +84,7 @@ fn source_until_copies_are_released(edit tx: Tx, work: LockedWork) -> Bool {
   false
 }
 
-fn released(line: Line) -> Int { line.orders.sum(order => order.released) }
+fn released(of: Line) -> Int { of.orders.sum(order => order.released) }
 
 // ## Corrections to the catalog
 
@@ -193,6 +193,15 @@ fn load_readers(edit tx: Tx, line_id: Int) -> Map<Int, Reader> {
 // ## Saving
 
 fn save(edit tx: Tx, work: LockedWork, id: Int, before: Line, after: Line) {
+  // Whatever the change was, each overdue order is saved as lapsed, and gives back no copies.
+  proved require line.orders_follow(before.orders, after.orders)
+  proved require every number, was in before.orders {
+    if was.due > 0 and was.deadline <= work.now {
+      order = after.orders[number]
+      order.status is :lapsed and order.due == 0 and order.released == was.released
+    }
+  }
+
   tx.must_change("""
     update {access.all_lines()} set edition_id = {after.edition_id}, unsourced = {after.unsourced()}
     where id = {id}
