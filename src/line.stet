@@ -76,8 +76,18 @@ pub type Line {
   // first half of such a change.
   claim every method except [switch_to] { @edition_id == old @edition_id or @unsourced() == 0 }
 
+  // A line with an accepted order keeps its edition, since those copies may be in the post. This
+  // doesn't call `is_settled`, or a slip there would change the rule along with the code.
+  claim every method {
+    if has_accepted_order(old @orders) { @edition_id == old @edition_id }
+  }
+
   // Orders are only added, and each one only moves forward.
   claim every method { orders_follow(old @orders, @orders) }
+
+spec fn has_accepted_order(orders: [Order]) -> Bool {
+  any order in orders { order.status is :accepted and order.due > 0 }
+}
 
 pub spec fn orders_follow(before: [Order], after: [Order]) -> Bool {
   after.size >= before.size and every number, was in before { follows(was, after[number]) }
@@ -122,6 +132,9 @@ pub fn Line.unsourced(self) -> Size { @waiting() - @on_order() }
 
 // Whether it's too late to change the edition.
 pub fn Line.is_settled(self) -> Bool {
+  claim result
+    == (has_accepted_order(@orders) or any _, reader in @readers { reader.held is not none })
+
   @waiting() < @readers.size or @orders.any(order => order.status is :accepted and order.due > 0)
 }
 
@@ -223,6 +236,29 @@ pub fn Line.receive(edit self, number: Size, parcel: Parcel, now: Moment) -> Cou
   // It only changes the edition if that gives everyone a copy.
   claim if @edition_id != old @edition_id { @waiting() == 0 }
 
+  // Its own order counts every copy as received, and expects that many fewer.
+  claim if succeeds {
+    was = (old @orders)[number]
+    order = @orders[number]
+    order.received == was.received + parcel.copies
+      and order.due == max(was.due - parcel.copies, 0)
+      and order.released == was.released
+      and order.status == if 0 < was.due <= parcel.copies { :delivered } else { was.status }
+  }
+
+  // No other order is credited with it, and they're only cut by as much as is no longer needed.
+  claim @orders.size == (old @orders).size
+  claim every other, was in old @orders {
+    other == number or @orders[other].received == was.received
+  }
+
+  claim if succeeds {
+    still_due = (old self).on_order() - min((old @orders)[number].due, parcel.copies)
+    @on_order() == min(still_due, @waiting())
+  }
+
+  claim if fails { identical(self, old self) }
+
   price_cents = @orders[number].price_cents
   @orders[number].take_in(parcel, now)
   if @should_return_to(number, parcel) { @switch_to(parcel.edition_id) }
@@ -313,7 +349,9 @@ fn cut_newest(edit orders: List<Order>, copies: Size, skips_accepted: Bool) -> S
 }
 
 spec fn only_cut(before: [Order], after: [Order]) -> Bool {
-  after.size == before.size and orders_follow(before, after)
+  after.size == before.size
+    and orders_follow(before, after)
+    and every number, was in before { after[number].received == was.received }
 }
 
 // ## Placing orders
@@ -324,6 +362,10 @@ pub fn Line.source(edit self, offers: [Offer], now: Moment) {
   claim every order in @orders[(old @orders).size..] {
     any offer in offers { is_from(order, offer) and (old self).may_ask(offer) }
   }
+
+  // It leaves the orders that stand alone unless it changes the edition, and so never cuts one that
+  // was accepted.
+  claim if @edition_id == old @edition_id { @orders[..(old @orders).size] == old @orders }
 
   @source_from(offers.filter(offer => @may_ask(offer)), now)
 }
@@ -380,7 +422,7 @@ fn Line.source_from(edit self, offers: [Offer], now: Moment) {
 }
 
 fn Line.switch_to(edit self, edition_id: Int) {
-  proved require @waiting() == @readers.size
+  proved require @waiting() == @readers.size and not has_accepted_order(@orders)
   claim @orders.size == (old @orders).size
   claim @edition_id == edition_id and @on_order() == 0 and identical(@readers, old @readers)
 
