@@ -156,6 +156,10 @@ pub fn Line.leave(edit self, member_id: Int) {
     other == member_id or @readers.get(other) == (old @readers).get(other)
   }
 
+  // Orders are only cut by as much as is no longer needed.
+  claim only_cut(old @orders, @orders)
+  claim @on_order() == min((old self).on_order(), @waiting())
+
   reader = @readers.get(member_id) else fail Refusal.not_reading
   if reader.held is not none { fail Refusal.has_copy }
   @readers.retain((id, _) => id != member_id)
@@ -170,7 +174,18 @@ pub fn Line.accept(edit self, number: Size, copies: Copies, now: Moment) {
     succeeds == (copies <= (old @orders)[number].due)
   }
 
-  claim if succeeds { @orders[number].due == copies }
+  claim if (old @orders)[number].status is :accepted or (old @orders)[number].due == 0 { fails }
+  claim if succeeds {
+    was = (old @orders)[number]
+    order = @orders[number]
+    order.status is :accepted
+      and order.due == copies
+      and order.deadline == now + 24h * 14
+      and order.released == was.released
+      and order.fell_short_at == if copies < was.due { some(now) } else { was.fell_short_at }
+  }
+
+  claim only_changes(old @orders, @orders, number)
 
   edit order = @orders[number]
   if order.due == 0 { fail Refusal.order_closed }
@@ -186,6 +201,11 @@ pub fn Line.accept(edit self, number: Size, copies: Copies, now: Moment) {
 pub fn Line.refuse(edit self, number: Size, now: Moment) {
   claim fails == ((old @orders)[number].due == 0)
   claim @on_order() == (old self).on_order() - (old @orders)[number].due
+  claim if succeeds {
+    @orders[number] == fallen_through((old @orders)[number], :refused, now)
+  }
+
+  claim only_changes(old @orders, @orders, number)
 
   if @orders[number].due == 0 { fail Refusal.order_closed }
   @orders[number].fall_through(:refused, now)
@@ -196,7 +216,7 @@ pub fn Line.lapse(edit self, now: Moment) {
   claim @orders.size == (old @orders).size
   claim every number, was in old @orders {
     if was.due > 0 and was.deadline <= now {
-      @orders[number].due == 0 and @orders[number].status is :lapsed
+      @orders[number] == fallen_through(was, :lapsed, was.deadline)
     } else {
       @orders[number] == was
     }
@@ -205,6 +225,15 @@ pub fn Line.lapse(edit self, now: Moment) {
   for edit order in @orders {
     if order.due > 0 and order.deadline <= now { order.fall_through(:lapsed, order.deadline) }
   }
+}
+
+spec fn only_changes(before: [Order], after: [Order], number: Int) -> Bool {
+  after.size == before.size
+    and every other, was in before { other == number or after[other] == was }
+}
+
+spec fn fallen_through(was: Order, status: OrderStatus, at: Moment) -> Order {
+  Order { ..was, status, due: 0, fell_short_at: at }
 }
 
 // The dealer evidently lacks these copies, so they don't go back on offer.
@@ -243,14 +272,14 @@ pub fn Line.receive(edit self, number: Size, parcel: Parcel, now: Moment) -> Cou
     order.received == was.received + parcel.copies
       and order.due == max(was.due - parcel.copies, 0)
       and order.released == was.released
+      and order.fell_short_at
+        == if parcel.edition_id != was.edition_id { some(now) } else { was.fell_short_at }
       and order.status == if 0 < was.due <= parcel.copies { :delivered } else { was.status }
   }
 
   // No other order is credited with it, and they're only cut by as much as is no longer needed.
   claim @orders.size == (old @orders).size
-  claim every other, was in old @orders {
-    other == number or @orders[other].received == was.received
-  }
+  claim every other, was in old @orders { other == number or is_cut_from(was, @orders[other]) }
 
   claim if succeeds {
     still_due = (old self).on_order() - min((old @orders)[number].due, parcel.copies)
@@ -349,9 +378,14 @@ fn cut_newest(edit orders: List<Order>, copies: Size, skips_accepted: Bool) -> S
 }
 
 spec fn only_cut(before: [Order], after: [Order]) -> Bool {
-  after.size == before.size
-    and orders_follow(before, after)
-    and every number, was in before { after[number].received == was.received }
+  after.size == before.size and every number, was in before { is_cut_from(was, after[number]) }
+}
+
+// A cut isn't the dealer's fault, so it isn't held against them.
+spec fn is_cut_from(was: Order, order: Order) -> Bool {
+  follows(was, order)
+    and order.received == was.received
+    and order.fell_short_at == was.fell_short_at
 }
 
 // ## Placing orders
@@ -360,35 +394,9 @@ spec fn only_cut(before: [Order], after: [Order]) -> Bool {
 pub fn Line.source(edit self, offers: [Offer], now: Moment) {
   // The orders that it adds are on the terms of an offer, from a dealer who may be asked.
   claim every order in @orders[(old @orders).size..] {
-    any offer in offers { is_from(order, offer) and (old self).may_ask(offer) }
-  }
-
-  // It leaves the orders that stand alone unless it changes the edition, and so never cuts one that
-  // was accepted.
-  claim if @edition_id == old @edition_id { @orders[..(old @orders).size] == old @orders }
-
-  @source_from(offers.filter(offer => @may_ask(offer)), now)
-}
-
-spec fn is_from(order: Order, offer: Offer) -> Bool {
-  order.offer_id == offer.id
-    and order.dealer_id == offer.dealer_id
-    and order.price_cents == offer.price_cents
-    and 1 <= order.ordered <= offer.remaining
-}
-
-// A dealer who has let this line down isn't asked again, except for an offer that they've made
-// since.
-fn Line.may_ask(self, offer: Offer) -> Bool {
-  not @orders.any(order => {
-    order.dealer_id == offer.dealer_id and order.fell_short_at is some(at) and offer.made_at <= at
-  })
-}
-
-fn Line.source_from(edit self, offers: [Offer], now: Moment) {
-  claim @orders.size >= (old @orders).size
-  claim every order in @orders[(old @orders).size..] {
-    any offer in offers { is_from(order, offer) }
+    is_new(order, now) and any offer in offers {
+      is_from(order, offer) and not is_passed_over(old @orders, offer)
+    }
   }
 
   // An edition is only chosen if it covers everyone.
@@ -396,29 +404,79 @@ fn Line.source_from(edit self, offers: [Offer], now: Moment) {
 
   // A line that's free to change its edition is covered in full if any edition can do that.
   claim every offer in offers {
-    if not (old self).is_settled() and supply(offers, offer.edition_id) >= @waiting() {
-      @on_order() == @waiting()
+    if not (old self).is_settled() and not is_passed_over(old @orders, offer) {
+      if supply(askable(old @orders, offers), offer.edition_id) >= @waiting() {
+        @on_order() == @waiting()
+      }
     }
   }
 
   // A line that's under way orders all that it needs, or else all that there is of its edition.
   claim if (old self).is_settled() or (old self).on_order() > 0 {
     if old @edition_id is some(edition_id) {
-      @on_order() >= min(@waiting(), (old self).on_order() + supply(offers, edition_id))
+      available = supply(askable(old @orders, offers), edition_id)
+      @on_order() >= min(@waiting(), (old self).on_order() + available)
     }
   }
 
+  // A line keeps its edition while that can cover it.
+  claim if old @edition_id is some(edition_id) {
+    if supply(askable(old @orders, offers), edition_id) >= (old self).unsourced() {
+      @edition_id == edition_id and @on_order() == @waiting()
+    }
+  }
+
+  claim identical(@readers, old @readers)
+
+  // It leaves the orders that stand alone unless it changes the edition, and so never cuts one that
+  // was accepted.
+  claim if @edition_id == old @edition_id { @orders[..(old @orders).size] == old @orders }
+
   if @unsourced() == 0 { return }
-  is_covered = @edition_id is some(current) and sourcing.can_cover(offers, current, @unsourced())
+  usable = offers.filter(offer => @may_ask(offer))
+  is_covered = @edition_id is some(current) and sourcing.can_cover(usable, current, @unsourced())
   if not is_covered and not @is_settled() {
-    if sourcing.cheapest_edition(offers, @waiting()) is some(other) {
+    if sourcing.cheapest_edition(usable, @waiting()) is some(other) {
       @switch_to(other)
     } else if @on_order() == 0 {
       return  // Buying a few copies now would tie the group to an edition that can't cover it.
     }
   }
 
-  @place_orders(offers, now)
+  @place_orders(usable, now)
+}
+
+spec fn is_new(order: Order, now: Moment) -> Bool {
+  order.status is :placed and order.due == order.ordered and order.deadline == now + 48h
+}
+
+spec fn is_from(order: Order, offer: Offer) -> Bool {
+  order.offer_id == offer.id
+    and order.dealer_id == offer.dealer_id
+    and order.printing_id == offer.printing_id
+    and order.edition_id == offer.edition_id
+    and order.price_cents == offer.price_cents
+    and 1 <= order.ordered <= offer.remaining
+}
+
+spec fn is_passed_over(orders: [Order], offer: Offer) -> Bool {
+  any order in orders {
+    order.dealer_id == offer.dealer_id and order.fell_short_at is some(at) and at >= offer.made_at
+  }
+}
+
+spec fn askable(orders: [Order], offers: [Offer]) -> [Offer] {
+  offers.filter(offer => not is_passed_over(orders, offer))
+}
+
+// A dealer who has let this line down isn't asked again, except for an offer that they've made
+// since.
+fn Line.may_ask(self, offer: Offer) -> Bool {
+  claim result == not is_passed_over(@orders, offer)
+
+  not @orders.any(order => {
+    order.dealer_id == offer.dealer_id and order.fell_short_at is some(at) and offer.made_at <= at
+  })
 }
 
 fn Line.switch_to(edit self, edition_id: Int) {
@@ -436,9 +494,9 @@ fn Line.switch_to(edit self, edition_id: Int) {
 }
 
 fn Line.place_orders(edit self, offers: [Offer], now: Moment) {
-  claim @orders.size >= (old @orders).size
+  claim @orders.size >= (old @orders).size and @orders[..(old @orders).size] == old @orders
   claim every order in @orders[(old @orders).size..] {
-    any offer in offers { is_from(order, offer) }
+    is_new(order, now) and any offer in offers { is_from(order, offer) }
   }
 
   claim @edition_id == old @edition_id and identical(@readers, old @readers)
