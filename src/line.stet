@@ -3,7 +3,7 @@
 import json { Json }
 import sql { Row }
 import ./fields { Cents, Copies, Count }
-import ./sourcing { Offer, supply }
+import ./sourcing { Offer, left_of, supply }
 
 pub const time_to_answer = 48h
 pub const time_to_deliver = 24h * 14  // from when the dealer accepts
@@ -399,6 +399,11 @@ pub fn Line.source(edit self, offers: [Offer], now: Moment) {
     }
   }
 
+  // Together they ask no offer for more copies than it has left.
+  claim every id: Int {
+    ordered_from(@orders[(old @orders).size..], id) <= left_of(offers, id)
+  }
+
   // An edition is only chosen if it covers everyone.
   claim if @edition_id != old @edition_id { @on_order() == @readers.size }
 
@@ -459,6 +464,10 @@ spec fn is_from(order: Order, offer: Offer) -> Bool {
     and 1 <= order.ordered <= offer.remaining
 }
 
+spec fn ordered_from(orders: [Order], offer_id: Int) -> Int {
+  orders.sum(order => if order.offer_id == offer_id { order.ordered } else { 0 })
+}
+
 spec fn is_passed_over(orders: [Order], offer: Offer) -> Bool {
   any order in orders {
     order.dealer_id == offer.dealer_id and order.fell_short_at is some(at) and at >= offer.made_at
@@ -497,6 +506,10 @@ fn Line.place_orders(edit self, offers: [Offer], now: Moment) {
   claim @orders.size >= (old @orders).size and @orders[..(old @orders).size] == old @orders
   claim every order in @orders[(old @orders).size..] {
     is_new(order, now) and any offer in offers { is_from(order, offer) }
+  }
+
+  claim every id: Int {
+    ordered_from(@orders[(old @orders).size..], id) <= left_of(offers, id)
   }
 
   claim @edition_id == old @edition_id and identical(@readers, old @readers)

@@ -19,6 +19,14 @@ pub spec fn supply(offers: [Offer], edition_id: Int) -> Int {
   offers.filter(offer => offer.edition_id == edition_id).sum(offer => offer.remaining)
 }
 
+pub spec fn left_of(offers: [Offer], id: Int) -> Int {
+  offers.sum(offer => if offer.id == id { offer.remaining } else { 0 })
+}
+
+pub spec fn picked_from(picks: [Pick], id: Int) -> Int {
+  picks.sum(pick => if pick.offer.id == id { pick.copies } else { 0 })
+}
+
 // Returns `wanted` copies of the edition, or all that there are. At one price, older offers go
 // first.
 pub fn cheapest_copies(offers: [Offer], edition_id: Int, wanted: Size) -> List<Pick> {
@@ -29,11 +37,15 @@ pub fn cheapest_copies(offers: [Offer], edition_id: Int, wanted: Size) -> List<P
       and 1 <= pick.copies <= pick.offer.remaining
   }
 
+  // No offer gives more than it has, however many picks name it.
+  claim every id: Int { picked_from(result, id) <= left_of(offers, id) }
+
   var ranked = offers.filter(offer => offer.edition_id == edition_id)
   ranked.sort_by(offer => (offer.price_cents, offer.id))
   var picks = List<Pick>(), missing = wanted
   for at, offer in ranked {
     invariant picks.sum(pick => pick.copies) == wanted - missing
+    invariant every id: Int { picked_from(picks, id) <= left_of(ranked[..at], id) }
     invariant wanted - missing == min(wanted, ranked[..at].sum(each => each.remaining))
 
     copies = min(missing, offer.remaining)
