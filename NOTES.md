@@ -33,6 +33,7 @@ SPEC.md is a short brief. Each of these has an answer for now, which the owner m
 
 **Arrivals**
 - A parcel can be recorded for any order, open or closed, up to the number first ordered. That can't be undone.
+- Copies that arrive after their order gave them back come off offer again. If another line has already ordered them, that order stands, for the dealer to refuse.
 - Members get copies in the order that they joined the line. Any printing of the line's edition will do, whichever was ordered.
 - A parcel of another edition is spare, and its copies are ordered again. But a late parcel of the edition that it was ordered in brings an unsettled line back to that edition, if it's enough for everyone.
 - Spares are the shop's, and are only listed. To use one, the shop offers it from a dealer's account of its own.

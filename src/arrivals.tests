@@ -2,8 +2,8 @@ import keys
 import tasks
 import server/scenarios { becomes_true }
 import ./scenes {
-  Shop, arrive, bookseller, column, new_edition, new_offer, new_printing, new_work, restart_after,
-  test_keys, with_shop,
+  Shop, arrive, bookseller, column, new_edition, new_offer, new_printing, new_work, refuse,
+  remaining_of, restart_after, test_keys, with_shop,
 }
 
 with scenarios
@@ -95,6 +95,42 @@ test "a late parcel that serves everyone cancels the orders for another edition"
     restart_after(48h)
     expect becomes_true(5s, () => shop.due() == [0, 2, 0])
     expect arrive("a", 1, shop.oxford_1969, 2).int_at("spare") == 0
-    expect shop.charges(line_id) == [400, 400] and scenes.remaining_of(shop.eli) == [2]
+    expect shop.charges(line_id) == [400, 400] and remaining_of(shop.eli) == [2]
+  })
+}
+
+test "a dealer who sent copies without accepting isn't asked for them again" {
+  with_shop(shop => {
+    _ = shop.reordered_line()
+    _ = arrive("a", 1, shop.oxford_1969, 3)
+    expect remaining_of(shop.eli) == [3]
+
+    // Two of Eli's three were in the post when that order was canceled.
+    expect arrive("b", 2, shop.oxford_1990, 2).int_at("spare") == 2
+    _ = shop.new_line(2)
+    expect shop.due() == [0, 0, 0] and remaining_of(shop.eli) == [1]
+    _ = shop.new_line(1)
+    expect shop.due() == [0, 1, 0]
+  })
+}
+
+test "a line that such copies settle doesn't order them again for its other members" {
+  with_shop(shop => {
+    _ = new_offer(shop.dee, shop.oxford_1969, 2, 400)
+    _ = new_offer(shop.eli, shop.oxford_1990, 1, 700)
+    _ = new_offer(shop.fay, shop.loeb_1999, 3, 900)
+    line_id = shop.new_line(3)
+
+    // The line moves to Fay's edition, which cancels Eli's order 2, and Fay refuses too.
+    _ = refuse(shop.dee, 1)
+    _ = refuse(shop.fay, 3)
+
+    // It moves back for Dee's new offer, which also falls through.
+    _ = new_offer(shop.dee, shop.oxford_1969, 3, 400)
+    _ = refuse(shop.dee, 4)
+    expect shop.due() == [0, 0, 0] and remaining_of(shop.eli) == [1]
+
+    expect arrive("a", 2, shop.oxford_1990, 1).int_at("spare") == 0
+    expect shop.charges(line_id) == [700, none, none] and shop.due() == [0, 0, 0]
   })
 }

@@ -204,5 +204,33 @@ pub Migrations is db.Schema {
     ),
     db_rules.on_update("charge_is_final", "held_copy", "false"),
     db_rules.on_delete("charge_is_kept", "held_copy", "false"),
+    // A copy that has arrived is no longer on offer, even if its order had given it back.
+    db_rules.drop("offer_adds_up"),
+    db.step(
+      "take_received_copies_off_offer",
+      """
+        update offer
+        set remaining = greatest(0, copies - (
+          select sum(greatest(ordered - released, received)) from dealer_order
+          where offer_id = offer.id))
+        where id in (select offer_id from dealer_order where received > ordered - released)
+        """,
+    ),
+    db_rules.always(
+      "offer_is_not_overdrawn",
+      "offer",
+      """
+        copies >= (select coalesce(sum(ordered - released), 0) from dealer_order where offer_id = offer.id)
+        """,
+    ),
+    db_rules.always(
+      "remaining_adds_up",
+      "offer",
+      """
+        remaining = greatest(0, copies - (
+          select coalesce(sum(greatest(ordered - released, received)), 0) from dealer_order
+          where offer_id = offer.id))
+        """,
+    ),
   ]
 }

@@ -2,10 +2,13 @@ import keys
 import sql
 import server/scenarios
 import server/test_db
+import ./main
 import ./scenes { arrive, new_offer, test_keys, with_shop }
 
 with scenarios
 with Keys, keys.KeyChecks = test_keys()
+
+const steps_at_first_release = 18
 
 // Members 1 and 2 are on line 1. The first has a copy, and the second's is on order.
 fn expect_refused(rule: Str, statements: [sql.Statement]) {
@@ -33,7 +36,32 @@ test "the database refuses a second edition" {
 
 test "the database refuses an order that nobody needs, or that wasn't offered" {
   expect_refused("line_adds_up", ["delete from reader where member_id = 2"])
-  expect_refused("offer_adds_up", ["update dealer_order set ordered = 4"])
+  expect_refused("offer_is_not_overdrawn", [
+    "update dealer_order set ordered = 4",
+    "update offer set remaining = 0",
+  ])
+  expect_refused("remaining_adds_up", ["update offer set remaining = 2"])
+}
+
+test "an upgrade takes copies off offer that had arrived after their order gave them back" {
+  old_rows: Sql = """
+    insert into work (title) values ('Aeneid');
+    insert into edition (work_id, name) values (1, 'Oxford');
+    insert into printing (work_id, edition_id, name) values (1, 1, '1969');
+    insert into reading_group (organizer_id, name) values (1, 'Circle');
+    insert into line (group_id, work_id) values (1, 1);
+    insert into offer (dealer_id, work_id, printing_id, price_cents, copies, remaining, made_at)
+    values (1, 1, 1, 500, 3, 3, now()), (1, 1, 1, 500, 3, 3, now());
+    with canceled as (
+      insert into dealer_order (
+        line_id, number, work_id, offer_id, dealer_id, printing_id, price_cents, status, ordered,
+        due, released, received, deadline)
+      values (1, 0, 1, 1, 1, 1, 500, 'canceled', 2, 0, 2, 2, now()))
+    insert into arrival (order_id, printing_id, copies, spare, arrived_at) values (1, 1, 2, 2, now())
+    """
+  test_db.run(main.main, Migrations.steps[..steps_at_first_release], inserts: [old_rows], () => {
+    expect scenes.remaining_of(scenes.bookseller()) == [1, 3]
+  })
 }
 
 test "the database refuses a second charge, a changed one, and a copy that's unaccounted for" {

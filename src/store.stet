@@ -38,10 +38,18 @@ pub fn change_line<T: Owned>(
   change: fn(edit Line) -> T fails Refusal,
 ) -> T {
   (before, current) = load(edit tx, work, id)
-  var after = current
-  outcome = change(edit after) catch refusal { fail refusal_error(refusal) }
-  if after.unsourced() > 0 { after.source(open_offers(edit tx, work), work.now) }
-  save(edit tx, work, id, before, after)
+  var changed = current
+  outcome = change(edit changed) catch refusal { fail refusal_error(refusal) }
+
+  // This comes before the offers are read, since a parcel can take copies off offer.
+  save(edit tx, work, id, before, changed)
+
+  var after = copy changed
+  if after.unsourced() > 0 {
+    after.source(open_offers(edit tx, work), work.now)
+    save(edit tx, work, id, changed, after)
+  }
+
   if released(after) > released(before) { source_waiting_lines(edit tx, work) }
   outcome
 }
@@ -253,7 +261,10 @@ fn insert_order(edit tx: Tx, work: LockedWork, line_id: Int, number: Int, order:
       {line_id}, {number}, {work.id}, {order.offer_id}, {order.dealer_id}, {order.printing_id},
       {order.price_cents}, {order.status}, {order.ordered}, {order.due}, {order.deadline})
     """)
-  add_to_offer(edit tx, order.offer_id, -order.ordered)
+  tx.must_change("""
+    update {access.all_offers()} set remaining = remaining - {order.ordered}
+    where id = {order.offer_id}
+    """)
 }
 
 fn update_order(edit tx: Tx, line_id: Int, number: Int, was: Order, order: Order) {
@@ -264,13 +275,19 @@ fn update_order(edit tx: Tx, line_id: Int, number: Int, was: Order, order: Order
       fell_short_at = {order.fell_short_at}
     where line_id = {line_id} and number = {number}
     """)
-  if order.released != was.released {
-    add_to_offer(edit tx, order.offer_id, order.released - was.released)
-  }
+  if taken_from_offer(order) != taken_from_offer(was) { recount_offer(edit tx, order.offer_id) }
 }
 
-fn add_to_offer(edit tx: Tx, id: Int, copies: Int) {
-  tx.must_change(
-    "update {access.all_offers()} set remaining = remaining + {copies} where id = {id}"
-  )
+// Copies that went back on offer may turn up all the same, and then the dealer no longer has them.
+fn taken_from_offer(order: Order) -> Int { max(order.ordered - order.released, order.received) }
+
+// Another line may have ordered those copies in the meantime, so this stops at 0.
+fn recount_offer(edit tx: Tx, id: Int) {
+  tx.must_change("""
+    update {access.all_offers()}
+    set remaining = greatest(0, copies - (
+      select sum(greatest(ordered - released, received)) from {access.all_orders()}
+      where offer_id = {id}))
+    where id = {id}
+    """)
 }
