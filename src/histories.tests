@@ -1,0 +1,218 @@
+// Sends random histories to the real server and to model.tests, and compares them after each step.
+// Several lines compete for few copies, while deadlines pass and the catalog is corrected.
+import json { Json }
+import keys
+import random
+import server/scenarios { Reply, TestClient, move_clock, wait }
+import ./model { Model, Seat, Status, Step, places }
+import ./scenes {
+  Shop, bookseller, column, created_id, new_account, new_edition, new_group, new_offer,
+  new_printing, new_work, offer_json, test_keys, with_shop,
+}
+
+with scenarios
+with Keys, keys.KeyChecks = test_keys()
+
+const max_lines = 4
+const group_size = 5
+
+// The server's ids are listed in the model's order.
+type Run {
+  shop: Shop,
+  dealers: List<TestClient>,
+  model: Model,
+  offer_ids: List<Int> = [],
+  order_ids: List<Int> = [],
+  parcels: Int = 0,
+}
+
+fn Run.new(shop: Shop) -> Run {
+  // No line should ever order these, since they're of another work.
+  _ = new_offer(
+    new_account("gil", "dealer"),
+    new_printing(new_edition(new_work("Odes"), "Teubner")),
+    99,
+    1,
+  )
+
+  penguin = new_edition(shop.work, "Penguin")
+  edition_of = Map.of_pairs([
+    (shop.oxford_1969, shop.oxford),
+    (shop.oxford_1990, shop.oxford),
+    (shop.loeb_1999, shop.loeb),
+    (new_printing(penguin), penguin),
+  ])
+  Run {
+    shop,
+    dealers: [shop.dee, shop.eli, shop.fay],
+    model: Model { editions: [shop.oxford, shop.loeb, penguin], edition_of },
+  }
+}
+
+// ## Choosing a step
+
+fn one_of(edit rng: random.Rng, choices: [Int]) -> Int? { copy rng.choice(choices) }
+
+// Returns none if there's nothing yet for that kind of step to act on.
+fn draw_step(edit rng: random.Rng, model: Model) -> Step? {
+  printing = try one_of(edit rng, model.edition_of.keys())
+  edition = try one_of(edit rng, model.editions)
+  line = one_of(edit rng, places(model.lines.size))
+  (member, copies) = (rng.below(group_size), 1 + rng.below(3))
+
+  // Most steps are on an open order, or few would be accepted.
+  is_open_only = rng.below(3) > 0
+  order = one_of(
+    edit rng,
+    places(model.orders.size).filter(at => model.orders[at].due > 0 or not is_open_only),
+  )
+
+  match rng.below(40) {
+    0..=10 => :make_offer(rng.below(3), printing, copies, 100 * (1 + rng.below(3)))
+    11..=12 => :withdraw(try one_of(edit rng, places(model.offers.size)))
+    13..=16 => if model.lines.size < max_lines { :open_line(1 + rng.below(4)) } else { none }
+    17..=19 => :join(try line, member)
+    20..=23 => :leave(try line, member)
+    24..=26 => :accept(try order, 1 + rng.below(model.orders[try order].ordered + 1))
+    27..=32 => :refuse(try order)
+    33..=35 => {
+      at = try one_of(edit rng, places(model.orders.size))
+      ordered = model.orders[at]
+      sent = if rng.below(3) == 0 { printing } else { model.offers[ordered.offer].printing }
+      :arrive(at, sent, 1 + rng.below(ordered.ordered))
+    }
+    36 => :merge(try one_of(edit rng, model.editions), edition)
+    else => :move(printing, edition)
+  }
+}
+
+// ## Taking it
+
+// Each line has a group of its own.
+fn member_id(line: Int, member: Int) -> Int { line * group_size + member + 1 }
+
+fn with_int(name: Str, value: Int) -> Text { json.object().int(name, value).finish() }
+
+fn Run.dealer_of(self, order: Int) -> TestClient {
+  @dealers[@model.offers[@model.orders[order].offer].dealer]
+}
+
+fn Run.send(edit self, step: Step) -> Reply {
+  match step {
+    :make_offer(dealer, printing, copies, cents) =>
+      @dealers[dealer].post("/offers", offer_json(printing, copies, cents))
+    :withdraw(offer) =>
+      @dealers[@model.offers[offer].dealer].post("/offers/{@offer_ids[offer]}/withdraw", "")
+    :open_line(members) => {
+      ids = places(members).map(member => member_id(@model.lines.size, member))
+      body = json.object().int("work_id", @shop.work).put("member_ids", ids).finish()
+      @shop.ann.post("/groups/{new_group(@shop.ann, group_size)}/lines", body)
+    }
+    :join(line, member) =>
+      @shop.ann.post("/lines/{line + 1}/members", with_int("member_id", member_id(line, member)))
+    :leave(line, member) => @shop.ann.delete("/lines/{line + 1}/members/{member_id(line, member)}")
+    :accept(order, copies) => scenes.accept(@dealer_of(order), @order_ids[order], copies)
+    :refuse(order) => scenes.refuse(@dealer_of(order), @order_ids[order])
+    :arrive(order, printing, copies) => {
+      @parcels += 1
+      scenes.arrive("{@parcels}", @order_ids[order], printing, copies)
+    }
+    :merge(edition, into) =>
+      bookseller().post("/editions/{edition}/merge", with_int("edition_id", into))
+    :move(printing, into) =>
+      bookseller().post("/printings/{printing}/move", with_int("edition_id", into))
+  }
+}
+
+// The step follows `delay`, and comes before the job has noticed that.
+fn Run.take_step(edit self, delay: Duration, step: Step) {
+  move_clock(delay)
+  @model.pass(delay)
+  reply = @send(step)
+  expect reply.status() == @model.apply(step)
+
+  if reply.status() >= 400 {
+    if delay > 1s { wait(3s) }  // A refusal saves nothing, so the deadlines are left to the job.
+  } else if step is :arrive(_, _, _) {
+    expect reply.int_at("spare") == @model.spares.last()
+  } else if step is :merge(_, _) {
+    @model.editions.push(new_edition(@shop.work, "Another"))  // so that they never run out
+  }
+
+  @expect_same()
+}
+
+fn Run.let_job_run(edit self, delay: Duration) {
+  move_clock(delay)
+  @model.pass(delay)
+  wait(3s)
+  @expect_same()
+}
+
+// ## Comparing
+
+data SeenOrder is Json {
+  line_id: Int,
+  offer_id: Int,
+  printing_id: Int,
+  price_cents: Int,
+  status: Status,
+  ordered: Int,
+  due: Int,
+  received: Int,
+}
+
+data SeenMember is Json { id: Int, printing_id: Int?, charged_cents: Int? }
+
+data SeenLine is Json { edition_id: Int?, waiting: Int, on_order: Int, members: List<SeenMember> }
+
+fn Run.expect_same(edit self) {
+  offers = bookseller().get("/offers?work_id={@shop.work}")
+  @offer_ids = column(offers, "id")
+  expect column(offers, "remaining") == places(@model.offers.size).map(at => @model.remaining(at))
+
+  orders = bookseller().get("/orders")
+  @order_ids = column(orders, "id")
+  expect json.decode<List<SeenOrder>>(orders.json_at("items"))
+    == @model.orders.map(order => SeenOrder {
+      line_id: order.line + 1,
+      offer_id: @offer_ids[order.offer],
+      printing_id: @model.offers[order.offer].printing,
+      price_cents: @model.offers[order.offer].cents,
+      status: order.status,
+      ordered: order.ordered,
+      due: order.due,
+      received: order.received,
+    })
+
+  for at, line in @model.lines {
+    expect json.decode<SeenLine>(@shop.ann.get("/lines/{at + 1}").body) == SeenLine {
+      edition_id: line.edition,
+      waiting: @model.waiting(at),
+      on_order: @model.due(at),
+      members: line.seats.map(seat => SeenMember {
+        id: member_id(at, seat.member),
+        printing_id: seat.printing,
+        charged_cents: seat.cents,
+      }),
+    }
+  }
+}
+
+test "the server agrees with a plain model, on lines that compete for copies" (seed: u64) {
+  set_time_limit(10m)
+  with_shop(shop => {
+    var run = Run(shop), rng = random.new(seed)
+    for _ in 0..80 {
+      step = draw_step(edit rng, run.model) else continue
+
+      // No sum of these comes near a deadline, so the seconds that requests take don't matter.
+      delay = [25h, 50h, 50h, 350h][rng.below(4)]
+      match rng.below(12) {
+        0 => run.let_job_run(delay)
+        1 => run.take_step(delay, step)
+        else => run.take_step(1s, step)
+      }
+    }
+  })
+}

@@ -1,0 +1,269 @@
+// A slow, plain shop with one work, written from NOTES.md. It handles one copy at a time, and
+// shares no code with the server. Offers, orders and lines are known by their places in its lists.
+import json { Json }
+
+pub type Status = placed | accepted | delivered | refused | lapsed | canceled
+pub Status is Json
+
+pub type Step =
+  | make_offer(dealer: Int, printing: Int, copies: Int, cents: Int)
+  | withdraw(offer: Int)
+  | open_line(members: Int)
+  | join(line: Int, member: Int)
+  | leave(line: Int, member: Int)
+  | accept(order: Int, copies: Int)
+  | refuse(order: Int)
+  | arrive(order: Int, printing: Int, copies: Int)
+  | merge(edition: Int, into: Int)
+  | move(printing: Int, into: Int)
+
+pub data Offer {
+  dealer: Int,
+  printing: Int,
+  copies: Int,
+  cents: Int,
+  made_at: Moment,
+  is_withdrawn: Bool = false,
+}
+
+pub data Order {
+  line: Int,
+  offer: Int,
+  deadline: Moment,
+  status: Status = :placed,
+  ordered: Int = 0,
+  due: Int = 0,
+  received: Int = 0,
+  released: Int = 0,
+}
+
+// A member who's still waiting has no printing and no charge.
+pub data Seat { member: Int, printing: Int? = none, cents: Int? = none }
+
+pub data Line {
+  seats: List<Seat>,
+  edition: Int? = none,
+  let_down_at: Map<Int, Moment> = Map(),  // By dealer.
+}
+
+pub data Model {
+  editions: List<Int>,
+  edition_of: Map<Int, Int>,  // By printing.
+  now: Moment = Moment.epoch(),
+  offers: List<Offer> = [],
+  orders: List<Order> = [],
+  lines: List<Line> = [],
+  spares: List<Int> = [],  // One number for each parcel.
+}
+
+pub fn places(size: Int) -> List<Int> { List.filled_by(size, at => Int(at)) }
+
+pub fn Model.edition(self, printing: Int) -> Int {
+  @edition_of.get(printing) else panic("every printing has an edition")
+}
+
+pub fn Model.remaining(self, offer: Int) -> Int {
+  taken = @orders
+    .filter(order => order.offer == offer)
+    .sum(order => max(order.ordered - order.released, order.received))
+  max(@offers[offer].copies - taken, 0)
+}
+
+pub fn Model.waiting(self, line: Int) -> Int {
+  @lines[line].seats.count(seat => seat.cents is none)
+}
+
+pub fn Model.due(self, line: Int) -> Int {
+  @orders.filter(order => order.line == line).sum(order => order.due)
+}
+
+pub fn Model.is_settled(self, line: Int) -> Bool {
+  @lines[line].seats.any(seat => seat.cents is not none)
+    or @orders.any(order => order.line == line and order.status is :accepted)
+}
+
+// The offer of each copy of the edition that the line may order, best first.
+pub fn Model.copies_for(self, line: Int, edition: Int?) -> List<Int> {
+  places(@offers.size)
+    .filter(at => {
+      offer = @offers[at]
+      is_passed_over =
+        @lines[line].let_down_at.get(offer.dealer) is some(then) and then >= offer.made_at
+      edition == @edition(offer.printing) and not offer.is_withdrawn and not is_passed_over
+    })
+    .sorted_by(at => @offers[at].cents)
+    .flat_map(at => List.filled(@remaining(at), at))
+}
+
+// ## What happens
+
+pub fn Model.pass(edit self, time: Duration) {
+  @now += time
+  for at in places(@orders.size) {
+    if @orders[at].due > 0 and @orders[at].deadline <= @now {
+      @fall_through(at, :lapsed, @orders[at].deadline)
+    }
+  }
+
+  @fill_lines()
+}
+
+// Returns the status that the server should answer with.
+pub fn Model.apply(edit self, step: Step) -> Int {
+  status = @change(step)
+  @fill_lines()
+  status
+}
+
+fn Model.change(edit self, step: Step) -> Int {
+  match step {
+    :make_offer(dealer, printing, copies, cents) => {
+      @offers.push(Offer { dealer, printing, copies, cents, made_at: @now })
+      201
+    }
+    :withdraw(offer) => {
+      @offers[offer].is_withdrawn = true
+      200
+    }
+    :open_line(members) => {
+      @lines.push(Line { seats: places(members).map(member => Seat { member }) })
+      201
+    }
+    :join(line, member) => {
+      if @lines[line].seats.any(seat => seat.member == member) { return 409 }
+      @lines[line].seats.push(Seat { member })
+      201
+    }
+    :leave(line, member) => {
+      at = @lines[line].seats.find_where(seat => seat.member == member) else return 404
+      if @lines[line].seats[at].cents is not none { return 409 }
+      @lines[line].seats.remove(at)
+      @cut_to(line, @waiting(line))
+      204
+    }
+    :accept(at, copies) => {
+      order = @orders[at]
+      if order.status is not :placed or copies > order.due { return 409 }
+      if copies < order.due { @let_down(at, @now) }
+      @orders[at] = Order { ..order, status: :accepted, due: copies, deadline: @now + 24h * 14 }
+      200
+    }
+    :refuse(at) => {
+      if @orders[at].due == 0 { return 409 }
+      @fall_through(at, :refused, @now)
+      200
+    }
+    :arrive(at, printing, copies) => {
+      if @orders[at].received + copies > @orders[at].ordered { return 409 }
+      @arrive(at, printing, copies)
+      201
+    }
+    :merge(edition, into) => {
+      if edition == into { return 400 }
+      for _, edit each in @edition_of {
+        if each == edition { each = into }
+      }
+
+      for edit line in @lines {
+        if line.edition == edition { line.edition = into }
+      }
+
+      @editions.retain(each => each != edition)
+      200
+    }
+    :move(printing, into) => {
+      if @edition(printing) != into and @is_in_use(printing) { return 409 }
+      @edition_of[printing] = into
+      200
+    }
+  }
+}
+
+fn Model.is_in_use(self, printing: Int) -> Bool {
+  @orders.any(order => order.due > 0 and @offers[order.offer].printing == printing)
+    or @lines.any(line => line.seats.any(seat => seat.printing == printing))
+}
+
+fn Model.let_down(edit self, order: Int, at: Moment) {
+  dealer = @offers[@orders[order].offer].dealer
+  edit latest = @lines[@orders[order].line].let_down_at.get_or_insert(dealer, at)
+  if at > latest { latest = at }
+}
+
+fn Model.fall_through(edit self, order: Int, status: Status, at: Moment) {
+  @let_down(order, at)
+  @orders[order].status = status
+  @orders[order].due = 0
+}
+
+fn Model.arrive(edit self, at: Int, printing: Int, copies: Int) {
+  (line, offer, edition) = (@orders[at].line, @offers[@orders[at].offer], @edition(printing))
+  for _ in 0..copies {
+    edit order = @orders[at]
+    order.received += 1
+    if order.due == 1 { order.status = :delivered }
+    if order.due > 0 { order.due -= 1 }
+  }
+
+  if edition != @edition(offer.printing) {
+    @let_down(at, @now)
+  } else if not @is_settled(line) and copies >= @waiting(line) {
+    @lines[line].edition = edition
+  }
+
+  var left = copies
+  if @lines[line].edition == edition {
+    for edit seat in @lines[line].seats {
+      if left > 0 and seat.cents is none {
+        seat = Seat { member: seat.member, printing, cents: offer.cents }
+        left -= 1
+      }
+    }
+  }
+
+  @spares.push(left)
+  @cut_to(line, @waiting(line))
+}
+
+fn Model.cut_to(edit self, line: Int, needed: Int) {
+  while @due(line) > needed {
+    at = @orders.find_last_where(order => order.line == line and order.status is :placed)
+      else @orders.find_last_where(order => order.line == line and order.status is :accepted)
+      else panic("a copy that's due is on an open order")
+    edit order = @orders[at]
+    order.due -= 1
+    if order.status is :placed { order.released += 1 }
+    if order.due == 0 { order.status = :canceled }
+  }
+}
+
+// ## Ordering
+
+// The oldest line that can order something does, until none can.
+fn Model.fill_lines(edit self) {
+  while places(@lines.size).find_where(line => not @next_copies(line).is_empty()) is some(line) {
+    copies = @next_copies(line)
+    edition = @edition(@offers[copies[0]].printing)
+    if @lines[line].edition != edition { @cut_to(line, 0) }
+    @lines[line].edition = edition
+    for offer in Set.of(copies) {
+      count = copies.count(each => each == offer)
+      @orders.push(Order { line, offer, deadline: @now + 48h, ordered: count, due: count })
+    }
+  }
+}
+
+fn Model.next_copies(self, line: Int) -> List<Int> {
+  (waiting, due) = (@waiting(line), @due(line))
+  own = @copies_for(line, @lines[line].edition)
+  if own.size >= waiting - due or @is_settled(line) { return copy own.first_items(waiting - due) }
+
+  choices = @editions.sorted()
+    .map(edition => copy @copies_for(line, edition).first_items(waiting))
+    .filter(copies => copies.size == waiting)
+  if choices.min_by(copies => copies.sum(offer => @offers[offer].cents)) is some(best) {
+    return best
+  }
+
+  if due > 0 { own } else { [] }
+}
