@@ -3,7 +3,9 @@
 import json { Json }
 import keys
 import random
+import tasks
 import server/scenarios { Reply, TestClient, move_clock, wait }
+import server/test_db
 import ./model { Model, Seat, Status, Step, places }
 import ./scenes {
   Shop, bookseller, column, created_id, new_account, new_edition, new_group, new_offer,
@@ -199,6 +201,30 @@ fn Run.expect_same(edit self) {
   }
 }
 
+// Asks the rows themselves, in case the model has misread a rule in the same way as the server. A
+// line may use any offer from a dealer who has never let it down.
+fn expect_nobody_left_short() {
+  expect test_db.rows("""
+    select line.id, printing.edition_id
+    from line
+      join offer on offer.work_id = line.work_id and not offer.is_withdrawn
+      join printing on printing.id = offer.printing_id
+      cross join lateral (
+        select count(*) as readers from reader where line_id = line.id) members
+      cross join lateral (
+        select count(*) as held from held_copy where line_id = line.id) copies
+      cross join lateral (
+        select coalesce(sum(due), 0) as due, count(*) filter (where status = 'accepted') as accepted
+        from dealer_order where line_id = line.id) orders
+    where held + due < readers and offer.dealer_id not in (
+      select dealer_id from dealer_order where line_id = line.id and fell_short_at is not null)
+    group by line.id, printing.edition_id, readers, held, due, accepted
+    having ((printing.edition_id = line.edition_id and held + due > 0 and sum(remaining) > 0)
+      or (held + accepted = 0 and sum(remaining) >= readers))
+    """)
+    .is_empty()
+}
+
 test "the server agrees with a plain model, on lines that compete for copies" (seed: u64) {
   set_time_limit(10m)
   with_shop(shop => {
@@ -213,6 +239,39 @@ test "the server agrees with a plain model, on lines that compete for copies" (s
         1 => run.take_step(delay, step)
         else => run.take_step(1s, step)
       }
+
+      expect_nobody_left_short()
     }
+  })
+}
+
+type Windfall = new_offer | member_leaves | editions_merge | printing_moves
+
+// Whichever request comes second has to notice what the first did, or the line would wait for good.
+test "a line isn't left short if it opens just as the copies that it lacks turn up" {
+  set_time_limit(5m)
+  windfall = each(Windfall.all)
+  with_shop(shop => {
+    _ = new_offer(shop.dee, shop.oxford_1969, 2)
+    _ = new_offer(shop.eli, shop.loeb_1999, 1, 900)
+    first = shop.new_line(1)
+    group = new_group(shop.ann, 2)
+    target = with_int("edition_id", shop.oxford)
+
+    (opened, freed) = simulate(
+      only: [],
+      () => tasks.all(
+        () => shop.request_line(group),
+        () => match windfall {
+          :new_offer => shop.fay.post("/offers", offer_json(shop.oxford_1990, 1, 500))
+          :member_leaves => shop.ann.delete("/lines/{first}/members/1")
+          :editions_merge => bookseller().post("/editions/{shop.loeb}/merge", target)
+          :printing_moves => bookseller().post("/printings/{shop.loeb_1999}/move", target)
+        },
+      ),
+    )
+
+    expect opened.status() == 201 and freed.status() < 300
+    expect column(shop.ann.get("/lines"), "unsourced") == [0, 0]
   })
 }
