@@ -84,24 +84,24 @@ pub data Shop {
   fay: TestClient,
 }
 
-pub fn with_shop(scene: fn(Shop)) {
-  with_server(() => {
-    work = new_work("Aeneid")
-    (oxford, loeb) = (new_edition(work, "Oxford"), new_edition(work, "Loeb"))
-    scene(Shop {
-      work,
-      oxford,
-      oxford_1969: new_printing(oxford),
-      oxford_1990: new_printing(oxford),
-      loeb,
-      loeb_1999: new_printing(loeb),
-      ann: new_account("ann", "organizer"),
-      dee: new_account("dee", "dealer"),
-      eli: new_account("eli", "dealer"),
-      fay: new_account("fay", "dealer"),
-    })
-  })
+pub fn new_shop() -> Shop {
+  work = new_work("Aeneid")
+  (oxford, loeb) = (new_edition(work, "Oxford"), new_edition(work, "Loeb"))
+  Shop {
+    work,
+    oxford,
+    oxford_1969: new_printing(oxford),
+    oxford_1990: new_printing(oxford),
+    loeb,
+    loeb_1999: new_printing(loeb),
+    ann: new_account("ann", "organizer"),
+    dee: new_account("dee", "dealer"),
+    eli: new_account("eli", "dealer"),
+    fay: new_account("fay", "dealer"),
+  }
 }
+
+pub fn with_shop(scene: fn(Shop)) { with_server(() => scene(new_shop())) }
 
 pub fn Shop.request_line(self, group: Int) -> Reply {
   @ann.post("/groups/{group}/lines", json.object().int("work_id", @work).finish())
