@@ -1,10 +1,10 @@
 // Rule 7. Each test plays one scene in two worlds that differ only in a secret. Then the outsiders
 // try every route, and have to get the same bytes in both.
 import keys
-import server/scenarios
+import server/scenarios { TestClient }
 import server/two_worlds
 import ./scenes {
-  accept, arrive, named, new_account, new_group, new_offer, new_shop, offer_json, test_keys,
+  accept, arrive, named, new_account, new_group, new_offer, new_shop, offer_json, refuse, test_keys,
   with_server, with_shop,
 }
 
@@ -13,6 +13,16 @@ with Keys, keys.KeyChecks = test_keys()
 
 // An organizer who opens a line is meant to learn which edition can cover it.
 const opening_a_line: Str = "POST /groups/:id/lines"
+
+// The outsiders' own tries can miss a refusal that needs an order in one particular state.
+fn answer_in_every_way(dealer: TestClient, order: Int) {
+  expect accept(dealer, order, 999).contains("too_many_copies")
+  expect accept(dealer, order, 1).status() == 200
+  expect accept(dealer, order, 1).contains("already_accepted")
+  expect refuse(dealer, order).status() == 200
+  expect refuse(dealer, order).contains("order_closed")
+  expect accept(dealer, order, 1).contains("order_closed")
+}
 
 // Dee is the cheaper in both worlds, since who gets an order does show that much.
 test "a dealer can't tell what another charges, though they fill one line together" {
@@ -28,7 +38,7 @@ test "a dealer can't tell what another charges, though they fill one line togeth
     _ = new_offer(shop.eli, shop.oxford_1990, 5, 900)
     _ = shop.new_line(4)
     _ = arrive("a", 1, shop.oxford_1969, 1)
-    expect shop.eli.get("/orders/2").int_at("due") == 2
+    answer_in_every_way(shop.eli, 2)
   })
 }
 
@@ -75,6 +85,7 @@ test "a dealer can't tell that another has accepted an order for the same line" 
     for dealer in [shop.dee, shop.eli] { _ = new_offer(dealer, shop.oxford_1969, 2) }
     _ = shop.new_line(4)
     _ = worlds.secretly(owner: shop.dee, outsiders: [shop.eli], () => accept(shop.dee, 1, 2))
+    answer_in_every_way(shop.eli, 2)
   })
 }
 
@@ -83,7 +94,7 @@ test "a dealer or another organizer can't tell what a group or its members are c
   path = each("/groups", "/groups/1/members")
   two_worlds.run(with_server, worlds => {
     (shop, bo) = (new_shop(), new_account("bo", "organizer"))
-    group = new_group(shop.ann, 1)
+    group = new_group(shop.ann, 2)
     _ = new_group(bo, 1)
     _ = worlds.secretly_either(
       owner: shop.ann,
@@ -93,8 +104,8 @@ test "a dealer or another organizer can't tell what a group or its members are c
     )
     _ = new_offer(shop.dee, shop.oxford_1969, 3)
     _ = shop.request_line(group)
-    _ = accept(shop.dee, 1, 1)
     expect arrive("a", 1, shop.oxford_1969, 1).status() == 201
+    answer_in_every_way(shop.dee, 1)
   })
 }
 
@@ -112,6 +123,7 @@ test "a dealer or another organizer can't tell which members are reading" {
       () => shop.ann.post(path, `{"work_id":1,"member_ids":[3,1]}`),
     )
     expect arrive("a", 1, shop.oxford_1969, 1).status() == 201
+    answer_in_every_way(shop.dee, 1)
   })
 }
 
