@@ -63,7 +63,7 @@ pub type Line {
   }
 
   // No copy is on order twice: all dealers together owe no more copies than members lack.
-  claim @orders.sum(order => order.due) <= lacking(@readers)
+  claim @orders.sum(order => order.due) <= @readers.count((_, reader) => reader.held is none)
 
   // A member who has a copy keeps it at its price, and is never given another.
   claim every method {
@@ -114,6 +114,12 @@ pub fn Line.restore(
   take readers: Map<Int, Reader>,
   take orders: List<Order>,
 ) -> Line? {
+  claim if result is some(line) {
+    line.edition_id == edition_id
+      and identical(line.readers, old readers)
+      and line.orders == old orders
+  }
+
   is_one_edition = readers.all(
     (_, reader) => reader.held is none or reader.held?.edition_id == edition_id
   ) and orders.all(order => order.due == 0 or edition_id == order.edition_id)
@@ -128,7 +134,12 @@ pub fn Line.waiting(self) -> Size { lacking(@readers) }
 pub fn Line.on_order(self) -> Size { @orders.sum(order => order.due) }
 
 // The copies that are needed, and that no dealer has been asked for.
-pub fn Line.unsourced(self) -> Size { @waiting() - @on_order() }
+pub fn Line.unsourced(self) -> Size {
+  claim result + @orders.sum(order => order.due)
+    == @readers.count((_, reader) => reader.held is none)
+
+  @waiting() - @on_order()
+}
 
 // Whether it's too late to change the edition.
 pub fn Line.is_settled(self) -> Bool {
