@@ -153,6 +153,7 @@ pub fn Line.is_settled(self) -> Bool {
 
 pub fn Line.join(edit self, member_id: Int) {
   claim fails == (old @readers).has(member_id)
+  claim @orders == old @orders
   claim if succeeds { @readers.get(member_id) == Reader { held: none } }
 
   if @readers.has(member_id) { fail Refusal.already_reading }
@@ -397,6 +398,7 @@ spec fn is_cut_from(was: Order, order: Order) -> Bool {
   follows(was, order)
     and order.received == was.received
     and order.fell_short_at == was.fell_short_at
+    and (order.status == was.status or order.status is :canceled)
 }
 
 // ## Placing orders
@@ -444,8 +446,8 @@ pub fn Line.source(edit self, offers: [Offer], now: Moment) {
 
   claim identical(@readers, old @readers)
 
-  // It leaves the orders that stand alone unless it changes the edition, and so never cuts one that
-  // was accepted.
+  // Earlier orders are only cut for a change of edition, so an accepted one never is.
+  claim only_cut(old @orders, @orders[..(old @orders).size])
   claim if @edition_id == old @edition_id { @orders[..(old @orders).size] == old @orders }
 
   if @unsourced() == 0 { return }
@@ -501,7 +503,7 @@ fn Line.may_ask(self, offer: Offer) -> Bool {
 
 fn Line.switch_to(edit self, edition_id: Int) {
   proved require @waiting() == @readers.size and not has_accepted_order(@orders)
-  claim @orders.size == (old @orders).size
+  claim only_cut(old @orders, @orders)
   claim @edition_id == edition_id and @on_order() == 0 and identical(@readers, old @readers)
 
   for at, edit order in @orders {

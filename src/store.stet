@@ -202,11 +202,14 @@ fn load_readers(edit tx: Tx, line_id: Int) -> Map<Int, Reader> {
 
 fn save(edit tx: Tx, work: LockedWork, id: Int, before: Line, after: Line) {
   // Whatever the change was, each overdue order is saved as lapsed, and gives back no copies.
+  // No other order lapses.
   proved require line.orders_follow(before.orders, after.orders)
   proved require every number, was in before.orders {
+    order = after.orders[number]
     if was.due > 0 and was.deadline <= work.now {
-      order = after.orders[number]
       order.status is :lapsed and order.due == 0 and order.released == was.released
+    } else {
+      order.status is not :lapsed or was.status is :lapsed
     }
   }
 
