@@ -6,6 +6,7 @@ SPEC.md is a short brief. Each of these has an answer for now, which the owner m
 - **Who pays for a spare copy?** The shop does. A late copy goes to a member who has none, even if a second dealer has accepted an order for it. That order is cut, and whatever that dealer had already sent is a spare.
 - **Should members share the cost evenly?** They don't. Each is charged the dealer's price for their own copy, with no markup. The service records the charge, and takes no payment.
 - **What if a group's edition runs out once a member has a copy, or a dealer has accepted an order?** The rest wait for a new offer of that edition, however long that takes, even if another edition could cover everyone. Copies are never recalled.
+- **How much may be inferred about others, despite rule 7?** Nobody is shown another's rows, but three things can be worked out. The cheapest copies are ordered first, so a dealer who tries several prices can narrow down a rival's, and an order that comes late suggests that a rival fell through. A dealer sees how many copies a line asks of them, under the line's id. And ids are counters, so gaps in them show how many offers, orders, groups or members others have added.
 
 ## Rules that must always hold
 1. Everyone in my group gets a copy with the same page and line numbering.
@@ -13,8 +14,8 @@ SPEC.md is a short brief. Each of these has an answer for now, which the owner m
 3. I'm charged once, for the copy that I got, however late another one turns up.
 4. An edition is only chosen for my group if there are enough copies on offer for all of us.
 5. When a dealer refuses or misses a deadline, the copies we still need go to the next dealer.
-6. As a dealer, I'm never asked for more copies than I offered.
-7. No other organizer sees my group, and no other dealer sees my offers or my orders.
+6. As a dealer, I'm never asked for more copies than I offered, or given a new order for copies of mine that have already arrived.
+7. No other organizer sees my group, and no other dealer sees my offers or my orders. No dealer learns who is in my group.
 
 ## Other rules
 **Choosing**

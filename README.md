@@ -68,11 +68,21 @@ A line's `unsourced` copies are those that it needs and no dealer has been asked
 - All the copies that its members have, or that are on order for it, are of one edition.
 - Its dealers together never owe more copies than there are members waiting.
 - A member who has a copy keeps it at its price, and is never given another.
+- An edition is only chosen if everyone then has a copy on order or in hand. A line keeps its edition while an accepted order is open.
+- An order keeps its dealer, printing and price, never asks for more, and is never reopened. An accepted order's copies never go back on offer.
 - Each copy that arrives goes to one member, at its order's price, or else is spare. It's only spare if nobody is waiting or it isn't of the line's edition.
-- An edition is only chosen if everyone then has a copy on order or in hand.
-- An open order lapses exactly when it's looked at on or after its deadline.
-- When a line that's under way looks for copies, it orders all that it needs, or else all that are on offer in its edition from the dealers whom it may ask. Which dealers those are is only tested.
+- A parcel adds its copies to its own order's `received`, and takes them off its `due`, down to 0. Other orders are only cut by as much as is no longer needed.
+- When a line that has a copy or an open order looks for copies, it orders all that it needs, or else all that are left in its edition. It only passes over the offers that a dealer had made by the time that they let it down, and it asks no offer for more than it has left.
 
-**Checked by the database at every commit:** the first three of those, that every copy received is a member's or a spare, and that no offer is ordered from beyond its size.
+**Proved of every save of a line** (`save` in src/store.stet): each order that was open past its deadline is saved as lapsed, and gives no copies back. No other order lapses.
 
-**Only tested:** loading, saving and locking; that the cheapest edition and copies are chosen; when a line may still change its edition; that lines look for copies after each offer, refusal and deadline; corrections to the catalog; who may see and do what; and the replies. The tests include generated histories and requests, crashes and lost replies, two real servers racing on one database, and the largest group.
+**Where the proofs stop:** they can't see what a SQL statement does. They take the line and the offers as they were loaded, and end at the values that are passed to `save`. Merging editions and moving a printing change the rows directly, so no proof covers those.
+
+**Checked by the database at every commit:** the first three of the rules above, that every copy received is a member's or a spare, that no offer is ordered from beyond its size, and that an offer's `remaining` leaves out the copies that were ordered or have come.
+
+**Only tested:**
+- Loading, saving, locking, finding the overdue orders, corrections to the catalog, and the replies.
+- That the cheapest edition and copies are chosen, that no line is left short while copies that it may use are on offer, and that the oldest line gets them first. Random histories of up to four lines run on the server and on a plain model, which have to agree after each step (src/histories.tests).
+- Who may see and do what, on every route (src/main.tests). src/privacy.tests also plays scenes twice, and checks that a dealer's replies don't change with a rival's price, offer or acceptance, or with who is in a group. NOTES.md says what does show. How long a reply takes isn't compared.
+
+The tests also include generated requests, crashes and lost replies, two real servers racing on one database, and the largest group.
