@@ -28,8 +28,9 @@ fn with_long_ids(scene: fn()) {
 }
 
 // An organizer and a dealer, with a work of their own that's partly delivered. A rival dealer has
-// an order for the same line.
-fn set_up_customer(name: Str) -> Customer {
+// an order for the same line. `reads_pages` also reads a later page of each list, which the access
+// test needs an example of, but which doubles the cost of the request search.
+fn set_up_customer(name: Str, reads_pages: Bool) -> Customer {
   organizer = new_account("{name} organizer", "organizer")
   dealer = new_account("{name} dealer", "dealer")
   work = new_work("Aeneid")
@@ -52,18 +53,20 @@ fn set_up_customer(name: Str) -> Customer {
   _ = organizer.post("/lines/{line_id}/members", "\{\"member_id\":{members[3]}}")
 
   // The test can't make up a page's cursor. Every list is sorted by id, so one will do for all.
-  for list in [
-    "/works",
-    "/works/{work}/editions",
-    "/works/{work}/printings",
-    "/groups",
-    "/groups/{group}/members",
-    "/lines",
-  ] {
-    expect organizer.get("{list}?after={cursor}").status() == 200
-  }
+  if reads_pages {
+    for list in [
+      "/works",
+      "/works/{work}/editions",
+      "/works/{work}/printings",
+      "/groups",
+      "/groups/{group}/members",
+      "/lines",
+    ] {
+      expect organizer.get("{list}?after={cursor}").status() == 200
+    }
 
-  expect dealer.get("/offers?after={cursor}").status() == 200
+    expect dealer.get("/offers?after={cursor}").status() == 200
+  }
 
   placed = column(dealer.get("/orders?status=placed"), "id")
   _ = accept(dealer, placed[0], 2)
@@ -98,7 +101,7 @@ test "each route keeps organizers and dealers apart" {
   set_time_limit(10m)
   access_test.run(
     with_long_ids,
-    set_up_customer,
+    name => set_up_customer(name, reads_pages: true),
     [
       // The catalog is everyone's.
       :shared("/works/*"),
@@ -113,7 +116,12 @@ test "no sequence of requests breaks a rule of the database, or gets a 500" (
   seed: request_search.Seed,
 ) {
   set_time_limit(10m)
-  request_search.run(with_long_ids, seed, set_up_customer, requests: 250)
+  request_search.run(
+    with_long_ids,
+    seed,
+    name => set_up_customer(name, reads_pages: false),
+    requests: 250,
+  )
 }
 
 test "a lapsed order is replaced exactly once, whatever fails at its deadline" {
