@@ -1,6 +1,9 @@
 import keys
-import server/scenarios { move_clock }
-import ./scenes { bookseller, column, new_offer, refuse, remaining_of, test_keys, with_shop }
+import server/scenarios { checkpoint, move_clock, wait }
+import ./scenes {
+  Shop, accept, bookseller, column, created_id, named, new_edition, new_offer, new_printing, refuse,
+  remaining_of, test_keys, with_shop,
+}
 
 with scenarios
 with Keys, keys.KeyChecks = test_keys()
@@ -30,4 +33,67 @@ test "a line whose order is overdue gets the next copies before a newer line, an
     _ = shop.request_line(group)
     expect column(shop.eli.get("/orders"), "line_id") == [oldest]
   })
+}
+
+// ## What a backlog costs
+
+type Obstacle = edition_ran_out | group_is_too_large
+type Cause = new_offer | deadline
+
+// Opens `count` lines that can't use any of the copies that come later.
+fn Shop.open_stuck_lines(self, count: Int, obstacle: Obstacle) {
+  match obstacle {
+    :group_is_too_large => for _ in 0..count { _ = @new_line(2 * count + 1) }
+    :edition_ran_out => {
+      _ = new_offer(@fay, new_printing(new_edition(@work, "Penguin")), 2 * count)
+      for _ in 0..count { _ = @new_line(2) }
+      for order in column(@fay.get("/orders"), "id") { _ = accept(@fay, order, 1) }
+    }
+  }
+}
+
+// Opens `count` lines for two. Each has an order with Eli that lapses in a day, and one with Dee
+// that doesn't.
+fn Shop.open_lines_that_will_move(self, count: Int) {
+  _ = new_offer(@eli, @oxford_1990, count)
+  lines = List.filled_by(count, _ => @new_line(1))
+  move_clock(24h)
+  offer = new_offer(@dee, @oxford_1969, count)
+  for line in lines {
+    group = @ann.get("/lines/{line}").int_at("group_id")
+    member = created_id(@ann.post("/groups/{group}/members", named("Newcomer")))
+    _ = created_id(@ann.post("/lines/{line}/members", "\{\"member_id\":{member}}"))
+  }
+
+  _ = @dee.post("/offers/{offer}/withdraw", "")
+}
+
+// Returns how many requests the database gets while `count` lines move to another edition, behind
+// as many that stay short.
+fn cost_of_moving(count: Int, obstacle: Obstacle, cause: Cause) -> Int {
+  var cost = 0
+  with_shop(shop => {
+    shop.open_stuck_lines(count, obstacle)
+    shop.open_lines_that_will_move(count)
+    for event in Cause.all.sorted_by(event => event == cause) {
+      since = checkpoint()
+      match event {
+        :new_offer => _ = new_offer(shop.fay, shop.loeb_1999, 2 * count)
+        :deadline => move_clock(25h)
+      }
+
+      wait(3s)
+      cost = checkpoint().requests - since.requests
+    }
+
+    expect shop.ann.get("/lines").body.count("\"edition_id\":{shop.loeb},") == count
+  })
+
+  cost
+}
+
+test "twice as many waiting lines cost the database at most twice as much" {
+  set_time_limit(5m)
+  (obstacle, cause) = (each(Obstacle.all), each(Cause.all))
+  expect cost_of_moving(10, obstacle, cause) <= 2 * cost_of_moving(5, obstacle, cause)
 }
