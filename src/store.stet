@@ -66,30 +66,39 @@ fn refusal_error(refusal: Refusal) -> error.Error {
   }
 }
 
-// Shares what's on offer among the lines that are short of copies, oldest line first.
+// Shares what's on offer among the lines that are short of copies, oldest line first. When a line
+// moves to another edition and so releases copies, the turns begin again. A line only moves to one
+// that covers it, so it does that once.
 pub fn source_waiting_lines(edit tx: Tx, work: LockedWork) {
-  // A line only releases copies by moving to an edition that covers it, so it does that once.
-  while source_until_copies_are_released(edit tx, work) {}
-}
-
-// Returns whether it stopped early, so that older lines get the first pick of the released copies.
-fn source_until_copies_are_released(edit tx: Tx, work: LockedWork) -> Bool {
   var offers = open_offers(edit tx, work)
   ids = tx.all<Int>(
     "select id from {access.all_lines()} where work_id = {work.id} and unsourced > 0 order by id"
   )
-  for id in ids {
-    if offers.is_empty() { break }
-    (before, current) = load(edit tx, work, id)
-    var after = current
-    after.source(offers, work.now)
-    if after == before { continue }
-    save(edit tx, work, id, before, after)
-    if released(after) > released(before) { return true }
-    offers = open_offers(edit tx, work)
-  }
 
-  false
+  // Each line may get a turn for each that moves, so a later turn has to be cheap. The line isn't
+  // loaded again, and only looks at the editions that have gained copies.
+  var stored = List<Line>(), restocked_editions = Set<Int>(), restocked_offers = List<Offer>()
+  var at = 0
+  while at < ids.size and not offers.is_empty() {
+    is_first_turn = at == stored.size
+    if is_first_turn { stored.push(load(edit tx, work, ids[at]).0) }
+    before = stored[at]
+    var after = copy before
+    after.lapse(work.now)
+    after.source(if is_first_turn { offers } else { restocked_offers }, work.now)
+    if after == before {
+      at += 1
+      continue
+    }
+
+    save(edit tx, work, ids[at], before, after)
+    has_released = released(after) > released(before)
+    if has_released and before.edition_id is some(left) { restocked_editions.add(left) }
+    offers = open_offers(edit tx, work)
+    restocked_offers = offers.filter(offer => restocked_editions.has(offer.edition_id))
+    stored[at] = after
+    at = if has_released { 0 } else { at + 1 }
+  }
 }
 
 fn released(of: Line) -> Int { of.orders.sum(order => order.released) }

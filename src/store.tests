@@ -35,6 +35,35 @@ test "a line whose order is overdue gets the next copies before a newer line, an
   })
 }
 
+// Adds a member to the line's group, and puts them on the line.
+fn Shop.grow(self, line: Int) {
+  group = @ann.get("/lines/{line}").int_at("group_id")
+  member = created_id(@ann.post("/groups/{group}/members", named("Newcomer")))
+  _ = created_id(@ann.post("/lines/{line}/members", "\{\"member_id\":{member}}"))
+}
+
+test "copies that a line gives back can move an older one, whose copies then fill the oldest" {
+  with_shop(shop => {
+    penguin = new_edition(shop.work, "Penguin")
+    _ = new_offer(shop.dee, new_printing(penguin), 2)
+    (oldest, older, _) = (shop.new_line(1), shop.new_line(1), shop.new_line(2))
+    _ = accept(shop.dee, 1, 1)
+    _ = new_offer(shop.dee, shop.oxford_1969, 1)
+    _ = new_offer(shop.eli, shop.oxford_1990, 1)
+    for line in [oldest, older, older] { shop.grow(line) }
+
+    // Eli's next two copies are too few for the older line, and the newest passes over them.
+    _ = new_offer(shop.eli, shop.oxford_1990, 2)
+    _ = refuse(shop.eli, 4)
+    expect column(shop.ann.get("/lines"), "unsourced") == [1, 2, 1]
+
+    _ = new_offer(shop.fay, shop.loeb_1999, 2)
+    lines = shop.ann.get("/lines")
+    expect column(lines, "edition_id") == [penguin, shop.oxford, shop.loeb]
+    expect column(lines, "unsourced") == [0, 0, 0]
+  })
+}
+
 // ## What a backlog costs
 
 type Obstacle = edition_ran_out | group_is_too_large
@@ -59,12 +88,7 @@ fn Shop.open_lines_that_will_move(self, count: Int) {
   lines = List.filled_by(count, _ => @new_line(1))
   move_clock(24h)
   offer = new_offer(@dee, @oxford_1969, count)
-  for line in lines {
-    group = @ann.get("/lines/{line}").int_at("group_id")
-    member = created_id(@ann.post("/groups/{group}/members", named("Newcomer")))
-    _ = created_id(@ann.post("/lines/{line}/members", "\{\"member_id\":{member}}"))
-  }
-
+  for line in lines { @grow(line) }
   _ = @dee.post("/offers/{offer}/withdraw", "")
 }
 
