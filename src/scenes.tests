@@ -3,7 +3,7 @@
 import json
 import keys { FakeKeys }
 import server/db { Schema }
-import server/scenarios { Reply, TestClient, as_user, kill, start, wait }
+import server/scenarios { Reply, TestClient, as_user, kill, move_clock, start, wait }
 import server/test_db
 import ./database
 import ./main
@@ -133,6 +133,13 @@ pub fn restart_after(time: Duration) {
   kill()
   wait(time)
   start([])
+}
+
+// Runs `step` while the clock is wrong, as on one copy of the server, or before a correction.
+pub fn with_clock_off(by: Duration, step: fn()) {
+  move_clock(by)
+  step()
+  move_clock(-by)
 }
 
 // Each parcel needs a `key` of its own.

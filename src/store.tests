@@ -2,7 +2,7 @@ import keys
 import server/scenarios { checkpoint, move_clock, wait }
 import ./scenes {
   Shop, accept, bookseller, column, created_id, named, new_edition, new_offer, new_printing, refuse,
-  remaining_of, test_keys, with_shop,
+  remaining_of, test_keys, with_clock_off, with_shop,
 }
 
 with scenarios
@@ -32,6 +32,26 @@ test "a line whose order is overdue gets the next copies before a newer line, an
     move_clock(48h + 1m)
     _ = shop.request_line(group)
     expect column(shop.eli.get("/orders"), "line_id") == [oldest]
+  })
+}
+
+test "a dealer who refuses isn't asked again, though a fast clock dated their offer" {
+  with_shop(shop => {
+    with_clock_off(1m, () => _ = new_offer(shop.dee, shop.oxford_1969, 9, 100))
+    _ = new_offer(shop.eli, shop.oxford_1969, 9, 900)
+    _ = shop.new_line(3)
+    _ = refuse(shop.dee, 1)
+    expect shop.due() == [0, 3, 0]
+  })
+}
+
+test "an offer that's made after a refusal is used, though a slow clock dated it" {
+  with_shop(shop => {
+    _ = new_offer(shop.dee, shop.oxford_1969, 3)
+    _ = shop.new_line(3)
+    _ = refuse(shop.dee, 1)
+    with_clock_off(-1m, () => _ = new_offer(shop.dee, shop.oxford_1990, 3))
+    expect shop.due() == [3, 0, 0]
   })
 }
 
