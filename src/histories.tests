@@ -9,7 +9,7 @@ import server/test_db
 import ./model { Model, Seat, Status, Step, places }
 import ./scenes {
   Shop, bookseller, column, created_id, new_account, new_edition, new_group, new_offer,
-  new_printing, new_work, offer_json, test_keys, with_shop,
+  new_printing, new_work, offer_json, test_keys, with_clock_off, with_shop,
 }
 
 with scenarios
@@ -232,13 +232,14 @@ test "the server agrees with a plain model, on lines that compete for copies" (s
     for _ in 0..80 {
       step = draw_step(edit rng, run.model) else continue
 
-      // No sum of these comes near a deadline, so the seconds that requests take don't matter.
+      // No sum of these comes near a deadline, so the seconds that requests take don't matter, and
+      // nor should a clock that's wrong by some minutes. The model's is always right.
       delay = [25h, 50h, 50h, 350h][rng.below(4)]
-      match rng.below(12) {
+      with_clock_off(5m * (rng.below(3) - 1), () => match rng.below(12) {
         0 => run.let_job_run(delay)
         1 => run.take_step(delay, step)
         else => run.take_step(1s, step)
-      }
+      })
 
       expect_nobody_left_short()
     }
