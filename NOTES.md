@@ -28,6 +28,7 @@ SPEC.md is a short brief. Each of these has an answer for now, which the owner m
 **Orders**
 - A dealer has 48 hours to answer, and 14 days from accepting to deliver. They can refuse after accepting. Nobody is notified, so dealers have to look at their orders.
 - A deadline takes effect before any later change to that work, even if the background job is behind. Until one or the other comes, the order still reads as open.
+- Time is by the database's clock, and a work's never goes back. So if that clock is set back, the work's new deadlines are late by up to as much.
 - A dealer who refuses, accepts only part, misses a deadline or sends another edition isn't asked again for that line, except for an offer that they make afterward. Those copies don't go back on offer.
 - When fewer copies are needed, orders that haven't been accepted are cut first, newest first. Only their copies go back on offer.
 - Withdrawing an offer doesn't cancel the orders that it already has.

@@ -232,5 +232,6 @@ pub Migrations is db.Schema {
           where offer_id = offer.id))
         """,
     ),
+    db.step("add_changed_at", "alter table work add changed_at timestamptz").ignorable(),
   ]
 }

@@ -9,14 +9,20 @@ import ./line { HeldCopy, Line, Order, Reader, Refusal }
 import ./sourcing { Offer }
 
 // Shows that this transaction has locked the work. Read its rows after getting one, and not before.
-// `now` is when it got the lock, so it's later than every change that came before.
+// `now` is later than every change to the work that came before.
 pub check LockedWork { pub readonly id: Int, pub readonly now: Moment }
 
 // Also acts on the deadlines that have passed, so that a request does the same whether or not the
 // job got there first.
 pub fn lock_work(edit tx: Tx, id: Int) -> LockedWork {
-  _ = error.found(tx.one<Int>("select id from {access.all_works()} where id = {id} for update"))
-  work = LockedWork { id, now: Clock.now() }
+  // Times decide whether an offer came before a refusal, so they're all from the database's clock,
+  // and never go back even if that does. The update takes the lock.
+  now = error.found(tx.execute_one<Moment>("""
+    update {access.all_works()}
+    set changed_at = greatest(clock_timestamp(), changed_at + {1us})
+    where id = {id} returning changed_at
+    """))
+  work = LockedWork { id, now }
   lapse_overdue_orders(edit tx, work)
   work
 }
