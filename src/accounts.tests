@@ -24,3 +24,10 @@ test "a new token ends the last one" {
     expect ann.post("/accounts", new).status() == 401
   })
 }
+
+test "the first bookseller isn't told that ADMIN_TOKEN has been replaced" {
+  with_server(() => {
+    expect bookseller().post("/accounts/1/token", "").status() == 409
+    expect bookseller().get("/arrivals").status() == 200
+  })
+}
