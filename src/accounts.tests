@@ -1,6 +1,6 @@
 import keys
-import server/scenarios { anonymous }
-import ./scenes { new_account, bookseller, test_keys, with_server }
+import server/scenarios { TestClient, anonymous }
+import ./scenes { new_account, bookseller, test_keys, with_server, with_token }
 
 with scenarios
 with Keys, keys.KeyChecks = test_keys()
@@ -29,5 +29,17 @@ test "the first bookseller isn't told that ADMIN_TOKEN has been replaced" {
   with_server(() => {
     expect bookseller().post("/accounts/1/token", "").status() == 409
     expect bookseller().get("/arrivals").status() == 200
+  })
+}
+
+test "whoever's token is asked for, just one of theirs works afterward" {
+  with_server(() => {
+    owners =
+      [bookseller()] + ["bookseller", "organizer", "dealer"].map(role => new_account(role, role))
+    at = each(0..4)
+    reply = owners[1].post("/accounts/{at + 1}/token", "")
+    var holders: List<TestClient> = [owners[at]]
+    if reply.status() == 201 { holders.push(with_token("new", reply.text_at("token"))) }
+    expect holders.count(holder => holder.get("/works").status() == 200) == 1
   })
 }
