@@ -44,7 +44,7 @@ Every route but `GET /healthz` takes a bearer token. Organizers and dealers reac
 |-|-|-|
 | Anyone | `GET /works`, `/works/:id/editions`, `/works/:id/printings` | |
 | Bookseller | `POST /accounts` | `name`, and `role`: `bookseller`, `organizer` or `dealer` |
-| | `POST /accounts/:id/token` | Replaces the account's last token |
+| | `POST /accounts/:id/token` | Replaces the account's last token. Account 1's is `ADMIN_TOKEN`, so change that setting instead |
 | | `POST /works` | `title` |
 | | `POST /works/:id/editions`, `/editions/:id/printings` | `name` |
 | | `POST /editions/:id/merge`, `/printings/:id/move` | `edition_id`, where it's to go |

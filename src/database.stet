@@ -233,5 +233,14 @@ pub Migrations is db.Schema {
         """,
     ),
     db.step("add_changed_at", "alter table work add changed_at timestamptz").ignorable(),
+    // The first bookseller signs in by ADMIN_TOKEN alone, so that changing it ends their old
+    // access.
+    db.step(
+      "admin_has_no_stored_token",
+      """
+        update account set token_hash = null where id = 1;
+        alter table account add constraint admin_has_no_stored_token check (id <> 1 or token_hash is null)
+        """,
+    ),
   ]
 }

@@ -64,6 +64,20 @@ test "an upgrade takes copies off offer that had arrived after their order gave 
   })
 }
 
+test "an upgrade ends a token that the first bookseller had beside ADMIN_TOKEN, and no other" {
+  old_rows: Sql = """
+    update account set token_hash = 'first';
+    insert into account (name, role, token_hash) values ('Dee', 'dealer', 'second')
+    """
+  test_db.run(main.main, Migrations.steps[..steps_at_first_release], inserts: [old_rows], () => {
+    expect test_db.rows("select id from account where token_hash is not null") == [[some("2")]]
+  })
+}
+
+test "the database refuses a stored token for the first bookseller" {
+  expect_refused("admin_has_no_stored_token", ["update account set token_hash = 'x' where id = 1"])
+}
+
 test "the database refuses a second charge, a changed one, and a copy that's unaccounted for" {
   expect_refused("charged_once", ["insert into held_copy select * from held_copy"])
   expect_refused("charge_is_final", ["update held_copy set price_cents = 1"])
