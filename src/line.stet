@@ -72,6 +72,9 @@ pub type Line {
     }
   }
 
+  // Members only come and go by `join` and `leave`, and only a parcel gets one a copy and a charge.
+  claim every method except [join, leave, receive] { identical(@readers, old @readers) }
+
   // An edition is only chosen if everyone then has a copy, or has one on order. `switch_to` is the
   // first half of such a change.
   claim every method except [switch_to] { @edition_id == old @edition_id or @unsourced() == 0 }
@@ -155,6 +158,10 @@ pub fn Line.join(edit self, member_id: Int) {
   claim fails == (old @readers).has(member_id)
   claim @orders == old @orders
   claim if succeeds { @readers.get(member_id) == Reader { held: none } }
+  claim if fails { identical(@readers, old @readers) }
+  claim every other: Int {
+    other == member_id or @readers.get(other) == (old @readers).get(other)
+  }
 
   if @readers.has(member_id) { fail Refusal.already_reading }
   @readers[member_id] = Reader {}
@@ -163,7 +170,7 @@ pub fn Line.join(edit self, member_id: Int) {
 // A member who's still waiting may drop out, and then one copy fewer is needed.
 pub fn Line.leave(edit self, member_id: Int) {
   claim succeeds == ((old @readers).get(member_id) == Reader { held: none })
-  claim if succeeds { not @readers.has(member_id) }
+  claim if succeeds { not @readers.has(member_id) } else { identical(@readers, old @readers) }
   claim every other: Int {
     other == member_id or @readers.get(other) == (old @readers).get(other)
   }
@@ -266,13 +273,18 @@ pub fn Line.receive(edit self, number: Size, parcel: Parcel, now: Moment) -> Cou
   claim if succeeds { (old self).waiting() - @waiting() + result == parcel.copies }
   claim if succeeds and result > 0 { @waiting() == 0 or @edition_id != parcel.edition_id }
 
-  // A member who gets one is charged what the order was placed at.
+  // A member who gets one is charged what the order was placed at. Their copy is recorded as what
+  // came, so by the line's own claim it can't be of another edition.
   claim every member_id, reader in @readers {
     if reader.held is some(held) and (old @readers).get(member_id) != reader {
       held.price_cents == (old @orders)[number].price_cents
+        and held.order_number == number
         and held.printing_id == parcel.printing_id
+        and held.edition_id == parcel.edition_id
     }
   }
+
+  claim every member_id: Int { @readers.has(member_id) == (old @readers).has(member_id) }
 
   // It only changes the edition if that gives everyone a copy.
   claim if @edition_id != old @edition_id { @waiting() == 0 }
@@ -443,8 +455,6 @@ pub fn Line.source(edit self, offers: [Offer], now: Moment) {
       @edition_id == edition_id and @on_order() == @waiting()
     }
   }
-
-  claim identical(@readers, old @readers)
 
   // Earlier orders are only cut for a change of edition, so an accepted one never is.
   claim only_cut(old @orders, @orders[..(old @orders).size])
