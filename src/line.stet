@@ -176,7 +176,7 @@ pub fn Line.leave(edit self, member_id: Int) {
   }
 
   // Orders are only cut by as much as is no longer needed.
-  claim only_cut(old @orders, @orders)
+  claim only_cut(old @orders, @orders) and cuts_accepted_last(old @orders, @orders)
   claim @on_order() == min((old self).on_order(), @waiting())
 
   reader = @readers.get(member_id) else fail Refusal.not_reading
@@ -200,11 +200,13 @@ pub fn Line.accept(edit self, number: Size, copies: Copies, now: Moment) {
     order.status is :accepted
       and order.due == copies
       and order.deadline == now + 24h * 14
+      and order.received == was.received
       and order.released == was.released
       and order.fell_short_at == if copies < was.due { some(now) } else { was.fell_short_at }
   }
 
   claim only_changes(old @orders, @orders, number)
+  claim if fails { @orders == old @orders }
 
   edit order = @orders[number]
   if order.due == 0 { fail Refusal.order_closed }
@@ -303,7 +305,9 @@ pub fn Line.receive(edit self, number: Size, parcel: Parcel, now: Moment) -> Cou
 
   // No other order is credited with it, and they're only cut by as much as is no longer needed.
   claim @orders.size == (old @orders).size
-  claim every other, was in old @orders { other == number or is_cut_from(was, @orders[other]) }
+  claim every other, was in old @orders {
+    other == number or (is_cut_from(was, @orders[other]) and is_cut_in_turn(was, other, @orders))
+  }
 
   claim if succeeds {
     still_due = (old self).on_order() - min((old @orders)[number].due, parcel.copies)
@@ -376,7 +380,7 @@ fn hand_out(edit readers: Map<Int, Reader>, held: HeldCopy, copies: Count) -> Co
 // first.
 fn cut_down_to(edit orders: List<Order>, needed: Size) {
   claim orders.sum(order => order.due) == min(needed, (old orders).sum(order => order.due))
-  claim only_cut(old orders, orders)
+  claim only_cut(old orders, orders) and cuts_accepted_last(old orders, orders)
 
   surplus = orders.sum(order => order.due) - needed
   if surplus <= 0 { return }
@@ -389,6 +393,16 @@ fn cut_newest(edit orders: List<Order>, copies: Size, skips_accepted: Bool) -> S
   claim orders.sum(order => order.due) == (old orders).sum(order => order.due) - (copies - result)
   claim result <= copies and only_cut(old orders, orders)
   claim if not skips_accepted and result > 0 { orders.all(order => order.due == 0) }
+  claim if copies == 0 { orders == old orders }
+  claim if skips_accepted {
+    every number, was in old orders {
+      if was.status is :accepted {
+        orders[number] == was
+      } else {
+        result == 0 or orders[number].due == 0
+      }
+    }
+  }
 
   var left = copies
   for edit order in reverse orders {
@@ -403,6 +417,17 @@ fn cut_newest(edit orders: List<Order>, copies: Size, skips_accepted: Bool) -> S
 
 spec fn only_cut(before: [Order], after: [Order]) -> Bool {
   after.size == before.size and every number, was in before { is_cut_from(was, after[number]) }
+}
+
+spec fn cuts_accepted_last(before: [Order], after: [Order]) -> Bool {
+  every number, was in before { is_cut_in_turn(was, number, after) }
+}
+
+// Copies that may be in the post are only given up once no others are on order.
+spec fn is_cut_in_turn(was: Order, number: Int, after: [Order]) -> Bool {
+  was.status is not :accepted
+    or after[number].due == was.due
+    or every order in after { order.status is not :placed or order.due == 0 }
 }
 
 // A cut isn't the dealer's fault, so it isn't held against them.
@@ -431,6 +456,11 @@ pub fn Line.source(edit self, offers: [Offer], now: Moment) {
 
   // An edition is only chosen if it covers everyone.
   claim if @edition_id != old @edition_id { @on_order() == @readers.size }
+
+  // A line whose orders have all fallen through orders for everyone or for nobody.
+  claim if not (old self).is_settled() and (old self).on_order() == 0 {
+    @on_order() == 0 or @on_order() == @readers.size
+  }
 
   // A line that's free to change its edition is covered in full if any edition can do that.
   claim every offer in offers {
@@ -475,7 +505,11 @@ pub fn Line.source(edit self, offers: [Offer], now: Moment) {
 }
 
 spec fn is_new(order: Order, now: Moment) -> Bool {
-  order.status is :placed and order.due == order.ordered and order.deadline == now + 48h
+  is_untouched = order.received == 0 and order.released == 0 and order.fell_short_at is none
+  is_untouched
+    and order.status is :placed
+    and order.due == order.ordered
+    and order.deadline == now + 48h
 }
 
 spec fn is_from(order: Order, offer: Offer) -> Bool {
