@@ -5,7 +5,10 @@ SPEC.md is a short brief. Each of these has an answer for now, which the owner m
 - **Should there be a price limit?** There's none. The cheapest copies on offer are ordered, however dear, so the shop should only give accounts to dealers whom it trusts.
 - **Who pays for a spare copy?** The shop does. A late copy goes to a member who has none, even if a second dealer has accepted an order for it. That order is cut, and whatever that dealer had already sent is a spare.
 - **Should members share the cost evenly?** They don't. Each is charged the dealer's price for their own copy, with no markup. The service records the charge, and takes no payment.
-- **What if a group's edition runs out once a member has a copy, or a dealer has accepted an order?** The rest wait for a new offer of that edition, however long that takes, even if another edition could cover everyone. Copies are never recalled.
+- **What if a group's edition runs out once a member has a copy, or a dealer has accepted an order?** The rest wait for a new offer of that edition, however long that takes, even if another edition could cover everyone. Copies are never recalled. One copy is enough for this: a dealer who accepts 1 of 12, or a single late copy for an order that was refused, leaves 11 waiting. The alternative is to let the bookseller start a line again.
+- **What should happen when a misfiled printing is found after a group has it?** It can never be moved, even if that group has no other. So it's still ordered for later groups along with the edition that it doesn't match, which breaks rule 1 for them. The bookseller has to add it again under the right edition, and have its dealers withdraw their offers. The alternative is to let the bookseller retire a printing.
+- **Should an order stand once its copies have turned up for another group?** It does. If a dealer's only copy arrives for a canceled order after a second line has ordered it, they're still asked for it, which strains rule 6. That line waits until they refuse or the order lapses, and then passes over their other offers too. The alternative is to cancel it at once, with no blame.
+- **Should an account have a quota?** There's none on groups, lines, requests or changes of mind. Each offer looks at every waiting line of its work, which takes 0.6 s for 5,000, and a request fails after 30 s. Each time that a member leaves and rejoins can add an order for good. Requests that queue for one work can also hold up writes to the others. So the shop has to trust its organizers as well as its dealers.
 - **How much may be inferred about others, despite rule 7?** Nobody is shown another's rows, but three things can be worked out. The cheapest copies are ordered first, so a dealer who tries several prices can narrow down a rival's, and an order that comes late suggests that a rival fell through. A dealer sees how many copies a line asks of them, under the line's id. And ids are counters, so gaps in them show how many offers, orders, groups or members others have added.
 
 ## Rules that must always hold
@@ -43,4 +46,4 @@ SPEC.md is a short brief. Each of these has an answer for now, which the owner m
 **Groups and the catalog**
 - A group has one line for each work. Someone who's added to the group later has to be put on its lines. A member can be taken off a line until they have a copy.
 - Two editions of a work can always be merged. A printing can't be moved to another edition while a group has it or has it on order.
-- A group has up to 500 members, and a dealer up to 100 open offers for one work. An offer is of 1 to 1,000 copies, at up to 100,000,000 cents each. A name or a title has up to 200 characters.
+- A group has up to 500 members. A dealer can't add an offer while they have 100 open for that work, though copies that are given back can reopen more. An offer is of 1 to 1,000 copies, at up to 100,000,000 cents each. A name or a title has up to 200 characters.

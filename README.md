@@ -67,11 +67,11 @@ A line's `unsourced` copies are those that it needs and no dealer has been asked
 **Proved,** for every change to a line once it's loaded (src/line.stet and src/sourcing.stet):
 - All the copies that its members have, or that are on order for it, are of one edition.
 - Its dealers together never owe more copies than there are members waiting.
-- A member who has a copy keeps it at its price, and is never given another.
-- An edition is only chosen if everyone then has a copy on order or in hand. A line keeps its edition while an accepted order is open.
+- A member who has a copy keeps it at its price, and is never given another. Only a parcel gets a member a copy, and nobody comes off a line unless they're taken off it.
+- An edition is only chosen if everyone then has a copy on order or in hand. A line keeps its edition while an accepted order is open. One whose orders have all fallen through, and that has no copies, orders for everyone or for nobody.
 - An order keeps its dealer, printing and price, never asks for more, and is never reopened. An accepted order's copies never go back on offer.
-- Each copy that arrives goes to one member, at its order's price, or else is spare. It's only spare if nobody is waiting or it isn't of the line's edition.
-- A parcel adds its copies to its own order's `received`, and takes them off its `due`, down to 0. Other orders are only cut by as much as is no longer needed.
+- Each copy that arrives goes to one member, as the printing and edition that came and at its order's price, or else is spare. It's only spare if nobody is waiting or it isn't of the line's edition.
+- A parcel adds its copies to its own order's `received`, and takes them off its `due`, down to 0. Other orders are only cut by as much as is no longer needed, and accepted ones last.
 - When a line that has a copy or an open order looks for copies, it orders all that it needs, or else all that are left in its edition. It only passes over the offers that a dealer had made by the time that they let it down, and it asks no offer for more than it has left.
 
 **Proved of every save of a line** (`save` in src/store.stet): each order that was open past its deadline is saved as lapsed, and gives no copies back. No other order lapses.
@@ -82,7 +82,8 @@ A line's `unsourced` copies are those that it needs and no dealer has been asked
 
 **Only tested:**
 - Loading, saving, locking, finding the overdue orders, corrections to the catalog, and the replies.
-- That the cheapest edition and copies are chosen, that no line is left short while copies that it may use are on offer, and that the oldest line gets them first. Random histories of up to four lines run on the server and on a plain model, which have to agree after each step (src/histories.tests).
+- That the cheapest edition and copies are chosen, that no line is left short while copies that it may use are on offer, and that the oldest line gets them first. Random histories of up to four lines run on the server and on a plain model, which have to agree after each step, even with the clock some minutes off (src/histories.tests).
+- That the database's work grows in step with the number of waiting lines (src/store.tests).
 - Who may see and do what, on every route (src/main.tests). src/privacy.tests also plays scenes twice, and checks that a dealer's replies don't change with a rival's price, offer or acceptance, or with who is in a group. NOTES.md says what does show. How long a reply takes isn't compared.
 
-The tests also include generated requests, crashes and lost replies, two real servers racing on one database, and the largest group.
+The tests also include generated requests, crashes and lost replies, two real servers racing on one database, the largest group, and a backlog of 1,000 lines.
