@@ -1,18 +1,12 @@
 # Notes
 
 ## Open questions
-SPEC.md is a short brief. Each of these has an answer for now, which the owner may want to change.
-- **Should there be a price limit?** There's none. The cheapest copies on offer are ordered, however dear, so the shop should only give accounts to dealers whom it trusts.
-- **Who pays for a spare copy?** The shop does. A late copy goes to a member who has none, even if a second dealer has accepted an order for it. That order is cut, and whatever that dealer had already sent is a spare.
-- **Should members share the cost evenly?** They don't. Each is charged the dealer's price for their own copy, with no markup. The service records the charge, and takes no payment.
-- **What if a group's edition runs out once a member has a copy, or a dealer has accepted an order?** The rest wait for a new offer of that edition, however long that takes, even if another edition could cover everyone. Copies are never recalled. One copy is enough for this: a dealer who accepts 1 of 12, or a single late copy for an order that was refused, leaves 11 waiting. The alternative is to let the bookseller start a line again.
-- **What should happen when a misfiled printing is found after a group has it?** It can never be moved, even if that group has no other. So it's still ordered for later groups along with the edition that it doesn't match, which breaks rule 1 for them. The bookseller has to add it again under the right edition, and have its dealers withdraw their offers. The alternative is to let the bookseller retire a printing.
+Each of these has an answer for now, which the owner may want to change.
+- **Is a dealer at fault who sends another printing in place of a retired one?** Not if it's filed under the same edition, since only the reverse was asked for. That copy goes to a member if the line can use it.
 - **Should an order stand once its copies have turned up for another group?** It does. If a dealer's only copy arrives for a canceled order after a second line has ordered it, they're still asked for it, which strains rule 6. That line waits until they refuse or the order lapses, and then passes over their other offers too. The alternative is to cancel it at once, with no blame.
-- **Should an account have a quota?** There's none on groups, lines, requests or changes of mind. Each offer looks at every waiting line of its work, which takes 0.6 s for 5,000, and a request fails after 30 s. Each time that a member leaves and rejoins can add an order for good. Requests that queue for one work can also hold up writes to the others. So the shop has to trust its organizers as well as its dealers.
-- **How much may be inferred about others, despite rule 7?** Nobody is shown another's rows, but three things can be worked out. The cheapest copies are ordered first, so a dealer who tries several prices can narrow down a rival's, and an order that comes late suggests that a rival fell through. A dealer sees how many copies a line asks of them, under the line's id. And ids are counters, so gaps in them show how many offers, orders, groups or members others have added.
 
 ## Rules that must always hold
-1. Everyone in my group gets a copy with the same page and line numbering.
+1. Everyone in my group gets a copy with the same page and line numbering. Once a printing is retired, nobody is handed a copy that would put it beside another printing in their group.
 2. My copy is never on order with two dealers at once.
 3. I'm charged once, for the copy that I got, however late another one turns up.
 4. An edition is only chosen for my group if there are enough copies on offer for all of us.
@@ -21,6 +15,14 @@ SPEC.md is a short brief. Each of these has an answer for now, which the owner m
 7. No other organizer sees my group, and no other dealer sees my offers or my orders. No dealer learns who is in my group.
 
 ## Other rules
+**Decided by the owner**
+- The shop pays for spares. A late copy goes to a member who has none, even if a second dealer has accepted an order for it. That order is cut, and whatever that dealer had already sent is a spare.
+- Each member pays the dealer's price for their own copy, with no markup. The service records the charge, and takes no payment.
+- There are no quotas on groups, lines, requests or changes of mind, so the shop has to trust its organizers and dealers. Each offer looks at every waiting line of its work, a request fails after 30 s, and requests that queue for one work can hold up writes to the others.
+- What can be inferred about others is acceptable, despite rule 7. A dealer who tries several prices can narrow down a rival's, and an order that comes late suggests that a rival fell through. A dealer sees how many copies a line asks of them, under the line's id. And ids are counters, so gaps in them show how many rows others have added.
+- For now there's no price limit. The cheapest copies on offer are ordered, however dear.
+- For now a settled line whose edition runs out waits for a new offer of it, even if another edition could cover everyone. Copies are never recalled.
+
 **Choosing**
 - The edition is the one whose copies cost least for the whole group, and a tie goes to the one recorded first. Within it the cheapest copies are ordered first, and then the oldest offer's.
 - A line keeps its edition while that can cover it, even if a cheaper one turns up.
@@ -39,9 +41,18 @@ SPEC.md is a short brief. Each of these has an answer for now, which the owner m
 **Arrivals**
 - A parcel can be recorded for any order, open or closed, up to the number first ordered. That can't be undone.
 - Copies that arrive after their order gave them back come off offer again. If another line has already ordered them, that order stands, for the dealer to refuse.
-- Members get copies in the order that they joined the line. Any printing of the line's edition will do, whichever was ordered.
+- Members get copies in the order that they joined the line. Unless one is retired, any printing of the line's edition will do, whichever was ordered.
 - A parcel of another edition is spare, and its copies are ordered again. But a late parcel of the edition that it was ordered in brings an unsettled line back to that edition, if it's enough for everyone.
 - Spares are the shop's, and are only listed. To use one, the shop offers it from a dealer's account of its own.
+
+**Retired printings**
+- A bookseller can retire a printing, for good. It can be moved or merged just when any other can, and stays retired.
+- Its offers are withdrawn, and a new one is refused. It's interchangeable only with itself. Members who have it keep it, and their charge.
+- A line on which nobody has it is never handed it. That line's open orders for it are canceled, and it looks for copies again.
+- A line whose members have only that printing keeps its open orders for it, and is handed no other. Its other open orders are canceled, and it orders nothing more.
+- A line whose members have it and another printing has all its open orders canceled. It's handed nothing, and orders nothing more.
+- Accepted orders are canceled too, and none of this is held against a dealer. Copies are given back as after any cut, and then the oldest line looks first.
+- Copies that can't be handed out are spare. A dealer who sends a retired printing in place of another has sent another edition.
 
 **Groups and the catalog**
 - A group has one line for each work. Someone who's added to the group later has to be put on its lines. A member can be taken off a line until they have a copy.
