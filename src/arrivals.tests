@@ -134,3 +134,79 @@ test "a line that such copies settle doesn't order them again for its other memb
     expect shop.charges(line_id) == [700, none, none] and shop.due() == [0, 0, 0]
   })
 }
+
+// ## Copies that come after another line has ordered them
+
+// Opens a line and takes everyone off it, so that its order gives its copies back.
+fn Shop.abandon_line(self, size: Int) {
+  line_id = @new_line(size)
+  view = @ann.get("/lines/{line_id}")
+  for i in 0..size {
+    member_id = view.int_at("members.{i}.id")
+    expect @ann.delete("/lines/{line_id}/members/{member_id}").status() == 204
+  }
+}
+
+test "an order for a copy that has come for another line is replaced at once, with no blame" {
+  with_shop(shop => {
+    for cents in [500, 600] { _ = new_offer(shop.dee, shop.oxford_1969, 1, cents) }
+    _ = new_offer(shop.eli, shop.oxford_1969, 1, 800)
+    shop.abandon_line(1)
+    second = shop.new_line(1)
+    expect shop.orders(second) == ["Dee at 500: placed, 1 due"]
+
+    expect arrive("a", 1, shop.oxford_1969, 1).int_at("spare") == 1
+    expect shop.orders(second) == ["Dee at 500: canceled, 0 due", "Dee at 600: placed, 1 due"]
+    expect remaining_of(shop.dee) == [0, 0]
+  })
+}
+
+// Dee's order 1 has given back two of her three copies. Returns the lines that have since ordered
+// two and one, as orders 2 and 3.
+fn Shop.lines_sharing_an_offer(self) -> (Int, Int) {
+  _ = new_offer(@dee, @oxford_1969, 3, 500)
+  _ = new_offer(@eli, @oxford_1969, 3, 800)
+  @abandon_line(2)
+  (@new_line(2), @new_line(1))
+}
+
+test "the newest orders for such copies are cut first, on whichever lines they are" {
+  with_shop(shop => {
+    (older, newer) = shop.lines_sharing_an_offer()
+    _ = arrive("a", 1, shop.oxford_1969, 2)
+    expect shop.orders(older) == ["Dee at 500: placed, 1 due", "Eli at 800: placed, 1 due"]
+    expect shop.orders(newer) == ["Dee at 500: canceled, 0 due", "Eli at 800: placed, 1 due"]
+    expect remaining_of(shop.dee) == [0]
+  })
+}
+
+test "an accepted order for such copies stands, and an older one is cut instead" {
+  with_shop(shop => {
+    (older, newer) = shop.lines_sharing_an_offer()
+    _ = scenes.accept(shop.dee, 3, 1)
+    _ = arrive("a", 1, shop.oxford_1969, 2)
+    expect shop.orders(older) == ["Dee at 500: canceled, 0 due", "Eli at 800: placed, 2 due"]
+    expect shop.orders(newer) == ["Dee at 500: accepted, 1 due"]
+  })
+}
+
+test "an older line that loses such a copy looks for another before the parcel's own line does" {
+  with_shop(shop => {
+    older = shop.new_line(1)
+    _ = shop.ann.delete("/lines/{older}/members/1")
+    _ = new_offer(shop.dee, shop.oxford_1969, 1, 500)
+    shop.abandon_line(1)
+    _ = shop.ann.post("/lines/{older}/members", `{"member_id":1}`)
+
+    // The newer line fills again, and Eli's one copy is too few for it until Dee's has come.
+    _ = shop.ann.post("/groups/2/members", scenes.named("Newcomer"))
+    for member_id in [2, 3] {
+      _ = shop.ann.post("/lines/2/members", "\{\"member_id\":{member_id}}")
+    }
+
+    _ = new_offer(shop.eli, shop.oxford_1969, 1, 800)
+    expect arrive("a", 1, shop.oxford_1969, 1).int_at("spare") == 0
+    expect shop.orders(older) == ["Dee at 500: canceled, 0 due", "Eli at 800: placed, 1 due"]
+    expect column(shop.ann.get("/lines"), "unsourced") == [0, 1]
+  })
+}

@@ -122,6 +122,21 @@ pub fn Shop.due(self) -> List<Int> {
   [@dee, @eli, @fay].map(dealer => column(dealer.get("/orders"), "due").sum())
 }
 
+// Each of the line's orders, oldest first, as its dealer's name and what that dealer sees of it.
+pub fn Shop.orders(self, line: Int) -> List<Text> {
+  var found = List<(Int, Text)>()
+  for (name, dealer) in [("Dee", @dee), ("Eli", @eli), ("Fay", @fay)] {
+    page = dealer.get("/orders?line_id={line}")
+    for i, id in column(page, "id") {
+      (cents, due) = (page.int_at("items.{i}.price_cents"), page.int_at("items.{i}.due"))
+      status = page.text_at("items.{i}.status")
+      found.push((id, "{name} at {cents}: {status}, {due} due"))
+    }
+  }
+
+  found.sorted().map(order => order.1)
+}
+
 pub fn accept(dealer: TestClient, order: Int, copies: Int) -> Reply {
   dealer.post("/orders/{order}/accept", json.object().int("copies", copies).finish())
 }
