@@ -242,5 +242,16 @@ pub Migrations is db.Schema {
         alter table account add constraint admin_has_no_stored_token check (id <> 1 or token_hash is null)
         """,
     ),
+    // No parcel leaves its dealer with an unanswered order for copies that have come.
+    db_rules.on_update(
+      "parcel_cuts_excess",
+      "dealer_order",
+      """
+        new.received = old.received or not exists (
+          select 1 from dealer_order where offer_id = new.offer_id
+          having bool_or(status = 'placed')
+            and sum(due + received) > (select copies from offer where id = new.offer_id))
+        """,
+    ),
   ]
 }

@@ -43,6 +43,21 @@ test "the database refuses an order that nobody needs, or that wasn't offered" {
   expect_refused("remaining_adds_up", ["update offer set remaining = 2"])
 }
 
+test "the database refuses a parcel that leaves its dealer asked for the same copies" {
+  expect_refused("parcel_cuts_excess", [
+    """
+      insert into dealer_order (
+        line_id, number, work_id, offer_id, dealer_id, printing_id, price_cents, status, ordered,
+        due, released, deadline)
+      select line_id, 1, work_id, offer_id, dealer_id, printing_id, 500, 'canceled', 2, 0, 2, now()
+      from dealer_order
+      """,
+    "update dealer_order set received = 2 where id = 2",
+    "insert into arrival (order_id, printing_id, copies, spare, arrived_at) values (2, 1, 2, 2, now())",
+    "update offer set remaining = 0",
+  ])
+}
+
 test "an upgrade takes copies off offer that had arrived after their order gave them back" {
   old_rows: Sql = """
     insert into work (title) values ('Aeneid');

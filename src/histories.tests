@@ -55,8 +55,24 @@ fn Run.new(shop: Shop) -> Run {
 
 fn one_of(edit rng: random.Rng, choices: [Int]) -> Int? { copy rng.choice(choices) }
 
+// How often each kind of step is drawn, in each mix. With `churn`, members come and go, so that
+// many copies arrive after their orders gave them back.
+table Kind        | usual: Size | churn: Size {
+  make_offer      | 11          | 4
+  withdraw        | 2           | 0
+  open_line       | 4           | 6
+  join            | 3           | 8
+  leave           | 4           | 14
+  accept          | 3           | 1
+  refuse          | 6           | 1
+  arrive          | 3           | 2
+  arrive_unwanted | 0           | 4
+  merge           | 1           | 0
+  move            | 3           | 0
+}
+
 // Returns none if there's nothing yet for that kind of step to act on.
-fn draw_step(edit rng: random.Rng, model: Model) -> Step? {
+fn draw_step(edit rng: random.Rng, model: Model, mix: [Kind]) -> Step? {
   printing = try one_of(edit rng, model.edition_of.keys())
   edition = try one_of(edit rng, model.editions)
   line = one_of(edit rng, places(model.lines.size))
@@ -69,22 +85,27 @@ fn draw_step(edit rng: random.Rng, model: Model) -> Step? {
     places(model.orders.size).filter(at => model.orders[at].due > 0 or not is_open_only),
   )
 
-  match rng.below(40) {
-    0..=10 => :make_offer(rng.below(3), printing, copies, 100 * (1 + rng.below(3)))
-    11..=12 => :withdraw(try one_of(edit rng, places(model.offers.size)))
-    13..=16 => if model.lines.size < max_lines { :open_line(1 + rng.below(4)) } else { none }
-    17..=19 => :join(try line, member)
-    20..=23 => :leave(try line, member)
-    24..=26 => :accept(try order, 1 + rng.below(model.orders[try order].ordered + 1))
-    27..=32 => :refuse(try order)
-    33..=35 => {
-      at = try one_of(edit rng, places(model.orders.size))
+  kind = mix[rng.below(mix.size)]
+  match kind {
+    :make_offer => :make_offer(rng.below(3), printing, copies, 100 * (1 + rng.below(3)))
+    :withdraw => :withdraw(try one_of(edit rng, places(model.offers.size)))
+    :open_line => if model.lines.size < max_lines { :open_line(1 + rng.below(4)) } else { none }
+    :join => :join(try line, member)
+    :leave => :leave(try line, member)
+    :accept => :accept(try order, 1 + rng.below(model.orders[try order].ordered + 1))
+    :refuse => :refuse(try order)
+    :arrive | :arrive_unwanted => {
+      at = try one_of(
+        edit rng,
+        places(model.orders.size)
+          .filter(each => kind is :arrive or model.orders[each].released > 0),
+      )
       ordered = model.orders[at]
       sent = if rng.below(3) == 0 { printing } else { model.offers[ordered.offer].printing }
       :arrive(at, sent, 1 + rng.below(ordered.ordered))
     }
-    36 => :merge(try one_of(edit rng, model.editions), edition)
-    else => :move(printing, edition)
+    :merge => :merge(try one_of(edit rng, model.editions), edition)
+    :move => :move(printing, edition)
   }
 }
 
@@ -225,25 +246,48 @@ fn expect_nobody_left_short() {
     .is_empty()
 }
 
-test "the server agrees with a plain model, on lines that compete for copies" (seed: u64) {
-  set_time_limit(10m)
+// Nor does this go by the model, or by what the orders say that they gave back.
+fn expect_nobody_asked_for_what_has_come() {
+  expect test_db.rows("""
+    select offer.id from offer join dealer_order on dealer_order.offer_id = offer.id
+    group by offer.id having bool_or(status = 'placed') and sum(due + received) > copies
+    """)
+    .is_empty()
+}
+
+// About one step in `pace` waits for the job, and as many race it.
+fn play_history(seed: u64, weight: fn(Kind) -> Size, pace: Int) {
+  mix = Kind.all.flat_map(kind => List.filled(weight(kind), kind))
   with_shop(shop => {
     var run = Run(shop), rng = random.new(seed)
     for _ in 0..80 {
-      step = draw_step(edit rng, run.model) else continue
+      step = draw_step(edit rng, run.model, mix) else continue
 
       // No sum of these comes near a deadline, so the seconds that requests take don't matter, and
       // nor should a clock that's wrong by some minutes. The model's is always right.
       delay = [25h, 50h, 50h, 350h][rng.below(4)]
-      with_clock_off(5m * (rng.below(3) - 1), () => match rng.below(12) {
+      with_clock_off(5m * (rng.below(3) - 1), () => match rng.below(pace) {
         0 => run.let_job_run(delay)
         1 => run.take_step(delay, step)
         else => run.take_step(1s, step)
       })
 
       expect_nobody_left_short()
+      expect_nobody_asked_for_what_has_come()
     }
   })
+}
+
+test "the server agrees with a plain model, on lines that compete for copies" (seed: u64) {
+  set_time_limit(10m)
+  play_history(seed, kind => kind.usual, pace: 12)
+}
+
+test "the server agrees with a plain model, on copies that come after they were given back" (
+  seed: u64,
+) {
+  set_time_limit(10m)
+  play_history(seed, kind => kind.churn, pace: 60)
 }
 
 type Windfall = new_offer | member_leaves | editions_merge | printing_moves

@@ -62,12 +62,14 @@ pub fn Model.edition(self, printing: Int) -> Int {
   @edition_of.get(printing) else panic("every printing has an edition")
 }
 
-pub fn Model.remaining(self, offer: Int) -> Int {
-  taken = @orders
+// How many of the offer's copies have been ordered or received.
+fn Model.taken(self, offer: Int) -> Int {
+  @orders
     .filter(order => order.offer == offer)
     .sum(order => max(order.ordered - order.released, order.received))
-  max(@offers[offer].copies - taken, 0)
 }
+
+pub fn Model.remaining(self, offer: Int) -> Int { max(@offers[offer].copies - @taken(offer), 0) }
 
 pub fn Model.waiting(self, line: Int) -> Int {
   @lines[line].seats.count(seat => seat.cents is none)
@@ -223,6 +225,11 @@ fn Model.arrive(edit self, at: Int, printing: Int, copies: Int) {
 
   @spares.push(left)
   @cut_to(line, @waiting(line))
+
+  source = @orders[at].offer
+  while @taken(source) > offer.copies {
+    @cut_one(@orders.find_last_where(order => order.offer == source and order.status is :placed) else break)
+  }
 }
 
 fn Model.cut_to(edit self, line: Int, needed: Int) {
@@ -230,11 +237,15 @@ fn Model.cut_to(edit self, line: Int, needed: Int) {
     at = @orders.find_last_where(order => order.line == line and order.status is :placed)
       else @orders.find_last_where(order => order.line == line and order.status is :accepted)
       else panic("a copy that's due is on an open order")
-    edit order = @orders[at]
-    order.due -= 1
-    if order.status is :placed { order.released += 1 }
-    if order.due == 0 { order.status = :canceled }
+    @cut_one(at)
   }
+}
+
+fn Model.cut_one(edit self, at: Int) {
+  edit order = @orders[at]
+  order.due -= 1
+  if order.status is :placed { order.released += 1 }
+  if order.due == 0 { order.status = :canceled }
 }
 
 // ## Ordering
