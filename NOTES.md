@@ -3,7 +3,7 @@
 ## Open questions
 Each of these has an answer for now, which the owner may want to change.
 - **Is a dealer at fault who sends another printing in place of a retired one?** Not if it's filed under the same edition, since only the reverse was asked for. That copy goes to a member if the line can use it.
-- **Should an order stand once its copies have turned up for another group?** It does. If a dealer's only copy arrives for a canceled order after a second line has ordered it, they're still asked for it, which strains rule 6. That line waits until they refuse or the order lapses, and then passes over their other offers too. The alternative is to cancel it at once, with no blame.
+- **Do refused copies count toward an offer's excess?** They do, as do lapsed ones, since they never go back on offer. So a parcel can cut an order that its dealer could have filled, if they refused an earlier one because those copies were already in the post.
 
 ## Rules that must always hold
 1. Everyone in my group gets a copy with the same page and line numbering. Once a printing is retired, nobody is handed a copy that would put it beside another printing in their group.
@@ -11,7 +11,7 @@ Each of these has an answer for now, which the owner may want to change.
 3. I'm charged once, for the copy that I got, however late another one turns up.
 4. An edition is only chosen for my group if there are enough copies on offer for all of us.
 5. When a dealer refuses or misses a deadline, the copies we still need go to the next dealer.
-6. As a dealer, I'm never asked for more copies than I offered, or given a new order for copies of mine that have already arrived.
+6. As a dealer, I'm never asked for more copies than I offered, or left with an unanswered order for copies of mine that have already arrived.
 7. No other organizer sees my group, and no other dealer sees my offers or my orders. No dealer learns who is in my group.
 
 ## Other rules
@@ -40,7 +40,7 @@ Each of these has an answer for now, which the owner may want to change.
 
 **Arrivals**
 - A parcel can be recorded for any order, open or closed, up to the number first ordered. That can't be undone.
-- Copies that arrive after their order gave them back come off offer again. If another line has already ordered them, that order stands, for the dealer to refuse.
+- Copies that arrive after their order gave them back come off offer again. If the offer then has more copies ordered or received than it had, the excess is cut at once from its orders that haven't been accepted, newest first, on whichever lines they are. That isn't held against the dealer, and those copies don't go back on offer. The lines then look for copies, oldest first. An accepted order stands.
 - Members get copies in the order that they joined the line. Unless one is retired, any printing of the line's edition will do, whichever was ordered.
 - A parcel of another edition is spare, and its copies are ordered again. But a late parcel of the edition that it was ordered in brings an unsettled line back to that edition, if it's enough for everyone.
 - Spares are the shop's, and are only listed. To use one, the shop offers it from a dealer's account of its own.

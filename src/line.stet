@@ -352,6 +352,16 @@ fn Order.take_in(edit self, parcel: Parcel, now: Moment) {
   if @due == 0 { @status = :delivered }
 }
 
+// Stops asking for copies that have come for another order. The dealer isn't at fault.
+pub fn Line.cut_unanswered(edit self, number: Size, copies: Count) {
+  require @orders[number].status is :placed and copies <= @orders[number].due
+  claim @orders[number].due == (old @orders)[number].due - copies
+  claim @orders[number].released == (old @orders)[number].released + copies
+  claim only_cut(old @orders, @orders) and only_changes(old @orders, @orders, number)
+
+  @orders[number].cut(copies)
+}
+
 // Serves members in the order that they joined, and returns how many copies are left.
 fn hand_out(edit readers: Map<Int, Reader>, held: HeldCopy, copies: Count) -> Count {
   claim result <= copies and (result == 0 or lacking(readers) == 0)

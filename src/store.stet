@@ -5,6 +5,7 @@ import sql { Row }
 import server/db { Tx }
 import server/row
 import ./access
+import ./fields { Count }
 import ./line { HeldCopy, Line, Order, Reader, Refusal }
 import ./sourcing { Offer }
 
@@ -49,6 +50,12 @@ pub fn change_line<T: Owned>(
 
   // This comes before the offers are read, since a parcel can take copies off offer.
   save(edit tx, work, id, before, changed)
+
+  // If an older line has lost copies to that parcel, it looks before this one does.
+  if received(changed) > received(before) and cut_excess_orders(edit tx, work) {
+    source_waiting_lines(edit tx, work)
+    return outcome
+  }
 
   var after = copy changed
   if after.unsourced() > 0 {
@@ -108,6 +115,47 @@ pub fn source_waiting_lines(edit tx: Tx, work: LockedWork) {
 }
 
 fn released(of: Line) -> Int { of.orders.sum(order => order.released) }
+fn received(of: Line) -> Int { of.orders.sum(order => order.received) }
+
+data Excess is Row { offer_id: Int, copies: Size }
+data Unanswered is Row { line_id: Int, number: Size, due: Count }
+
+// Copies that were given back can arrive after they've been ordered again. This cuts that excess
+// from each offer's unanswered orders, newest first, and returns whether there were any. What's cut
+// counts as released, but that only offsets what came, so the offer still has none remaining.
+fn cut_excess_orders(edit tx: Tx, work: LockedWork) -> Bool {
+  overdrawn = tx.all<Excess>("""
+    select offer.id as offer_id, sum(greatest(ordered - released, received))::bigint - copies as copies
+    from {access.all_offers()} join {access.all_orders()} on dealer_order.offer_id = offer.id
+    where remaining = 0 and offer.id in (
+      select offer_id from {access.all_orders()}
+      where work_id = {work.id} and due > 0 and status = 'placed')
+    group by offer.id, copies having sum(greatest(ordered - released, received)) > copies
+    """)
+
+  var cuts_by_line = Map<Int, List<(Size, Count)>>()
+  for excess in overdrawn {
+    var left = excess.copies
+    for order in tx.all<Unanswered>("""
+      select line_id, number, due from {access.all_orders()}
+      where offer_id = {excess.offer_id} and status = 'placed' order by id desc
+      """) {
+      if left == 0 { break }
+      copies = min(left, order.due)
+      cuts_by_line.get_or_insert(order.line_id, []).push((order.number, copies))
+      left -= copies
+    }
+  }
+
+  for id, cuts in cuts_by_line {
+    (before, current) = load(edit tx, work, id)
+    var after = current
+    for (number, copies) in cuts { after.cut_unanswered(number, copies) }
+    save(edit tx, work, id, before, after)
+  }
+
+  not cuts_by_line.is_empty()
+}
 
 // ## Corrections to the catalog
 
