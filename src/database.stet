@@ -253,5 +253,15 @@ pub Migrations is db.Schema {
             and sum(due + received) > (select copies from offer where id = new.offer_id))
         """,
     ),
+    // The deadline job cuts any such orders that are already there.
+    db.step(
+      "wake_works_with_excess",
+      """
+        update work set next_deadline = now() where id in (
+          select offer.work_id from offer join dealer_order on dealer_order.offer_id = offer.id
+          group by offer.id
+          having bool_or(status = 'placed') and sum(greatest(ordered - released, received)) > copies)
+        """,
+    ).ignorable(),
   ]
 }

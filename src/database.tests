@@ -1,6 +1,6 @@
 import keys
 import sql
-import server/scenarios
+import server/scenarios { wait }
 import server/test_db
 import ./main
 import ./scenes { arrive, new_offer, test_keys, with_shop }
@@ -76,6 +76,34 @@ test "an upgrade takes copies off offer that had arrived after their order gave 
     """
   test_db.run(main.main, Migrations.steps[..steps_at_first_release], inserts: [old_rows], () => {
     expect scenes.remaining_of(scenes.bookseller()) == [1, 3]
+  })
+}
+
+test "an upgrade replaces an order for a copy that had already come, with no blame" {
+  old_rows: Sql = """
+    insert into work (title, next_deadline) values ('Aeneid', now() + interval '2 days');
+    insert into edition (work_id, name) values (1, 'Oxford');
+    insert into printing (work_id, edition_id, name) values (1, 1, '1969');
+    insert into reading_group (organizer_id, name) values (1, 'First'), (1, 'Second');
+    insert into member (group_id, name) values (2, 'Marcus');
+    with lines as (insert into line (group_id, work_id, edition_id) values (1, 1, 1), (2, 1, 1)),
+      readers as (insert into reader (line_id, member_id) values (2, 1)),
+      offers as (
+        insert into offer (dealer_id, work_id, printing_id, price_cents, copies, remaining, made_at)
+        values (1, 1, 1, 500, 1, 0, now()), (1, 1, 1, 600, 1, 1, now())),
+      orders as (
+        insert into dealer_order (
+          line_id, number, work_id, offer_id, dealer_id, printing_id, price_cents, status, ordered,
+          due, released, received, deadline)
+        values (1, 0, 1, 1, 1, 1, 500, 'canceled', 1, 0, 1, 1, now()),
+          (2, 0, 1, 1, 1, 1, 500, 'placed', 1, 1, 0, 0, now() + interval '2 days'))
+    insert into arrival (order_id, printing_id, copies, spare, arrived_at) values (1, 1, 1, 1, now())
+    """
+  test_db.run(main.main, Migrations.steps[..steps_at_first_release], inserts: [old_rows], () => {
+    wait(3s)
+    orders = scenes.bookseller().get("/orders?line_id=2")
+    expect scenes.column(orders, "price_cents") == [500, 600]
+    expect scenes.column(orders, "due") == [0, 1] and orders.text_at("items.0.status") == "canceled"
   })
 }
 

@@ -186,8 +186,10 @@ pub fn is_used_outside(edit tx: Tx, work: LockedWork, printing_id: Int, edition_
 // where it would take its locks in the opposite order to a request.
 pub fn watch_deadlines() { access.work_deadlines().when_due(meet_deadline) }
 
+// A migration also sets that time, for a work that an older build left with excess orders.
 fn meet_deadline(_: Text, edit tx: Tx, work_id: Str) {
-  _ = lock_work(edit tx, work_id.to_int() else panic("a work's id is a number"))
+  work = lock_work(edit tx, work_id.to_int() else panic("a work's id is a number"))
+  if cut_excess_orders(edit tx, work) { source_waiting_lines(edit tx, work) }
 }
 
 // They all lapse before any line looks for copies, so that the oldest line still gets first pick.
