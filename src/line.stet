@@ -53,6 +53,7 @@ pub type Line {
   pub readonly edition_id: Int? = none,
   pub readonly readers: Map<Int, Reader> = Map(),  // By member, in the order that they joined.
   pub readonly orders: List<Order> = [],
+  pub readonly retired: Set<Int> = Set(),  // The work's retired printings.
 }
   // Every copy that a member has, or that's on order, is of the line's edition.
   claim every _, reader in @readers {
@@ -61,6 +62,13 @@ pub type Line {
   claim every order in @orders {
     if order.due > 0 { @edition_id == order.edition_id }
   }
+
+  // Nothing is on order that a retired printing has made useless to the line.
+  claim every order in @orders {
+    if order.due > 0 { suits(order.printing_id, @readers, @retired) }
+  }
+
+  claim every method except [retire] { identical(@retired, old @retired) }
 
   // No copy is on order twice: all dealers together owe no more copies than members lack.
   claim @orders.sum(order => order.due) <= @readers.count((_, reader) => reader.held is none)
@@ -87,6 +95,34 @@ pub type Line {
 
   // Orders are only added, and each one only moves forward.
   claim every method { orders_follow(old @orders, @orders) }
+
+// A retired printing only suits a line whose members have it and no other. Any other printing only
+// suits one whose members have nothing that's retired.
+spec fn suits(printing_id: Int, readers: Map<Int, Reader>, retired: Set<Int>) -> Bool {
+  if retired.has(printing_id) {
+    someone_has(readers, printing_id) and nobody_has_another(readers, printing_id)
+  } else {
+    nobody_has_any(readers, retired)
+  }
+}
+
+spec fn someone_has(readers: Map<Int, Reader>, printing_id: Int) -> Bool {
+  any _, reader in readers {
+    reader.held is some(held) and held.printing_id == printing_id
+  }
+}
+
+spec fn nobody_has_another(readers: Map<Int, Reader>, printing_id: Int) -> Bool {
+  every _, reader in readers {
+    if reader.held is some(held) { held.printing_id == printing_id }
+  }
+}
+
+spec fn nobody_has_any(readers: Map<Int, Reader>, printings: Set<Int>) -> Bool {
+  every _, reader in readers {
+    if reader.held is some(held) { not printings.has(held.printing_id) }
+  }
+}
 
 spec fn has_accepted_order(orders: [Order]) -> Bool {
   any order in orders { order.status is :accepted and order.due > 0 }
@@ -116,18 +152,22 @@ pub fn Line.restore(
   edition_id: Int?,
   take readers: Map<Int, Reader>,
   take orders: List<Order>,
+  take retired: Set<Int>,
 ) -> Line? {
   claim if result is some(line) {
     line.edition_id == edition_id
       and identical(line.readers, old readers)
       and line.orders == old orders
+      and identical(line.retired, old retired)
   }
 
   is_one_edition = readers.all(
     (_, reader) => reader.held is none or reader.held?.edition_id == edition_id
   ) and orders.all(order => order.due == 0 or edition_id == order.edition_id)
   is_ordered_once = orders.sum(order => order.due) <= lacking(readers)
-  if is_one_edition and is_ordered_once { Line { edition_id, readers, orders } } else { none }
+  is_usable = orders.all(order => order.due == 0 or can_use(order.printing_id, readers, retired))
+  if not (is_one_edition and is_ordered_once and is_usable) { return none }
+  Line { edition_id, readers, orders, retired }
 }
 
 fn lacking(readers: Map<Int, Reader>) -> Size { readers.count((_, reader) => reader.held is none) }
@@ -183,6 +223,54 @@ pub fn Line.leave(edit self, member_id: Int) {
   if reader.held is not none { fail Refusal.has_copy }
   @readers.retain((id, _) => id != member_id)
   cut_down_to(edit @orders, lacking(@readers))
+}
+
+// ## Retired printings
+
+// From now on the printing is interchangeable only with itself. Cancels the orders that this leaves
+// useless, even if they were accepted.
+pub fn Line.retire(edit self, printing_id: Int) {
+  claim every id: Int {
+    @retired.has(id) == (id == printing_id or (old @retired).has(id))
+  }
+
+  claim @edition_id == old @edition_id and only_cut(old @orders, @orders)
+  claim every number, was in old @orders {
+    order = @orders[number]
+    stands = if someone_has(@readers, printing_id) {
+      was.printing_id == printing_id and nobody_has_another(@readers, printing_id)
+    } else {
+      was.printing_id != printing_id
+    }
+
+    if stands or was.due == 0 {
+      order == was
+    } else {
+      order.status is :canceled
+        and order.due == 0
+        and order.released == was.released + if was.status is :placed { was.due } else { 0 }
+    }
+  }
+
+  @retired.add(printing_id)
+  for edit order in @orders {
+    if order.due > 0 and not can_use(order.printing_id, @readers, @retired) { order.cut(order.due) }
+  }
+}
+
+// This leaves the edition aside.
+fn can_use(printing_id: Int, readers: Map<Int, Reader>, retired: Set<Int>) -> Bool {
+  claim result == suits(printing_id, readers, retired)
+
+  if not retired.has(printing_id) { return not has_retired_copy(readers, retired) }
+  readers.any((_, reader) => reader.held is not none)
+    and readers.all((_, reader) => reader.held is none or reader.held?.printing_id == printing_id)
+}
+
+fn has_retired_copy(readers: Map<Int, Reader>, retired: Set<Int>) -> Bool {
+  claim result == not nobody_has_any(readers, retired)
+
+  readers.any((_, reader) => reader.held is some(held) and retired.has(held.printing_id))
 }
 
 // ## Dealers' answers and deadlines
@@ -273,7 +361,24 @@ pub fn Line.receive(edit self, number: Size, parcel: Parcel, now: Moment) -> Cou
 
   // Each copy either goes to one member or is spare. It's only spare if nobody waiting can use it.
   claim if succeeds { (old self).waiting() - @waiting() + result == parcel.copies }
-  claim if succeeds and result > 0 { @waiting() == 0 or @edition_id != parcel.edition_id }
+  claim if succeeds and result > 0 {
+    @waiting() == 0
+      or @edition_id != parcel.edition_id
+      or not suits(parcel.printing_id, old @readers, @retired)
+  }
+
+  // No copy that's handed out puts a retired printing beside another, or is a line's first of one.
+  claim every member_id, reader in @readers {
+    if reader.held is some(held) and (old @readers).get(member_id) != reader {
+      every _, other in @readers {
+        if other.held is some(beside) and beside.printing_id != held.printing_id {
+          not @retired.has(held.printing_id) and not @retired.has(beside.printing_id)
+        }
+      }
+    }
+  }
+
+  claim every id in @retired { someone_has(@readers, id) == someone_has(old @readers, id) }
 
   // A member who gets one is charged what the order was placed at. Their copy is recorded as what
   // came, so by the line's own claim it can't be of another edition.
@@ -295,11 +400,12 @@ pub fn Line.receive(edit self, number: Size, parcel: Parcel, now: Moment) -> Cou
   claim if succeeds {
     was = (old @orders)[number]
     order = @orders[number]
+    is_another_edition = parcel.edition_id != was.edition_id
+      or (@retired.has(parcel.printing_id) and parcel.printing_id != was.printing_id)
     order.received == was.received + parcel.copies
       and order.due == max(was.due - parcel.copies, 0)
       and order.released == was.released
-      and order.fell_short_at
-        == if parcel.edition_id != was.edition_id { some(now) } else { was.fell_short_at }
+      and order.fell_short_at == if is_another_edition { some(now) } else { was.fell_short_at }
       and order.status == if 0 < was.due <= parcel.copies { :delivered } else { was.status }
   }
 
@@ -317,7 +423,8 @@ pub fn Line.receive(edit self, number: Size, parcel: Parcel, now: Moment) -> Cou
   claim if fails { identical(self, old self) }
 
   price_cents = @orders[number].price_cents
-  @orders[number].take_in(parcel, now)
+  @orders[number].take_in(parcel, @retired.has(parcel.printing_id), now)
+  if not can_use(parcel.printing_id, @readers, @retired) { return parcel.copies }
   if @should_return_to(number, parcel) { @switch_to(parcel.edition_id) }
   if @edition_id != parcel.edition_id { return parcel.copies }
 
@@ -343,10 +450,14 @@ fn Line.should_return_to(self, number: Size, parcel: Parcel) -> Bool {
 }
 
 // Copies of the wrong edition use up the order too, so that they're sought from the next dealer.
-fn Order.take_in(edit self, parcel: Parcel, now: Moment) {
+// A retired printing is an edition of its own.
+fn Order.take_in(edit self, parcel: Parcel, is_retired: Bool, now: Moment) {
   if parcel.copies > @ordered - @received { fail Refusal.too_many_copies }
   @received += parcel.copies
-  if parcel.edition_id != @edition_id { @fell_short_at = now }
+  if parcel.edition_id != @edition_id or (is_retired and parcel.printing_id != @printing_id) {
+    @fell_short_at = now
+  }
+
   if @due == 0 { return }
   @due -= min(@due, parcel.copies)
   if @due == 0 { @status = :delivered }
@@ -455,7 +566,7 @@ pub fn Line.source(edit self, offers: [Offer], now: Moment) {
   // The orders that it adds are on the terms of an offer, from a dealer who may be asked.
   claim every order in @orders[(old @orders).size..] {
     is_new(order, now) and any offer in offers {
-      is_from(order, offer) and not is_passed_over(old @orders, offer)
+      is_from(order, offer) and is_askable(old @orders, @retired, offer)
     }
   }
 
@@ -474,24 +585,27 @@ pub fn Line.source(edit self, offers: [Offer], now: Moment) {
 
   // A line that's free to change its edition is covered in full if any edition can do that.
   claim every offer in offers {
-    if not (old self).is_settled() and not is_passed_over(old @orders, offer) {
-      if supply(askable(old @orders, offers), offer.edition_id) >= @waiting() {
+    if not (old self).is_settled() and is_askable(old @orders, @retired, offer) {
+      if supply(askable(old @orders, @retired, offers), offer.edition_id) >= @waiting() {
         @on_order() == @waiting()
       }
     }
   }
 
-  // A line that's under way orders all that it needs, or else all that there is of its edition.
+  // A line whose members have a retired printing orders nothing more.
+  claim nobody_has_any(@readers, @retired) or identical(self, old self)
+
+  // Any other that's under way orders all that it needs, or else all that there is of its edition.
   claim if (old self).is_settled() or (old self).on_order() > 0 {
-    if old @edition_id is some(edition_id) {
-      available = supply(askable(old @orders, offers), edition_id)
+    if old @edition_id is some(edition_id) and nobody_has_any(@readers, @retired) {
+      available = supply(askable(old @orders, @retired, offers), edition_id)
       @on_order() >= min(@waiting(), (old self).on_order() + available)
     }
   }
 
   // A line keeps its edition while that can cover it.
-  claim if old @edition_id is some(edition_id) {
-    if supply(askable(old @orders, offers), edition_id) >= (old self).unsourced() {
+  claim if old @edition_id is some(edition_id) and nobody_has_any(@readers, @retired) {
+    if supply(askable(old @orders, @retired, offers), edition_id) >= (old self).unsourced() {
       @edition_id == edition_id and @on_order() == @waiting()
     }
   }
@@ -500,7 +614,7 @@ pub fn Line.source(edit self, offers: [Offer], now: Moment) {
   claim only_cut(old @orders, @orders[..(old @orders).size])
   claim if @edition_id == old @edition_id { @orders[..(old @orders).size] == old @orders }
 
-  if @unsourced() == 0 { return }
+  if @unsourced() == 0 or has_retired_copy(@readers, @retired) { return }
   usable = offers.filter(offer => @may_ask(offer))
   is_covered = @edition_id is some(current) and sourcing.can_cover(usable, current, @unsourced())
   if not is_covered and not @is_settled() {
@@ -541,15 +655,20 @@ spec fn is_passed_over(orders: [Order], offer: Offer) -> Bool {
   }
 }
 
-spec fn askable(orders: [Order], offers: [Offer]) -> [Offer] {
-  offers.filter(offer => not is_passed_over(orders, offer))
+spec fn is_askable(orders: [Order], retired: Set<Int>, offer: Offer) -> Bool {
+  not retired.has(offer.printing_id) and not is_passed_over(orders, offer)
+}
+
+spec fn askable(orders: [Order], retired: Set<Int>, offers: [Offer]) -> [Offer] {
+  offers.filter(offer => is_askable(orders, retired, offer))
 }
 
 // A dealer who has let this line down isn't asked again, except for an offer that they've made
 // since.
 fn Line.may_ask(self, offer: Offer) -> Bool {
-  claim result == not is_passed_over(@orders, offer)
+  claim result == is_askable(@orders, @retired, offer)
 
+  if @retired.has(offer.printing_id) { return false }
   not @orders.any(order => {
     order.dealer_id == offer.dealer_id and order.fell_short_at is some(at) and offer.made_at <= at
   })
@@ -570,6 +689,8 @@ fn Line.switch_to(edit self, edition_id: Int) {
 }
 
 fn Line.place_orders(edit self, offers: [Offer], now: Moment) {
+  proved require nobody_has_any(@readers, @retired)
+  proved require every offer in offers { not @retired.has(offer.printing_id) }
   claim @orders.size >= (old @orders).size and @orders[..(old @orders).size] == old @orders
   claim every order in @orders[(old @orders).size..] {
     is_new(order, now) and any offer in offers { is_from(order, offer) }

@@ -195,6 +195,62 @@ test "once a member has a copy, the rest wait for that edition" {
   expect line.edition_id == 1 and line.owed() == [] and line.unsourced() == 1
 }
 
+// ## Retired printings
+
+// Printings 1 and 9 are both of edition 1. Dealer 1 owes two of the first, and dealer 2 two of the
+// other.
+fn line_of_two_printings() -> Line {
+  var line = line_for(4)
+  line.source([offer(1, 1, 2), Offer { ..offer(2, 1, 2, 800), printing_id: 9 }], start)
+  line
+}
+
+const misfiled = Parcel { printing_id: 9, edition_id: 1, copies: 1 }
+
+test "a line on which nobody has a retired printing cancels its orders for it, and is never handed it" {
+  var line = line_of_two_printings()
+  line.accept(1, 2, start)
+  line.retire(9)
+  expect line.owed() == [(1, 2)] and line.orders[1].released == 0
+  expect line.receive(1, misfiled, start) == 1
+
+  line.source([Offer { ..offer(3, 1, 2, 1), printing_id: 9 }, offer(2, 1, 2)], start)
+  expect line.owed() == [(1, 2), (2, 2)]
+}
+
+test "a line that has only a retired printing is handed that and no other, and orders no more" {
+  var line = line_of_two_printings()
+  _ = line.receive(1, misfiled, start)
+  line.retire(9)
+  line.source([offer(3, 1, 9)], start)
+  expect line.owed() == [(2, 1)] and line.orders[0].released == 2
+  expect line.receive(0, parcel(1, 1), start) == 1 and line.receive(1, misfiled, start) == 0
+}
+
+test "a line that has a retired printing beside another is handed neither" {
+  var line = line_of_two_printings()
+  _ = line.receive(0, parcel(1, 1), start)
+  _ = line.receive(1, misfiled, start)
+  line.retire(each(1, 9))
+  line.source([offer(3, 1, 9)], start)
+  expect line.owed() == []
+  expect line.receive(0, parcel(1, 1), start) == 1 and line.receive(1, misfiled, start) == 1
+}
+
+test "late copies of a retired printing don't bring a group back to their edition" {
+  var line = moved_line()
+  line.retire(1)
+  expect line.receive(0, parcel(1, 2), start) == 2
+  expect line.edition_id == 2 and line.owed() == [(2, 2)]
+}
+
+test "sending a retired printing in place of another is held against the dealer, but not the reverse" {
+  var line = line_of_two_printings()
+  line.retire(9)
+  expect line.receive(0, misfiled, start) == 1 and line.receive(1, parcel(1, 1), start) == 0
+  expect line.orders.map(order => order.fell_short_at) == [some(start), none]
+}
+
 // ## Whole histories
 
 type Few = Int where 1 <= it <= 3

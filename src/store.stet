@@ -241,7 +241,7 @@ fn load(edit tx: Tx, work: LockedWork, id: Int) -> (Line, Line) {
     where line_id = {id} order by number
     """)
 
-  stored = Line.restore(found.edition_id, load_readers(edit tx, id), orders)
+  stored = Line.restore(found.edition_id, load_readers(edit tx, id), orders, Set())
     else fail error.other("line {id} is stored in a state that breaks its rules")
   var current = copy stored
   current.lapse(work.now)
