@@ -117,7 +117,14 @@ pub fn editions_for_staff(staff: Staff<Text>) -> sql.Writable<Editions, sql.Ever
 }
 
 pub type Printings {}
-pub data Printing is Json, Row { id: Id<Printings>, work_id: Int, edition_id: Int, name: Text }
+
+pub data Printing is Json, Row {
+  id: Id<Printings>,
+  work_id: Int,
+  edition_id: Int,
+  name: Text,
+  is_retired: Bool,
+}
 
 Printings is tables.Unowned {
   name = "printing"

@@ -19,6 +19,7 @@ pub fn add_routes(edit router: http.Router<Text>) {
   router.query("GET /works/:id/printings", list_printings)
   router.change("POST /editions/:id/merge", merge_edition)
   router.change("POST /printings/:id/move", move_printing)
+  router.change("POST /printings/:id/retire", retire_printing)
 }
 
 data NewWork is Json { title: Name }
@@ -89,7 +90,7 @@ fn merge_edition(staff: Staff<Text>, edit tx: Tx, id: Int, target: Target) -> Ed
 
 // A printing was recorded under the wrong edition.
 fn move_printing(staff: Staff<Text>, edit tx: Tx, id: Int, target: Target) -> Printing {
-  work = store.lock_work(edit tx, error.found(tx.find<Printing>(access.printings(), id)).work_id)
+  work = lock_work_of_printing(edit tx, id)
   edition = edition_of(edit tx, work, target.edition_id)
   if store.is_used_outside(edit tx, work, id, target.edition_id) {
     fail error.conflict("A group has that printing, or has it on order.", code: "printing_in_use")
@@ -101,6 +102,23 @@ fn move_printing(staff: Staff<Text>, edit tx: Tx, id: Int, target: Target) -> Pr
     """))
   store.source_waiting_lines(edit tx, work)
   moved
+}
+
+// A printing doesn't match its edition, and groups may have it already.
+fn retire_printing(staff: Staff<Text>, edit tx: Tx, id: Int) -> Printing {
+  work = lock_work_of_printing(edit tx, id)
+  store.stop_supplying(edit tx, work, id)
+  retired = row.required(
+    tx.execute_one<Printing>(
+      "update {access.printings_for_staff(staff)} set is_retired = true where id = {id} returning *"
+    )
+  )
+  store.source_waiting_lines(edit tx, work)
+  retired
+}
+
+fn lock_work_of_printing(edit tx: Tx, id: Int) -> LockedWork {
+  store.lock_work(edit tx, error.found(tx.find<Printing>(access.printings(), id)).work_id)
 }
 
 fn lock_work_of_edition(edit tx: Tx, id: Int) -> LockedWork {

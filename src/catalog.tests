@@ -3,7 +3,7 @@ import keys
 import server/scenarios
 import ./scenes {
   arrive, bookseller, new_offer, with_shop, new_account, new_edition, new_printing, new_work,
-  test_keys, with_server,
+  test_keys, with_server, column, offer_json, remaining_of, retire,
 }
 
 with scenarios
@@ -83,5 +83,137 @@ test "a correction stays within one work" {
     expect bookseller().post("/editions/{shop.oxford}/merge", other).status() == 404
     expect bookseller().post("/printings/{shop.loeb_1999}/move", other).status() == 404
     expect bookseller().post("/editions/{shop.loeb}/merge", target(shop.loeb)).status() == 400
+  })
+}
+
+// ## Retiring a printing
+// Oxford's second printing is the one that turns out to be misfiled.
+
+test "a group that has a retired printing keeps it, and the next group isn't sent it" {
+  with_shop(shop => {
+    _ = new_offer(shop.dee, shop.oxford_1990, 4, 500)
+    _ = new_offer(shop.eli, shop.oxford_1969, 4, 800)
+    first = shop.new_line(2)
+    _ = arrive("a", 1, shop.oxford_1990, 2)
+
+    for other in [shop.ann, shop.dee] {
+      expect other.post("/printings/{shop.oxford_1990}/retire", "").status() == 403
+    }
+
+    for _ in 0..2 {
+      reply = retire(shop.oxford_1990)
+      expect reply.status() == 200
+      expect reply.body
+        == `{"id":2,"work_id":1,"edition_id":1,"name":"A printing","is_retired":true}`
+    }
+
+    expect retire(99).status() == 404
+    printings = shop.ann.get("/works/{shop.work}/printings")
+    expect [0, 1, 2].map(i => printings.json_at("items.{i}.is_retired"))
+      == ["false", "true", "false"]
+
+    expect shop.dee.get("/offers").json_at("items.0.is_withdrawn") == "true"
+    refused = shop.dee.post("/offers", offer_json(shop.oxford_1990, 1, 500))
+    expect refused.status() == 409 and refused.contains("printing_retired")
+    expect shop.charges(first) == [500, 500]
+    expect shop.orders(shop.new_line(4)) == ["Eli at 800: placed, 4 due"]
+  })
+}
+
+test "an accepted order for a retired printing is replaced with no blame, and its copies are spare" {
+  with_shop(shop => {
+    _ = new_offer(shop.dee, shop.oxford_1990, 2, 500)
+    _ = new_offer(shop.eli, shop.oxford_1969, 2, 800)
+    _ = new_offer(shop.dee, shop.oxford_1969, 2, 900)
+    line_id = shop.new_line(4)
+    _ = scenes.accept(shop.dee, 1, 2)
+    _ = retire(shop.oxford_1990)
+    orders: List<Text> = [
+      "Dee at 500: canceled, 0 due",
+      "Eli at 800: placed, 2 due",
+      "Dee at 900: placed, 2 due",
+    ]
+    expect shop.orders(line_id) == orders
+
+    expect arrive("a", 1, shop.oxford_1990, 2).int_at("spare") == 2
+    expect shop.charges(line_id) == [none, none, none, none] and shop.orders(line_id) == orders
+  })
+}
+
+test "a line that loses a retired printing may move to another edition" {
+  with_shop(shop => {
+    _ = new_offer(shop.dee, shop.oxford_1990, 2, 500)
+    _ = new_offer(shop.eli, shop.oxford_1969, 2, 800)
+    _ = new_offer(shop.fay, shop.loeb_1999, 4, 900)
+    line_id = shop.new_line(4)
+    _ = retire(shop.oxford_1990)
+    expect shop.orders(line_id)
+      == ["Dee at 500: canceled, 0 due", "Eli at 800: canceled, 0 due", "Fay at 900: placed, 4 due"]
+    expect remaining_of(shop.eli) == [2]
+  })
+}
+
+test "a group that has only the retired printing gets the rest of that, and no other" {
+  with_shop(shop => {
+    _ = new_offer(shop.dee, shop.oxford_1990, 3, 500)
+    _ = new_offer(shop.eli, shop.oxford_1969, 1, 800)
+    line_id = shop.new_line(4)
+    _ = arrive("a", 1, shop.oxford_1990, 1)
+    _ = retire(shop.oxford_1990)
+    expect shop.orders(line_id) == ["Dee at 500: placed, 2 due", "Eli at 800: canceled, 0 due"]
+    expect remaining_of(shop.eli) == [1] and column(shop.ann.get("/lines"), "unsourced") == [1]
+
+    expect arrive("b", 1, shop.oxford_1990, 2).int_at("spare") == 0
+    expect arrive("c", 2, shop.oxford_1969, 1).int_at("spare") == 1
+    expect shop.charges(line_id) == [500, 500, 500, none]
+  })
+}
+
+test "a group that has the retired printing beside another gets nothing more" {
+  with_shop(shop => {
+    _ = new_offer(shop.dee, shop.oxford_1990, 2, 500)
+    _ = new_offer(shop.eli, shop.oxford_1969, 2, 800)
+    line_id = shop.new_line(4)
+    _ = arrive("a", 1, shop.oxford_1990, 1)
+    _ = arrive("b", 2, shop.oxford_1969, 1)
+    _ = retire(shop.oxford_1990)
+    expect column(shop.ann.get("/lines"), "unsourced") == [2]
+
+    _ = new_offer(shop.fay, shop.oxford_1969, 4)
+    expect shop.orders(line_id) == ["Dee at 500: canceled, 0 due", "Eli at 800: canceled, 0 due"]
+    expect arrive("c", 1, shop.oxford_1990, 1).int_at("spare") == 1
+    expect arrive("d", 2, shop.oxford_1969, 1).int_at("spare") == 1
+  })
+}
+
+test "a dealer who sends a retired printing in place of another has sent another edition" {
+  with_shop(shop => {
+    _ = new_offer(shop.eli, shop.oxford_1969, each(2, 4), 800)
+    _ = new_offer(shop.fay, shop.oxford_1969, 2, 900)
+    _ = retire(shop.oxford_1990)
+    line_id = shop.new_line(2)
+    expect arrive("a", 1, shop.oxford_1990, 2).int_at("spare") == 2
+    expect shop.orders(line_id) == ["Eli at 800: delivered, 0 due", "Fay at 900: placed, 2 due"]
+  })
+}
+
+test "a printing stays retired through a move or a merge, and can't be moved from under a group" {
+  with_shop(shop => {
+    _ = new_offer(shop.dee, shop.oxford_1990, 2)
+    line_id = shop.new_line(2)
+    _ = arrive("a", 1, shop.oxford_1990, 1)
+    for printing in [shop.oxford_1969, shop.oxford_1990] { _ = retire(printing) }
+    expect bookseller()
+        .post("/printings/{shop.oxford_1969}/move", target(shop.loeb))
+        .json_at("is_retired")
+      == "true"
+    expect bookseller()
+      .post("/printings/{shop.oxford_1990}/move", target(shop.loeb))
+      .contains("printing_in_use")
+
+    expect bookseller().post("/editions/{shop.oxford}/merge", target(shop.loeb)).status() == 200
+    expect shop.dee.post("/offers", offer_json(shop.oxford_1990, 1, 500)).status() == 409
+    expect arrive("b", 1, shop.loeb_1999, 1).int_at("spare") == 1
+    expect shop.charges(line_id) == [500, none]
   })
 }

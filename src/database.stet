@@ -263,5 +263,8 @@ pub Migrations is db.Schema {
           having bool_or(status = 'placed') and sum(greatest(ordered - released, received)) > copies)
         """,
     ).ignorable(),
+    // An older build would hand out a retired printing, so it mustn't start.
+    db.step("add_is_retired", "alter table printing add is_retired boolean not null default false")
+      .block_rollback(),
   ]
 }

@@ -38,6 +38,7 @@ fn set_up_customer(name: Str, reads_pages: Bool) -> Customer {
   printing = new_printing(oxford)
   cursor = dealer.get("/works/{work}/editions?limit=1").text_at("next")
   _ = bookseller().post("/editions/{reissue}/merge", "\{\"edition_id\":{oxford}}")
+  _ = scenes.retire(new_printing(oxford))
   rival = new_account("{name} rival", "dealer")
   rival_offer = new_offer(rival, printing, 1, 87_654_321)
   offers = List.filled_by(4, _ => new_offer(dealer, printing, 2))

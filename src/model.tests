@@ -228,7 +228,9 @@ fn Model.arrive(edit self, at: Int, printing: Int, copies: Int) {
 
   source = @orders[at].offer
   while @taken(source) > offer.copies {
-    @cut_one(@orders.find_last_where(order => order.offer == source and order.status is :placed) else break)
+    @cut_one(
+      @orders.find_last_where(order => order.offer == source and order.status is :placed) else break
+    )
   }
 }
 

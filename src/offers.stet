@@ -35,6 +35,12 @@ data NewOffer is Json { printing_id: Int, copies: Copies, price_cents: Cents }
 fn make_offer(dealer: Dealer, edit tx: Tx, new: NewOffer) -> Created<OfferView> {
   printing = error.found(tx.find<Printing>(access.printings(), new.printing_id))
   work = store.lock_work(edit tx, printing.work_id)
+
+  // This reads it again, since it may have been retired while this waited for the lock.
+  if row.required(tx.find<Printing>(access.printings(), new.printing_id)).is_retired {
+    fail error.conflict("That printing has been retired.", code: "printing_retired")
+  }
+
   offers = dealer.offers()
   open = row.required(
     tx.one<Int>(

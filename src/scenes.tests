@@ -143,6 +143,8 @@ pub fn accept(dealer: TestClient, order: Int, copies: Int) -> Reply {
 
 pub fn refuse(dealer: TestClient, order: Int) -> Reply { dealer.post("/orders/{order}/refuse", "") }
 
+pub fn retire(printing: Int) -> Reply { bookseller().post("/printings/{printing}/retire", "") }
+
 // Time passes quickest while the server is off.
 pub fn restart_after(time: Duration) {
   kill()

@@ -180,6 +180,26 @@ pub fn is_used_outside(edit tx: Tx, work: LockedWork, printing_id: Int, edition_
     is not none
 }
 
+// Withdraws the printing's offers, and cancels the orders that retiring it leaves useless. The
+// caller then has to mark it as retired. If that came first, a line with such an order wouldn't
+// load.
+pub fn stop_supplying(edit tx: Tx, work: LockedWork, printing_id: Int) {
+  tx.execute(
+    "update {access.all_offers()} set is_withdrawn = true where printing_id = {printing_id}"
+  )
+  line_ids = tx.all<Int>("""
+    select distinct line_id from {access.all_orders()}
+    where work_id = {work.id} and due > 0 and (printing_id = {printing_id}
+      or line_id in (select line_id from {access.all_copies()} where printing_id = {printing_id}))
+    """)
+  for id in line_ids {
+    (before, current) = load(edit tx, work, id)
+    var after = current
+    after.retire(printing_id)
+    save(edit tx, work, id, before, after)
+  }
+}
+
 // ## Deadlines
 
 // The job locks the row that holds its time. So that's in the work's row and not in each order's,
@@ -225,23 +245,23 @@ fn open_offers(edit tx: Tx, work: LockedWork) -> List<Offer> {
     """)
 }
 
-data LineRow is Row { edition_id: Int? }
+data LineRow is Row { edition_id: Int?, retired: List<Int> }
 data HeldCopyRow is Row { member_id: Int, held: HeldCopy }
 
 // Returns the line as it's stored, and as it is once its overdue orders have lapsed.
 fn load(edit tx: Tx, work: LockedWork, id: Int) -> (Line, Line) {
-  found = row.required(
-    tx.one<LineRow>(
-      "select edition_id from {access.all_lines()} where id = {id} and work_id = {work.id}"
-    )
-  )
+  found = row.required(tx.one<LineRow>("""
+    select edition_id,
+      array(select id from {access.printings()} where work_id = {work.id} and is_retired) as retired
+    from {access.all_lines()} where id = {id} and work_id = {work.id}
+    """))
   orders = tx.all<Order>("""
     select dealer_order.*, printing.edition_id
     from {access.all_orders()} join {access.printings()} on printing.id = dealer_order.printing_id
     where line_id = {id} order by number
     """)
 
-  stored = Line.restore(found.edition_id, load_readers(edit tx, id), orders, Set())
+  stored = Line.restore(found.edition_id, load_readers(edit tx, id), orders, Set.of(found.retired))
     else fail error.other("line {id} is stored in a state that breaks its rules")
   var current = copy stored
   current.lapse(work.now)
