@@ -237,8 +237,8 @@ pub fn visible_readers(user: MaybeStaff<Text>) -> sql.Rows<Readers> {
   Readers.rows().where("line_id in (select id from {visible_lines(user)})").read_only()
 }
 
-pub fn visible_copies(user: MaybeStaff<Text>) -> sql.Rows<HeldCopies> {
-  HeldCopies.rows().where("line_id in (select id from {visible_lines(user)})").read_only()
+pub fn copies_on(lines: sql.Rows<Lines>) -> sql.Rows<HeldCopies> {
+  HeldCopies.rows().where("line_id in (select id from {lines})").read_only()
 }
 
 fn orders_of(user: SignedIn<Text>) -> sql.Rows<Orders> {

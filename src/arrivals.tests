@@ -16,7 +16,7 @@ test "the organizer sees who has a copy and who is still waiting" {
     expect arrive("a", 1, shop.oxford_1990, 1).int_at("spare") == 0
     expect shop.ann.get("/lines/{line_id}").body
       == [
-        `{"id":1,"group_id":1,"work_id":1,"edition_id":1,"unsourced":0,`,
+        `{"id":1,"group_id":1,"work_id":1,"edition_id":1,"unsourced":0,"has_retired_copy":false,`,
         `"with_copy":1,"waiting":1,"on_order":1,"members":[`,
         `{"id":1,"name":"Member 1","has_copy":true,"printing_id":2,"charged_cents":450},`,
         `{"id":2,"name":"Member 2","has_copy":false,"printing_id":null,"charged_cents":null}]}`,

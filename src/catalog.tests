@@ -115,6 +115,7 @@ test "a group that has a retired printing keeps it, and the next group isn't sen
     expect shop.dee.get("/offers").json_at("items.0.is_withdrawn") == "true"
     refused = shop.dee.post("/offers", offer_json(shop.oxford_1990, 1, 500))
     expect refused.status() == 409 and refused.contains("printing_retired")
+    expect shop.ann.get("/lines/{first}").json_at("has_retired_copy") == "true"
     expect shop.charges(first) == [500, 500]
     expect shop.orders(shop.new_line(4)) == ["Eli at 800: placed, 4 due"]
   })

@@ -7,7 +7,7 @@ import server/db { Page, Tx }
 import server/http { Created, MaybeStaff }
 import server/row
 import server/verbs { Verbs }
-import ./access { Organizer }
+import ./access { Lines, Organizer }
 import ./fields { Paging }
 import ./groups { Group }
 import ./store
@@ -20,9 +20,27 @@ pub fn add_routes(edit router: http.Router<Text>) {
   router.change("DELETE /lines/:id/members/:member_id", leave_line)
 }
 
-data Summary { id: Int, group_id: Int, work_id: Int, edition_id: Int?, unsourced: Int }
+data Summary {
+  id: Int,
+  group_id: Int,
+  work_id: Int,
+  edition_id: Int?,
+  unsourced: Int,
+  has_retired_copy: Bool,
+}
+
 Summary is Json { writes_null = true }
 Summary is Row
+
+fn summaries(lines: sql.Rows<Lines>) -> sql.Rows<Summary> {
+  """
+    select line.*, exists (
+      select 1 from {access.copies_on(lines)}
+        join {access.printings()} on printing.id = held_copy.printing_id
+      where held_copy.line_id = line.id and printing.is_retired) as has_retired_copy
+    from {lines}
+    """
+}
 
 // Without `member_ids`, it's for everyone who's in the group now.
 data NewLine is Json { work_id: Int, member_ids: List<Int>? = none }
@@ -43,26 +61,26 @@ fn open_line(organizer: Organizer, edit tx: Tx, id: Int, new: NewLine) -> Create
     for member_id in member_ids { line.join(member_id) }
   })
 
-  Created(row.required(tx.find<Summary>(organizer.lines(), line_id)))
+  Created(row.required(tx.find<Summary>(summaries(organizer.lines()), line_id)))
 }
 
 data Joining is Json { member_id: Int }
 
 fn join_line(organizer: Organizer, edit tx: Tx, id: Int, new: Joining) -> Created<Summary> {
-  summary = error.found(tx.find<Summary>(organizer.lines(), id))
+  summary = error.found(tx.find<Summary>(summaries(organizer.lines()), id))
   members = organizer.members_of(summary.group_id)
   member_id =
     tx.one<Int>("select id from {members} where id = {new.member_id}") else fail not_in_group()
 
   work = store.lock_work(edit tx, summary.work_id)
   store.change_line(edit tx, work, id, line => line.join(member_id))
-  Created(row.required(tx.find<Summary>(organizer.lines(), id)))
+  Created(row.required(tx.find<Summary>(summaries(organizer.lines()), id)))
 }
 
 fn not_in_group() -> error.Error { error.not_found("That member isn't in the group.") }
 
 fn leave_line(organizer: Organizer, edit tx: Tx, id: Int, member_id: Int) {
-  summary = error.found(tx.find<Summary>(organizer.lines(), id))
+  summary = error.found(tx.find<Summary>(summaries(organizer.lines()), id))
   work = store.lock_work(edit tx, summary.work_id)
   store.change_line(edit tx, work, id, line => line.leave(member_id))
 }
@@ -70,7 +88,7 @@ fn leave_line(organizer: Organizer, edit tx: Tx, id: Int, member_id: Int) {
 data Filter is http.Query { group_id: Int? = none }
 
 fn list_lines(user: MaybeStaff<Text>, filter: Filter, paging: Paging) -> Page<Summary> {
-  var rows = access.visible_lines(user)
+  var rows = summaries(access.visible_lines(user))
   if filter.group_id is some(group_id) { rows = rows.where("group_id = {group_id}") }
   db.page<Summary>(rows, "id", paging.page())
 }
@@ -89,13 +107,14 @@ data LineView is Json {
 }
 
 fn show_line(user: MaybeStaff<Text>, edit tx: Tx, id: Int) -> LineView {
-  summary = error.found(tx.find<Summary>(access.visible_lines(user), id))
+  lines = access.visible_lines(user)
+  summary = error.found(tx.find<Summary>(summaries(lines), id))
   members = tx.all<MemberView>("""
     select member.id, member.name, held_copy.member_id is not null as has_copy,
       held_copy.printing_id, held_copy.price_cents as charged_cents
     from {access.visible_readers(user)}
       join {access.visible_members(user)} on member.id = reader.member_id
-      left join {access.visible_copies(user)}
+      left join {access.copies_on(lines)}
         on held_copy.line_id = reader.line_id and held_copy.member_id = reader.member_id
     where reader.line_id = {id} order by reader.id
     """)

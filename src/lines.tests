@@ -3,7 +3,7 @@ import tasks
 import server/scenarios
 import ./scenes {
   arrive, column, created_id, named, new_account, new_group, new_offer, remaining_of, test_keys,
-  with_shop,
+  with_shop, bookseller, retire,
 }
 
 with scenarios
@@ -107,5 +107,27 @@ test "a member who has a copy can't drop out, and so be charged again" {
     _ = arrive("a", 1, shop.oxford_1969, 1)
     expect shop.ann.delete("/lines/{line_id}/members/1").status() == 409
     expect shop.charges(line_id) == [500]
+  })
+}
+
+test "wherever a line is shown, it says whether a member has a retired printing" {
+  with_shop(shop => {
+    _ = new_offer(shop.dee, shop.oxford_1990, 2)
+    (first, _) = (shop.new_line(1), shop.new_line(1))
+    _ = arrive("a", 1, shop.oxford_1990, 1)
+    _ = arrive("b", 2, shop.oxford_1969, 1)
+    _ = retire(shop.oxford_1990)
+    expect shop.request_line(new_group(shop.ann, 1)).json_at("has_retired_copy") == "false"
+    for reader in [shop.ann, bookseller()] {
+      lines = reader.get("/lines")
+      expect [0, 1, 2].map(i => lines.json_at("items.{i}.has_retired_copy"))
+        == ["true", "false", "false"]
+    }
+
+    // A newcomer waits, since no copy on offer would match.
+    _ = new_offer(shop.eli, shop.oxford_1969, 9)
+    member_id = created_id(shop.ann.post("/groups/1/members", named("Newcomer")))
+    joined = shop.ann.post("/lines/{first}/members", "\{\"member_id\":{member_id}}")
+    expect joined.json_at("has_retired_copy") == "true" and joined.int_at("unsourced") == 1
   })
 }
