@@ -57,18 +57,19 @@ fn one_of(edit rng: random.Rng, choices: [Int]) -> Int? { copy rng.choice(choice
 
 // How often each kind of step is drawn, in each mix. With `churn`, members come and go, so that
 // many copies arrive after their orders gave them back.
-table Kind        | usual: Size | churn: Size {
-  make_offer      | 11          | 4
-  withdraw        | 2           | 0
-  open_line       | 4           | 6
-  join            | 3           | 8
-  leave           | 4           | 14
-  accept          | 3           | 1
-  refuse          | 6           | 1
-  arrive          | 3           | 2
-  arrive_unwanted | 0           | 4
-  merge           | 1           | 0
-  move            | 3           | 0
+table Kind        | usual: Size | churn: Size | retiring: Size {
+  make_offer      | 11          | 4           | 14
+  withdraw        | 2           | 0           | 0
+  open_line       | 4           | 6           | 3
+  join            | 3           | 8           | 6
+  leave           | 4           | 14          | 1
+  accept          | 3           | 1           | 3
+  refuse          | 6           | 1           | 1
+  arrive          | 3           | 2           | 5
+  arrive_unwanted | 0           | 4           | 2
+  merge           | 1           | 0           | 1
+  move            | 3           | 0           | 1
+  retire          | 0           | 0           | 3
 }
 
 // Returns none if there's nothing yet for that kind of step to act on.
@@ -106,6 +107,7 @@ fn draw_step(edit rng: random.Rng, model: Model, mix: [Kind]) -> Step? {
     }
     :merge => :merge(try one_of(edit rng, model.editions), edition)
     :move => :move(printing, edition)
+    :retire => :retire(model.offers[model.orders[try order].offer].printing)
   }
 }
 
@@ -144,6 +146,7 @@ fn Run.send(edit self, step: Step) -> Reply {
       bookseller().post("/editions/{edition}/merge", with_int("edition_id", into))
     :move(printing, into) =>
       bookseller().post("/printings/{printing}/move", with_int("edition_id", into))
+    :retire(printing) => scenes.retire(printing)
   }
 }
 
@@ -151,6 +154,7 @@ fn Run.send(edit self, step: Step) -> Reply {
 fn Run.take_step(edit self, delay: Duration, step: Step) {
   move_clock(delay)
   @model.pass(delay)
+  was_retired = copy @model.retired
   reply = @send(step)
   expect reply.status() == @model.apply(step)
 
@@ -160,6 +164,9 @@ fn Run.take_step(edit self, delay: Duration, step: Step) {
     expect reply.int_at("spare") == @model.spares.last()
   } else if step is :merge(_, _) {
     @model.editions.push(new_edition(@shop.work, "Another"))  // so that they never run out
+  } else if step is :retire(printing) and not was_retired.has(printing) {
+    edition = @model.edition(printing)
+    @model.edition_of[new_printing(edition)] = edition  // nor these
   }
 
   @expect_same()
@@ -187,7 +194,13 @@ data SeenOrder is Json {
 
 data SeenMember is Json { id: Int, printing_id: Int?, charged_cents: Int? }
 
-data SeenLine is Json { edition_id: Int?, waiting: Int, on_order: Int, members: List<SeenMember> }
+data SeenLine is Json {
+  edition_id: Int?,
+  has_retired_copy: Bool,
+  waiting: Int,
+  on_order: Int,
+  members: List<SeenMember>,
+}
 
 fn Run.expect_same(edit self) {
   offers = bookseller().get("/offers?work_id={@shop.work}")
@@ -211,6 +224,7 @@ fn Run.expect_same(edit self) {
   for at, line in @model.lines {
     expect json.decode<SeenLine>(@shop.ann.get("/lines/{at + 1}").body) == SeenLine {
       edition_id: line.edition,
+      has_retired_copy: @model.has_retired_copy(at),
       waiting: @model.waiting(at),
       on_order: @model.due(at),
       members: line.seats.map(seat => SeenMember {
@@ -223,7 +237,7 @@ fn Run.expect_same(edit self) {
 }
 
 // Asks the rows themselves, in case the model has misread a rule in the same way as the server. A
-// line may use any offer from a dealer who has never let it down.
+// line may use any offer from a dealer who has never let it down, unless it has a retired copy.
 fn expect_nobody_left_short() {
   expect test_db.rows("""
     select line.id, printing.edition_id
@@ -233,11 +247,12 @@ fn expect_nobody_left_short() {
       cross join lateral (
         select count(*) as readers from reader where line_id = line.id) members
       cross join lateral (
-        select count(*) as held from held_copy where line_id = line.id) copies
+        select count(*) as held, count(*) filter (where sent.is_retired) as retired
+        from held_copy join printing sent on sent.id = printing_id where line_id = line.id) copies
       cross join lateral (
         select coalesce(sum(due), 0) as due, count(*) filter (where status = 'accepted') as accepted
         from dealer_order where line_id = line.id) orders
-    where held + due < readers and offer.dealer_id not in (
+    where held + due < readers and retired = 0 and offer.dealer_id not in (
       select dealer_id from dealer_order where line_id = line.id and fell_short_at is not null)
     group by line.id, printing.edition_id, readers, held, due, accepted
     having ((printing.edition_id = line.edition_id and held + due > 0 and sum(remaining) > 0)
@@ -288,6 +303,11 @@ test "the server agrees with a plain model, on copies that come after they were 
 ) {
   set_time_limit(10m)
   play_history(seed, kind => kind.churn, pace: 60)
+}
+
+test "the server agrees with a plain model, while printings are retired" (seed: u64) {
+  set_time_limit(10m)
+  play_history(seed, kind => kind.retiring, pace: 40)
 }
 
 type Windfall = new_offer | member_leaves | editions_merge | printing_moves

@@ -16,6 +16,7 @@ pub type Step =
   | arrive(order: Int, printing: Int, copies: Int)
   | merge(edition: Int, into: Int)
   | move(printing: Int, into: Int)
+  | retire(printing: Int)
 
 pub data Offer {
   dealer: Int,
@@ -49,6 +50,7 @@ pub data Line {
 pub data Model {
   editions: List<Int>,
   edition_of: Map<Int, Int>,  // By printing.
+  retired: Set<Int> = Set(),
   now: Moment = Moment.epoch(),
   offers: List<Offer> = [],
   orders: List<Order> = [],
@@ -82,6 +84,23 @@ pub fn Model.due(self, line: Int) -> Int {
 pub fn Model.is_settled(self, line: Int) -> Bool {
   @lines[line].seats.any(seat => seat.cents is not none)
     or @orders.any(order => order.line == line and order.status is :accepted)
+}
+
+// The printings that the line's members have.
+fn Model.held(self, line: Int) -> Set<Int> {
+  Set.of(@lines[line].seats.filter_map(seat => seat.printing))
+}
+
+pub fn Model.has_retired_copy(self, line: Int) -> Bool { @held(line).has_any(@retired) }
+
+// Whether any retired printing keeps the line from being handed this one, or from expecting it.
+fn Model.is_barred(self, line: Int, printing: Int) -> Bool {
+  held = @held(line)
+  @retired.any(retired => {
+    if not held.has(retired) { return printing == retired }
+    if held.size == 1 { return printing != retired }
+    true
+  })
 }
 
 // The offer of each copy of the edition that the line may order, best first.
@@ -120,6 +139,7 @@ pub fn Model.apply(edit self, step: Step) -> Int {
 fn Model.change(edit self, step: Step) -> Int {
   match step {
     :make_offer(dealer, printing, copies, cents) => {
+      if @retired.has(printing) { return 409 }
       @offers.push(Offer { dealer, printing, copies, cents, made_at: @now })
       201
     }
@@ -178,6 +198,20 @@ fn Model.change(edit self, step: Step) -> Int {
       @edition_of[printing] = into
       200
     }
+    :retire(printing) => {
+      @retired.add(printing)
+      for edit offer in @offers {
+        if offer.printing == printing { offer.is_withdrawn = true }
+      }
+
+      for at in places(@orders.size) {
+        while @orders[at].due > 0 and @is_barred(@orders[at].line, @offers[@orders[at].offer].printing) {
+          @cut_one(at)
+        }
+      }
+
+      200
+    }
   }
 }
 
@@ -207,14 +241,15 @@ fn Model.arrive(edit self, at: Int, printing: Int, copies: Int) {
     if order.due > 0 { order.due -= 1 }
   }
 
-  if edition != @edition(offer.printing) {
+  is_barred = @is_barred(line, printing)
+  if edition != @edition(offer.printing) or (@retired.has(printing) and printing != offer.printing) {
     @let_down(at, @now)
-  } else if not @is_settled(line) and copies >= @waiting(line) {
+  } else if not is_barred and not @is_settled(line) and copies >= @waiting(line) {
     @lines[line].edition = edition
   }
 
   var left = copies
-  if @lines[line].edition == edition {
+  if @lines[line].edition == edition and not is_barred {
     for edit seat in @lines[line].seats {
       if left > 0 and seat.cents is none {
         seat = Seat { member: seat.member, printing, cents: offer.cents }
@@ -267,6 +302,7 @@ fn Model.fill_lines(edit self) {
 }
 
 fn Model.next_copies(self, line: Int) -> List<Int> {
+  if @has_retired_copy(line) { return [] }
   (waiting, due) = (@waiting(line), @due(line))
   own = @copies_for(line, @lines[line].edition)
   if own.size >= waiting - due or @is_settled(line) { return copy own.first_items(waiting - due) }
