@@ -1,5 +1,6 @@
 import json
 import keys
+import tasks
 import server/scenarios
 import ./scenes {
   arrive, bookseller, new_offer, with_shop, new_account, new_edition, new_printing, new_work,
@@ -216,5 +217,46 @@ test "a printing stays retired through a move or a merge, and can't be moved fro
     expect shop.dee.post("/offers", offer_json(shop.oxford_1990, 1, 500)).status() == 409
     expect arrive("b", 1, shop.loeb_1999, 1).int_at("spare") == 1
     expect shop.charges(line_id) == [500, none]
+  })
+}
+
+test "an offer that's made just as its printing is retired is refused or withdrawn" {
+  set_time_limit(5m)
+  with_shop(shop => {
+    _ = shop.new_line(2)
+    (offered, retired) = simulate(
+      only: [],
+      () => tasks.all(
+        () => shop.dee.post("/offers", offer_json(shop.oxford_1990, 3, 500)),
+        () => retire(shop.oxford_1990),
+      ),
+    )
+
+    expect retired.status() == 200 and shop.due() == [0, 0, 0]
+    if offered.status() == 201 {
+      expect shop.dee.get("/offers").json_at("items.0.is_withdrawn") == "true"
+    } else {
+      expect offered.status() == 409 and offered.contains("printing_retired")
+    }
+  })
+}
+
+test "a parcel that's recorded just as its printing is retired counts as before that or after" {
+  set_time_limit(5m)
+  with_shop(shop => {
+    _ = new_offer(shop.dee, shop.oxford_1990, 2, 500)
+    _ = new_offer(shop.eli, shop.oxford_1969, 3, 800)
+    line_id = shop.new_line(3)
+    (arrived, retired) = simulate(
+      only: [],
+      () => tasks.all(() => arrive("a", 1, shop.oxford_1990, 1), () => retire(shop.oxford_1990)),
+    )
+
+    expect retired.status() == 200
+    if arrived.int_at("spare") == 0 {
+      expect shop.charges(line_id) == [500, none, none] and shop.due() == [1, 0, 0]
+    } else {
+      expect shop.charges(line_id) == [none, none, none] and shop.due() == [0, 3, 0]
+    }
   })
 }

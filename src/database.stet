@@ -266,5 +266,41 @@ pub Migrations is db.Schema {
     // An older build would hand out a retired printing, so it mustn't start.
     db.step("add_is_retired", "alter table printing add is_retired boolean not null default false")
       .block_rollback(),
+    db_rules.on_insert(
+      "retired_is_not_mixed",
+      "held_copy",
+      """
+        not exists (
+          select 1 from held_copy join printing on printing.id in (held_copy.printing_id, new.printing_id)
+          where held_copy.line_id = new.line_id and held_copy.printing_id <> new.printing_id
+            and printing.is_retired)
+        """,
+    ),
+    db_rules.always(
+      "retired_is_not_offered",
+      "offer",
+      """
+        is_withdrawn
+          or not exists (select 1 from printing where printing.id = offer.printing_id and is_retired)
+        """,
+    ),
+    // Where a retired printing is on order or in hand, every open order and every copy is of it,
+    // and there's at least one copy.
+    db_rules.always(
+      "orders_suit_retired",
+      "line",
+      """
+        not exists (
+          select 1 from dealer_order join printing on printing.id = dealer_order.printing_id
+          where dealer_order.line_id = line.id and dealer_order.due > 0 and printing.is_retired
+            and array[printing.id] is distinct from (
+              select array_agg(distinct printing_id) from held_copy where line_id = line.id))
+        and not exists (
+          select 1 from held_copy join printing on printing.id = held_copy.printing_id
+          where held_copy.line_id = line.id and printing.is_retired and exists (
+            select 1 from dealer_order
+            where line_id = line.id and due > 0 and printing_id <> printing.id))
+        """,
+    ),
   ]
 }

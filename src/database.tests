@@ -58,6 +58,27 @@ test "the database refuses a parcel that leaves its dealer asked for the same co
   ])
 }
 
+test "the database refuses an offer, an order or a copy that a retired printing rules out" {
+  withdraw_all: sql.Statement = "update offer set is_withdrawn = true"
+  expect_refused("orders_suit_retired", ["update printing set is_retired = true where id = 2"])
+  expect_refused("orders_suit_retired", [
+    "update printing set is_retired = true where id = 1",
+    withdraw_all,
+  ])
+  expect_refused("retired_is_not_offered", [
+    "update printing set is_retired = true where id = 3",
+    "update offer set printing_id = 3",
+  ])
+  for id in [1, 2] {
+    expect_refused("retired_is_not_mixed", [
+      "update printing set is_retired = true where id = {id}",
+      withdraw_all,
+      "update dealer_order set status = 'delivered', due = 0, received = 2",
+      "insert into held_copy values (1, 2, 0, 1, 500)",
+    ])
+  }
+}
+
 test "an upgrade takes copies off offer that had arrived after their order gave them back" {
   old_rows: Sql = """
     insert into work (title) values ('Aeneid');

@@ -1,18 +1,8 @@
 #!/usr/bin/env python3
 """The largest group, filled a copy at a time, and a work that many groups are waiting for."""
-import contextlib
-import time
-
-from shop import ADMIN, account, add, group, items, ok, server
+from shop import ADMIN, account, add, group, items, ok, server, timed
 
 MEMBERS, OFFERS_EACH, WAITING_GROUPS, TOP_PRICE = 500, 100, 500, 100_000_000
-
-
-@contextlib.contextmanager
-def timed(what):
-    began = time.monotonic()
-    yield
-    print(f"{what}: {time.monotonic() - began:.2f} s")
 
 
 def new_work():

@@ -64,6 +64,13 @@ def group(organizer, size, name="Member"):
 
 
 @contextlib.contextmanager
+def timed(what):
+    began = time.monotonic()
+    yield
+    print(f"{what}: {time.monotonic() - began:.2f} s")
+
+
+@contextlib.contextmanager
 def server(port=PORT):
     with open(f"server-{port}.log", "w") as log:
         settings = {**os.environ, "PORT": str(port), "ADMIN_TOKEN": ADMIN}
