@@ -205,7 +205,8 @@ fn Model.change(edit self, step: Step) -> Int {
       }
 
       for at in places(@orders.size) {
-        while @orders[at].due > 0 and @is_barred(@orders[at].line, @offers[@orders[at].offer].printing) {
+        while @orders[at].due > 0
+            and @is_barred(@orders[at].line, @offers[@orders[at].offer].printing) {
           @cut_one(at)
         }
       }
@@ -242,7 +243,8 @@ fn Model.arrive(edit self, at: Int, printing: Int, copies: Int) {
   }
 
   is_barred = @is_barred(line, printing)
-  if edition != @edition(offer.printing) or (@retired.has(printing) and printing != offer.printing) {
+  if edition != @edition(offer.printing)
+      or (@retired.has(printing) and printing != offer.printing) {
     @let_down(at, @now)
   } else if not is_barred and not @is_settled(line) and copies >= @waiting(line) {
     @lines[line].edition = edition
