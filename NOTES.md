@@ -10,7 +10,7 @@ Each of these has an answer for now, which the owner may want to change.
 2. My copy is never on order with two dealers at once.
 3. I'm charged once, for the copy that I got, however late another one turns up.
 4. An edition is only chosen for my group if there are enough copies on offer for all of us.
-5. When a dealer refuses or misses a deadline, the copies we still need go to the next dealer.
+5. When a dealer refuses or misses a deadline, the copies we still need go to the next dealer, unless we have a retired printing, which no offer can match.
 6. As a dealer, I'm never asked for more copies than I offered, or left with an unanswered order for copies of mine that have already arrived.
 7. No other organizer sees my group, and no other dealer sees my offers or my orders. No dealer learns who is in my group.
 
@@ -27,7 +27,7 @@ Each of these has an answer for now, which the owner may want to change.
 - The edition is the one whose copies cost least for the whole group, and a tie goes to the one recorded first. Within it the cheapest copies are ordered first, and then the oldest offer's.
 - A line keeps its edition while that can cover it, even if a cheaper one turns up.
 - A line is settled while any member has a copy or an accepted order is open. Until then, if its edition can't cover it and another can, its orders are canceled and it moves.
-- A line with no copies and no open orders orders nothing until one edition can cover it. Any other line orders whatever there is of its edition.
+- A line with no copies and no open orders orders nothing until one edition can cover it. Any other line orders whatever there is of its edition, unless a member has a retired printing.
 - New or released copies go to the oldest line that can use them.
 
 **Orders**
