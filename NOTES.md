@@ -1,9 +1,7 @@
 # Notes
 
 ## Open questions
-Each of these has an answer for now, which the owner may want to change.
-- **Is a dealer at fault who sends another printing in place of a retired one?** Not if it's filed under the same edition, since only the reverse was asked for. That copy goes to a member if the line can use it.
-- **Do refused copies count toward an offer's excess?** They do, as do lapsed ones, since they never go back on offer. So a parcel can cut an order that its dealer could have filled, if they refused an earlier one because those copies were already in the post.
+None.
 
 ## Rules that must always hold
 1. Everyone in my group gets a copy with the same page and line numbering. Once a printing is retired, nobody is handed a copy that would put it beside another printing in their group.
@@ -13,6 +11,8 @@ Each of these has an answer for now, which the owner may want to change.
 5. When a dealer refuses or misses a deadline, the copies we still need go to the next dealer, unless we have a retired printing, which no offer can match.
 6. As a dealer, I'm never asked for more copies than I offered, or left with an unanswered order for copies of mine that have already arrived.
 7. No other organizer sees my group, and no other dealer sees my offers or my orders. No dealer learns who is in my group.
+8. I only lose my copy by a recorded return, which credits exactly what I was charged for it, once. That record never changes, even after I leave.
+9. A switch gives all of us a copy of the new edition, in hand or on order, or else changes nothing.
 
 ## Other rules
 **Decided by the owner**
@@ -21,7 +21,9 @@ Each of these has an answer for now, which the owner may want to change.
 - There are no quotas on groups, lines, requests or changes of mind, so the shop has to trust its organizers and dealers. Each offer looks at every waiting line of its work, a request fails after 30 s, and requests that queue for one work can hold up writes to the others.
 - What can be inferred about others is acceptable, despite rule 7. A dealer who tries several prices can narrow down a rival's, and an order that comes late suggests that a rival fell through. A dealer sees how many copies a line asks of them, under the line's id. And ids are counters, so gaps in them show how many rows others have added.
 - For now there's no price limit. The cheapest copies on offer are ordered, however dear.
-- For now a settled line whose edition runs out waits for a new offer of it, even if another edition could cover everyone. Copies are never recalled.
+- A settled line whose edition runs out waits for a new offer of it, even if another edition could cover everyone, until a bookseller switches it. No line does that by itself.
+- A dealer who sends another printing in place of a retired one isn't at fault, if it's filed under the same edition. That copy goes to a member if the line can use it.
+- Refused and lapsed copies count toward an offer's excess, since they never go back on offer. So a parcel can cut an order that its dealer could have filled, if they refused an earlier one because those copies were already in the post.
 
 **Choosing**
 - The edition is the one whose copies cost least for the whole group, and a tie goes to the one recorded first. Within it the cheapest copies are ordered first, and then the oldest offer's.
@@ -47,14 +49,27 @@ Each of these has an answer for now, which the owner may want to change.
 
 **Retired printings**
 - A bookseller can retire a printing, for good. It can be moved or merged just when any other can, and stays retired.
-- Its offers are withdrawn, and a new one is refused. It's interchangeable only with itself. Members who have it keep it, and their charge.
+- Its offers are withdrawn, and a new one is refused. It's interchangeable only with itself. Members who have it keep it, and their charge, until it's taken back.
 - A line on which nobody has it is never handed it. That line's open orders for it are canceled, and it looks for copies again.
 - A line whose members have only that printing keeps its open orders for it, and is handed no other. Its other open orders are canceled, and it orders nothing more.
 - A line whose members have it and another printing has all its open orders canceled. It's handed nothing, and orders nothing more.
 - Accepted orders are canceled too, and none of this is held against a dealer. Copies are given back as after any cut, and then the oldest line looks first.
 - Copies that can't be handed out are spare. A dealer who sends a retired printing in place of another has sent another edition.
 
+**Returns**
+- A bookseller can take back a member's copy. If it's `damaged`, the member waits again in their old place, with no charge, and pays for their next copy at its own price. If they're `leaving`, they come off the line, and nothing is ordered for them.
+- The line then looks for copies by the usual rules, which go by what its members have now. So it may no longer be settled. Once its last copy of a retired printing is back, its open orders for that printing are canceled.
+- A returned copy is the shop's. It isn't handed out again or put back on offer, and doesn't stop its printing from being moved. Its parcel, and its order's `received`, stay as they were.
+- Neither a return nor a switch is held against a dealer.
+- Booksellers see all returns, organizers their own groups', and dealers none.
+
+**Quotes and switches**
+- A switch needs a copy for each member, except those who have an unretired printing of that edition. An edition is quoted if the offers that the line may ask have that many remaining. The line's own edition is only quoted if a member has a retired printing, and a line with no members has no quotes.
+- A quote is for booksellers and the line's organizer. It names no dealer and reserves nothing, so a later switch may cost more or be refused. Like any read, it takes an overdue order as open until that has lapsed.
+- A bookseller can switch a line to any edition that would be quoted. Every copy that isn't an unretired printing of it is taken back, in the order that members joined. All the line's open orders are canceled, accepted ones too, and give copies back as after any cut. The line orders all that it needs, cheapest first, and then other lines look for copies, oldest first.
+- From then on the usual rules apply. So until the line is settled again, a refusal or a late parcel can take it to another edition, even the one that it left.
+
 **Groups and the catalog**
-- A group has one line for each work. Someone who's added to the group later has to be put on its lines. A member can be taken off a line until they have a copy.
+- A group has one line for each work. Someone who's added to the group later has to be put on its lines. An organizer can take a member off a line while they have no copy.
 - Two editions of a work can always be merged. A printing can't be moved to another edition while a group has it or has it on order.
 - A group has up to 500 members. A dealer can't add an offer while they have 100 open for that work, though copies that are given back can reopen more. An offer is of 1 to 1,000 copies, at up to 100,000,000 cents each. A name or a title has up to 200 characters.
