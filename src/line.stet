@@ -41,10 +41,21 @@ pub data Parcel { printing_id: Int, edition_id: Int, copies: Copies }
 
 pub data Reader { held: HeldCopy? = none }
 
+pub type Reason = damaged | leaving | switched
+pub Reason is Json
+pub Reason is Row
+
+// Why one copy may be taken back by itself.
+pub type SingleReason = Reason where it is not :switched, "must be damaged or leaving"
+
+// A copy that was taken back. Its member is credited what it had been charged at.
+pub data Return { member_id: Int, held: HeldCopy, reason: Reason }
+
 pub type Refusal =
   | already_reading
   | not_reading
   | has_copy
+  | no_copy
   | order_closed
   | already_accepted
   | too_many_copies
@@ -53,7 +64,8 @@ pub type Line {
   pub readonly edition_id: Int? = none,
   pub readonly readers: Map<Int, Reader> = Map(),  // By member, in the order that they joined.
   pub readonly orders: List<Order> = [],
-  pub readonly retired: Set<Int> = Set(),  // The work's retired printings.
+  pub readonly retired: Set<Int> = Set(),   // The work's retired printings.
+  pub readonly returns: List<Return> = [],  // Only those since it was loaded.
 }
   // Every copy that a member has, or that's on order, is of the line's edition.
   claim every _, reader in @readers {
@@ -73,15 +85,16 @@ pub type Line {
   // No copy is on order twice: all dealers together owe no more copies than members lack.
   claim @orders.sum(order => order.due) <= @readers.count((_, reader) => reader.held is none)
 
-  // A member who has a copy keeps it at its price, and is never given another.
+  // A member who has a copy keeps it at its price, and is never given another, unless it's recorded
+  // as returned. Returns are only added.
   claim every method {
-    every member_id, reader in old @readers {
-      if reader.held is not none { @readers.get(member_id) == reader }
-    }
+    @returns.size >= (old @returns).size
+      and @returns[..(old @returns).size] == old @returns
+      and accounts_for(@returns[(old @returns).size..], old @readers, @readers)
   }
 
-  // Members only come and go by `join` and `leave`, and only a parcel gets one a copy and a charge.
-  claim every method except [join, leave, receive] { identical(@readers, old @readers) }
+  // No other method adds or removes a member, or changes their copy or their charge.
+  claim every method except [join, leave, receive, take_back] { identical(@readers, old @readers) }
 
   // An edition is only chosen if everyone then has a copy, or has one on order. `switch_to` is the
   // first half of such a change.
@@ -95,6 +108,20 @@ pub type Line {
 
   // Orders are only added, and each one only moves forward.
   claim every method { orders_follow(old @orders, @orders) }
+
+// Each copy that a member has lost has one return, of just that copy at its price, and they're left
+// with no charge. There's no other return.
+spec fn accounts_for(added: [Return], before: Map<Int, Reader>, after: Map<Int, Reader>) -> Bool {
+  are_real = every returned in added {
+    before.get(returned.member_id)?.held == returned.held
+      and after.get(returned.member_id)?.held is none
+  }
+
+  are_real and every member_id, reader in before {
+    is_lost = reader.held is not none and after.get(member_id) != reader
+    added.count(returned => returned.member_id == member_id) == if is_lost { 1 } else { 0 }
+  }
+}
 
 // A retired printing only suits a line whose members have it and no other. Any other printing only
 // suits one whose members have nothing that's retired.
@@ -159,6 +186,7 @@ pub fn Line.restore(
       and identical(line.readers, old readers)
       and line.orders == old orders
       and identical(line.retired, old retired)
+      and line.returns.is_empty()
   }
 
   is_one_edition = readers.all(
@@ -243,18 +271,22 @@ pub fn Line.retire(edit self, printing_id: Int) {
       was.printing_id != printing_id
     }
 
-    if stands or was.due == 0 {
-      order == was
-    } else {
-      order.status is :canceled
-        and order.due == 0
-        and order.released == was.released + if was.status is :placed { was.due } else { 0 }
-    }
+    if stands or was.due == 0 { order == was } else { is_canceled(was, order) }
   }
 
   @retired.add(printing_id)
-  for edit order in @orders {
-    if order.due > 0 and not can_use(order.printing_id, @readers, @retired) { order.cut(order.due) }
+  cancel_useless(edit @orders, @readers, @retired)
+}
+
+spec fn is_canceled(was: Order, order: Order) -> Bool {
+  order.status is :canceled
+    and order.due == 0
+    and order.released == was.released + if was.status is :placed { was.due } else { 0 }
+}
+
+fn cancel_useless(edit orders: List<Order>, readers: Map<Int, Reader>, retired: Set<Int>) {
+  for edit order in orders {
+    if order.due > 0 and not can_use(order.printing_id, readers, retired) { order.cut(order.due) }
   }
 }
 
@@ -557,6 +589,49 @@ spec fn is_cut_from(was: Order, order: Order) -> Bool {
     and order.received == was.received
     and order.fell_short_at == was.fell_short_at
     and (order.status == was.status or order.status is :canceled)
+}
+
+// ## Returns
+
+// The member then waits again in their old place, unless they're leaving.
+pub fn Line.take_back(edit self, member_id: Int, reason: SingleReason) {
+  claim fails == ((old @readers).get(member_id)?.held is none)
+  claim if fails { identical(self, old self) }
+  claim if succeeds and (old @readers).get(member_id)?.held is some(held) {
+    @returns == old @returns + [Return { member_id, held, reason }]
+  }
+
+  claim if succeeds and reason is :leaving { not @readers.has(member_id) }
+  claim if succeeds and reason is :damaged {
+    @readers.get(member_id) == Reader { held: none } and @readers.keys() == (old @readers).keys()
+  }
+
+  claim every other: Int {
+    other == member_id or @readers.get(other) == (old @readers).get(other)
+  }
+
+  // It only cancels the orders for a retired printing that nobody has any more.
+  claim @edition_id == old @edition_id and only_cut(old @orders, @orders)
+  claim every number, was in old @orders {
+    if was.due > 0
+        and @retired.has(was.printing_id)
+        and not someone_has(@readers, was.printing_id) {
+      is_canceled(was, @orders[number])
+    } else {
+      @orders[number] == was
+    }
+  }
+
+  reader = @readers.get(member_id) else fail Refusal.not_reading
+  held = reader.held else fail Refusal.no_copy
+  @returns.push(Return { member_id, held, reason })
+  if reason is :leaving {
+    @readers.retain((id, _) => id != member_id)
+  } else {
+    @readers[member_id] = Reader {}
+  }
+
+  cancel_useless(edit @orders, @readers, @retired)
 }
 
 // ## Placing orders

@@ -251,6 +251,68 @@ test "sending a retired printing in place of another is held against the dealer,
   expect line.orders.map(order => order.fell_short_at) == [some(start), none]
 }
 
+// ## Returns
+
+// Dealer 1's copies have come for the first two of three members, and dealer 2 owes the last.
+fn line_with_two_copies() -> Line {
+  var line = line_for(3)
+  line.source([offer(1, 1, 2), offer(2, 1, 1, 800)], start)
+  _ = line.receive(0, parcel(1, 2), start)
+  line
+}
+
+// Each return's member, what they're credited, and why.
+fn Line.credits(self) -> List<(Int, Cents, Reason)> {
+  @returns.map(returned => (returned.member_id, returned.held.price_cents, returned.reason))
+}
+
+test "a member whose copy was damaged waits in their old place, and pays the next one's price" {
+  var line = line_with_two_copies()
+  line.take_back(1, :damaged)
+  expect line.charges() == [none, 500, none] and line.unsourced() == 1
+  expect line.receive(1, parcel(1, 1), start) == 0 and line.charges() == [800, 500, none]
+
+  line.take_back(1, :damaged)
+  expect line.credits() == [(1, 500, :damaged), (1, 800, :damaged)]
+}
+
+test "a member who leaves with a return needs no copy, and the others keep their order" {
+  var line = line_with_two_copies()
+  line.take_back(1, :leaving)
+  expect line.readers.keys() == [2, 3] and line.credits() == [(1, 500, :leaving)]
+  expect line.owed() == [(2, 1)] and line.unsourced() == 0
+}
+
+test "only a copy that a member has can be taken back" {
+  var line = line_with_two_copies()
+  expect line.take_back(3, :leaving) fails :no_copy
+  expect line.take_back(4, :damaged) fails :not_reading
+  expect line == line_with_two_copies()
+}
+
+test "orders for a retired printing stand until the line's last copy of it is back" {
+  var line = line_for(3)
+  line.source([offer(1, 1, 3)], start)
+  line.accept(0, 3, start)
+  _ = line.receive(0, parcel(1, 2), start)
+  line.retire(1)
+  line.take_back(1, :damaged)
+  expect line.owed() == [(1, 1)]
+
+  line.take_back(2, :leaving)
+  expect line.owed() == [] and line.orders[0].fell_short_at is none and not line.is_settled()
+}
+
+test "a line orders again once the retired copy that was beside another is back" {
+  var line = line_of_two_printings()
+  _ = line.receive(0, parcel(1, 1), start)
+  _ = line.receive(1, misfiled, start)
+  line.retire(9)
+  line.take_back(2, :damaged)
+  line.source([offer(3, 1, 9), offer(4, 2, 9, 1)], start)
+  expect line.owed() == [(3, 3)]
+}
+
 // ## Whole histories
 
 type Few = Int where 1 <= it <= 3

@@ -72,6 +72,7 @@ fn refusal_error(refusal: Refusal) -> error.Error {
     :already_reading => error.conflict("That member is on the line.", code: "already_reading")
     :not_reading => error.not_found("That member isn't on the line.")
     :has_copy => error.conflict("That member has their copy.", code: "has_copy")
+    :no_copy => error.conflict("That member has no copy.", code: "no_copy")
     :order_closed => error.conflict("That order is no longer open.", code: "order_closed")
     :already_accepted => error.conflict("That order has been accepted.", code: "already_accepted")
     :too_many_copies =>
