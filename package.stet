@@ -9,5 +9,5 @@ limits src/main.stet
   only src/access may use server/tables
   only src/store may use src/access.work_deadlines, src/access.all_works, src/access.all_offers
   only src/store may use src/access.all_lines, src/access.all_readers, src/access.all_orders
-  only src/store may use src/access.all_copies
+  only src/store may use src/access.all_copies, src/access.all_returns
   nobody may use db.unchecked

@@ -225,11 +225,16 @@ Orders is tables.Shared { name = "dealer_order" }
 pub type HeldCopies {}
 HeldCopies is tables.Shared { name = "held_copy" }
 
+pub type Returns {}
+Returns is tables.Shared { name = "returned_copy" }
+
 fn lines_of(groups: sql.Rows<Groups>) -> sql.Rows<Lines> {
   Lines.rows().where("group_id in (select id from {groups})").read_only()
 }
 
 pub fn Organizer.lines(self) -> sql.Rows<Lines> { lines_of(@groups().read_only()) }
+
+pub fn lines_for_staff(_: Staff<Text>) -> sql.Rows<Lines> { Lines.rows().read_only() }
 
 pub fn visible_lines(user: MaybeStaff<Text>) -> sql.Rows<Lines> { lines_of(visible_groups(user)) }
 
@@ -239,6 +244,10 @@ pub fn visible_readers(user: MaybeStaff<Text>) -> sql.Rows<Readers> {
 
 pub fn copies_on(lines: sql.Rows<Lines>) -> sql.Rows<HeldCopies> {
   HeldCopies.rows().where("line_id in (select id from {lines})").read_only()
+}
+
+pub fn returns_on(lines: sql.Rows<Lines>) -> sql.Rows<Returns> {
+  Returns.rows().where("line_id in (select id from {lines})").read_only()
 }
 
 fn orders_of(user: SignedIn<Text>) -> sql.Rows<Orders> {
@@ -276,3 +285,4 @@ pub fn all_lines() -> sql.Writable<Lines, sql.Everyone> { Lines.rows() }
 pub fn all_readers() -> sql.Writable<Readers, sql.Everyone> { Readers.rows() }
 pub fn all_orders() -> sql.Writable<Orders, sql.Everyone> { Orders.rows() }
 pub fn all_copies() -> sql.Writable<HeldCopies, sql.Everyone> { HeldCopies.rows() }
+pub fn all_returns() -> sql.Writable<Returns, sql.Everyone> { Returns.rows() }

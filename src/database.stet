@@ -302,5 +302,51 @@ pub Migrations is db.Schema {
             where line_id = line.id and due > 0 and printing_id <> printing.id))
         """,
     ),
+    db.step(
+      "create_returns",
+      """
+        create table returned_copy (
+          id bigserial primary key,
+          line_id bigint not null references line,
+          member_id bigint not null references member,
+          order_id bigint not null references dealer_order,
+          printing_id bigint not null references printing,
+          credited_cents bigint not null,
+          reason text not null check (reason in ('damaged', 'leaving', 'switched')),
+          returned_at timestamptz not null);
+        create index return_by_line on returned_copy (line_id, id);
+        create index return_by_order on returned_copy (order_id, member_id)
+        """,
+    ),
+    db_rules.on_update("return_is_final", "returned_copy", "false"),
+    db_rules.on_delete("return_is_kept", "returned_copy", "false"),
+    // A copy that has come is spare, a member's or returned, so none can be credited twice.
+    db_rules.drop("arrivals_add_up"),
+    db_rules.always(
+      "arrivals_add_up_with_returns",
+      "dealer_order",
+      """
+        received = (select coalesce(sum(spare), 0) from arrival where order_id = dealer_order.id)
+          + (select count(*) from held_copy
+            where line_id = dealer_order.line_id and order_number = dealer_order.number)
+          + (select count(*) from returned_copy where order_id = dealer_order.id)
+        """,
+    ),
+    // The return has to be dated by this very change, so that an earlier one can't stand in for it.
+    db_rules.drop("charge_is_kept"),
+    db_rules.on_delete(
+      "charge_is_kept_or_credited",
+      "held_copy",
+      """
+        exists (
+          select 1 from dealer_order
+            join work on work.id = dealer_order.work_id
+            join returned_copy returned on returned.order_id = dealer_order.id
+          where dealer_order.line_id = old.line_id and dealer_order.number = old.order_number
+            and returned.line_id = old.line_id and returned.member_id = old.member_id
+            and returned.printing_id = old.printing_id and returned.credited_cents = old.price_cents
+            and returned.returned_at = work.changed_at)
+        """,
+    ),
   ]
 }

@@ -152,3 +152,40 @@ test "the database refuses a second charge, a changed one, and a copy that's una
     "update arrival set spare = 1",
   ])
 }
+
+// These take back the first member's copy, which is of printing 2 and was charged at 500.
+fn returning(member: Int, printing: Int, cents: Int) -> List<sql.Statement> {
+  [
+    """
+      insert into returned_copy (
+        line_id, member_id, order_id, printing_id, credited_cents, reason, returned_at)
+      select 1, {member}, 1, {printing}, {cents}, 'damaged', changed_at from work
+      """,
+    "delete from held_copy",
+    "update line set unsourced = 1",
+  ]
+}
+
+test "the database refuses a return that isn't of just the copy that was lost, or is made twice" {
+  for wrong in [returning(2, 2, 500), returning(1, 1, 500), returning(1, 2, 499)] {
+    expect_refused("charge_is_kept_or_credited", wrong)
+  }
+
+  expect_refused(
+    "charge_is_kept_or_credited",
+    returning(1, 2, 500) + ["update work set changed_at = changed_at + interval '1 second'"],
+  )
+  expect_refused("arrivals_add_up_with_returns", returning(1, 2, 500) + returning(1, 2, 500))
+  expect_refused("arrivals_add_up_with_returns", returning(1, 2, 500)[..1])
+}
+
+test "the database refuses to change or remove a return" {
+  expect_refused(
+    "return_is_final",
+    returning(1, 2, 500) + ["update returned_copy set reason = 'leaving'"],
+  )
+  expect_refused(
+    "return_is_kept",
+    returning(1, 2, 500) + returning(1, 2, 500) + ["delete from returned_copy where id = 2"],
+  )
+}

@@ -46,7 +46,12 @@ pub Reason is Json
 pub Reason is Row
 
 // Why one copy may be taken back by itself.
-pub type SingleReason = Reason where it is not :switched, "must be damaged or leaving"
+pub table SingleReason | recorded: Reason {
+  damaged | :damaged
+  leaving | :leaving
+}
+
+pub SingleReason is Json
 
 // A copy that was taken back. Its member is credited what it had been charged at.
 pub data Return { member_id: Int, held: HeldCopy, reason: Reason }
@@ -598,7 +603,7 @@ pub fn Line.take_back(edit self, member_id: Int, reason: SingleReason) {
   claim fails == ((old @readers).get(member_id)?.held is none)
   claim if fails { identical(self, old self) }
   claim if succeeds and (old @readers).get(member_id)?.held is some(held) {
-    @returns == old @returns + [Return { member_id, held, reason }]
+    @returns == old @returns + [Return { member_id, held, reason: reason.recorded }]
   }
 
   claim if succeeds and reason is :leaving { not @readers.has(member_id) }
@@ -624,7 +629,7 @@ pub fn Line.take_back(edit self, member_id: Int, reason: SingleReason) {
 
   reader = @readers.get(member_id) else fail Refusal.not_reading
   held = reader.held else fail Refusal.no_copy
-  @returns.push(Return { member_id, held, reason })
+  @returns.push(Return { member_id, held, reason: reason.recorded })
   if reason is :leaving {
     @readers.retain((id, _) => id != member_id)
   } else {

@@ -20,6 +20,7 @@ import ./groups
 import ./lines
 import ./offers
 import ./orders
+import ./returns
 import ./store
 
 fn add_routes(edit router: http.Router<Text>) {
@@ -30,6 +31,7 @@ fn add_routes(edit router: http.Router<Text>) {
   lines.add_routes(edit router)
   orders.add_routes(edit router)
   arrivals.add_routes(edit router)
+  returns.add_routes(edit router)
   router.background(store.watch_deadlines)
   router.health("/healthz", () => true)
 }

@@ -20,7 +20,8 @@ const long_ids: Sql = """
     setval('edition_id_seq', 130000000000), setval('printing_id_seq', 140000000000),
     setval('reading_group_id_seq', 150000000000), setval('member_id_seq', 160000000000),
     setval('offer_id_seq', 170000000000), setval('line_id_seq', 180000000000),
-    setval('dealer_order_id_seq', 190000000000), setval('arrival_id_seq', 200000000000)
+    setval('dealer_order_id_seq', 190000000000), setval('arrival_id_seq', 200000000000),
+    setval('returned_copy_id_seq', 210000000000)
   """
 
 fn with_long_ids(scene: fn()) {
@@ -62,6 +63,7 @@ fn set_up_customer(name: Str, reads_pages: Bool) -> Customer {
       "/groups",
       "/groups/{group}/members",
       "/lines",
+      "/returns",
     ] {
       expect organizer.get("{list}?after={cursor}").status() == 200
     }
@@ -72,6 +74,8 @@ fn set_up_customer(name: Str, reads_pages: Bool) -> Customer {
   placed = column(dealer.get("/orders?status=placed"), "id")
   _ = accept(dealer, placed[0], 2)
   _ = arrive(name, placed[0], printing, 1)
+  _ = scenes.take_back("{name} return", line_id, members[0], "damaged")
+  _ = arrive("{name} replacement", placed[2], printing, 1)
   _ = refuse(dealer, placed[1])
   rival_order = rival.get("/orders").int_at("items.0.id")
 
@@ -80,7 +84,7 @@ fn set_up_customer(name: Str, reads_pages: Bool) -> Customer {
     staff: [bookseller()],
     staff_only: [
       "/accounts/*", "POST /works/*", "/editions/*", "/printings/*", "/arrivals",
-      "/orders/:id/arrivals",
+      "/orders/:id/arrivals", "/lines/:id/returns",
     ],
     refused: [(dealer, "POST DELETE /groups/* /lines/*"), (organizer, "POST /offers/* /orders/*")],
     never_sees: [
@@ -90,9 +94,11 @@ fn set_up_customer(name: Str, reads_pages: Bool) -> Customer {
       ([dealer], "select id from member where group_id = {group}"),
       ([dealer], "select name from member where group_id = {group}"),
       ([dealer], "select name from reading_group where id = {group}"),
+      ([dealer], "select id from returned_copy where line_id = {line_id}"),
     ],
     never_changes: [
       ([organizer, dealer], "select is_withdrawn, copies from offer where id = {rival_offer}"),
+      ([organizer, dealer], "select * from returned_copy"),
       ([dealer], "select status, due from dealer_order where id = {rival_order}"),
     ],
   }

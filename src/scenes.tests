@@ -165,6 +165,17 @@ pub fn arrive(key: Str, order: Int, printing: Int, copies: Int) -> Reply {
   bookseller().with_header("idempotency-key", key).post("/orders/{order}/arrivals", body)
 }
 
+pub fn return_json(member: Int, reason: Str) -> Text {
+  json.object().int("member_id", member).text("reason", reason).finish()
+}
+
+// So does each return.
+pub fn take_back(key: Str, line: Int, member: Int, reason: Str) -> Reply {
+  bookseller()
+    .with_header("idempotency-key", key)
+    .post("/lines/{line}/returns", return_json(member, reason))
+}
+
 // What each of the line's members has been charged, if they have a copy.
 pub fn Shop.charges(self, line: Int) -> List<Int?> {
   view = @ann.get("/lines/{line}")

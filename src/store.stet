@@ -6,7 +6,7 @@ import server/db { Tx }
 import server/row
 import ./access
 import ./fields { Count }
-import ./line { HeldCopy, Line, Order, Reader, Refusal }
+import ./line { HeldCopy, Line, Order, Reader, Refusal, Return }
 import ./sourcing { Offer }
 
 // Shows that this transaction has locked the work. Read its rows after getting one, and not before.
@@ -313,7 +313,23 @@ fn save(edit tx: Tx, work: LockedWork, id: Int, before: Line, after: Line) {
 
   if after.orders != before.orders { save_next_deadline(edit tx, work) }
 
+  for returned in after.returns[before.returns.size..] { save_return(edit tx, work, id, returned) }
   save_readers(edit tx, id, before.readers, after.readers)
+}
+
+fn save_return(edit tx: Tx, work: LockedWork, line_id: Int, returned: Return) {
+  Return { member_id, held, reason } = returned
+  tx.execute("""
+    insert into {access.all_returns()} (
+      line_id, member_id, order_id, printing_id, credited_cents, reason, returned_at)
+    values (
+      {line_id}, {member_id},
+      (select id from {access.all_orders()} where line_id = {line_id} and number = {held.order_number}),
+      {held.printing_id}, {held.price_cents}, {reason}, {work.now})
+    """)
+  tx.must_change(
+    "delete from {access.all_copies()} where line_id = {line_id} and member_id = {member_id}"
+  )
 }
 
 fn save_readers(edit tx: Tx, line_id: Int, before: Map<Int, Reader>, after: Map<Int, Reader>) {
