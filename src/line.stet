@@ -47,14 +47,17 @@ pub Reason is Row
 
 // Why one copy may be taken back by itself.
 pub table SingleReason | recorded: Reason {
-  damaged | :damaged
-  leaving | :leaving
+  damaged              | :damaged
+  leaving              | :leaving
 }
 
 pub SingleReason is Json
 
 // A copy that was taken back. Its member is credited what it had been charged at.
 pub data Return { member_id: Int, held: HeldCopy, reason: Reason }
+
+// What a switch to the edition would take, and what members would get back.
+pub data Quote is Json { edition_id: Int, copies: Size, total_cents: Int, credit_cents: Int }
 
 pub type Refusal =
   | already_reading
@@ -637,6 +640,57 @@ pub fn Line.take_back(edit self, member_id: Int, reason: SingleReason) {
   }
 
   cancel_useless(edit @orders, @readers, @retired)
+}
+
+// ## Switching
+
+// The editions that the line could switch to, in no particular order.
+pub fn Line.quotes(self, offers: [Offer]) -> List<Quote> {
+  offers.group_by(offer => offer.edition_id).filter_map((id, own) => @quote(id, own))
+}
+
+fn Line.quote(self, edition_id: Int, offers: [Offer]) -> Quote? {
+  claim (result is not none) == can_switch(self, edition_id, offers)
+  claim if result is some(quote) {
+    quote.edition_id == edition_id
+      and quote.copies == needed_for(edition_id, @readers, @retired)
+      and quote.credit_cents == @readers.values().sum(reader => {
+        if keeps(reader, edition_id, @retired) { 0 } else { reader.held?.price_cents else 0 }
+      })
+  }
+
+  if @readers.is_empty() { return none }
+  if @edition_id == edition_id and not has_retired_copy(@readers, @retired) { return none }
+  needy = @readers.values().filter(reader => not can_keep(reader, edition_id, @retired))
+  usable = offers.filter(offer => @may_ask(offer))
+  if not sourcing.can_cover(usable, edition_id, needy.size) { return none }
+  Quote {
+    edition_id,
+    copies: needy.size,
+    total_cents: sourcing.cost(sourcing.cheapest_copies(usable, edition_id, needy.size)),
+    credit_cents: needy.sum(reader => Int(reader.held?.price_cents else 0)),
+  }
+}
+
+fn can_keep(reader: Reader, edition_id: Int, retired: Set<Int>) -> Bool {
+  held = reader.held else return false
+  held.edition_id == edition_id and not retired.has(held.printing_id)
+}
+
+spec fn can_switch(line: Line, edition_id: Int, offers: [Offer]) -> Bool {
+  available = supply(askable(line.orders, line.retired, offers), edition_id)
+  line.readers.size > 0
+    and (line.edition_id != edition_id or not nobody_has_any(line.readers, line.retired))
+    and available >= needed_for(edition_id, line.readers, line.retired)
+}
+
+spec fn needed_for(edition_id: Int, readers: Map<Int, Reader>, retired: Set<Int>) -> Int {
+  readers.count((_, reader) => not keeps(reader, edition_id, retired))
+}
+
+// Whether the member has an unretired printing of the edition.
+spec fn keeps(reader: Reader, edition_id: Int, retired: Set<Int>) -> Bool {
+  reader.held is some(held) and held.edition_id == edition_id and not retired.has(held.printing_id)
 }
 
 // ## Placing orders

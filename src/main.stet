@@ -22,6 +22,7 @@ import ./offers
 import ./orders
 import ./returns
 import ./store
+import ./switches
 
 fn add_routes(edit router: http.Router<Text>) {
   accounts.add_routes(edit router)
@@ -32,6 +33,7 @@ fn add_routes(edit router: http.Router<Text>) {
   orders.add_routes(edit router)
   arrivals.add_routes(edit router)
   returns.add_routes(edit router)
+  switches.add_routes(edit router)
   router.background(store.watch_deadlines)
   router.health("/healthz", () => true)
 }

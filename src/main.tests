@@ -63,6 +63,7 @@ fn set_up_customer(name: Str, reads_pages: Bool) -> Customer {
       "/groups",
       "/groups/{group}/members",
       "/lines",
+      "/lines/{line_id}/quotes",
       "/returns",
     ] {
       expect organizer.get("{list}?after={cursor}").status() == 200
@@ -78,6 +79,7 @@ fn set_up_customer(name: Str, reads_pages: Bool) -> Customer {
   _ = arrive("{name} replacement", placed[2], printing, 1)
   _ = refuse(dealer, placed[1])
   rival_order = rival.get("/orders").int_at("items.0.id")
+  _ = new_offer(rival, new_printing(new_edition(work, "Loeb")), 5)
 
   Customer {
     people: [organizer, dealer],

@@ -76,4 +76,4 @@ pub fn cheapest_edition(offers: [Offer], wanted: Size) -> Int? {
     .min_by(edition_id => (cost(cheapest_copies(offers, edition_id, wanted)), edition_id))
 }
 
-fn cost(picks: [Pick]) -> Int { picks.sum(pick => pick.copies * pick.offer.price_cents) }
+pub fn cost(picks: [Pick]) -> Int { picks.sum(pick => pick.copies * pick.offer.price_cents) }

@@ -6,7 +6,7 @@ import server/db { Tx }
 import server/row
 import ./access
 import ./fields { Count }
-import ./line { HeldCopy, Line, Order, Reader, Refusal, Return }
+import ./line { HeldCopy, Line, Order, Quote, Reader, Refusal, Return }
 import ./sourcing { Offer }
 
 // Shows that this transaction has locked the work. Read its rows after getting one, and not before.
@@ -59,7 +59,7 @@ pub fn change_line<T: Owned>(
 
   var after = copy changed
   if after.unsourced() > 0 {
-    after.source(open_offers(edit tx, work), work.now)
+    after.source(open_offers(edit tx, work.id), work.now)
     save(edit tx, work, id, changed, after)
   }
 
@@ -84,7 +84,7 @@ fn refusal_error(refusal: Refusal) -> error.Error {
 // moves to another edition and so releases copies, the turns begin again. A line only moves to one
 // that covers it, so it does that once.
 pub fn source_waiting_lines(edit tx: Tx, work: LockedWork) {
-  var offers = open_offers(edit tx, work)
+  var offers = open_offers(edit tx, work.id)
   ids = tx.all<Int>(
     "select id from {access.all_lines()} where work_id = {work.id} and unsourced > 0 order by id"
   )
@@ -108,7 +108,7 @@ pub fn source_waiting_lines(edit tx: Tx, work: LockedWork) {
     save(edit tx, work, ids[at], before, after)
     has_released = released(after) > released(before)
     if has_released and before.edition_id is some(left) { restocked_editions.add(left) }
-    offers = open_offers(edit tx, work)
+    offers = open_offers(edit tx, work.id)
     restocked_offers = offers.filter(offer => restocked_editions.has(offer.edition_id))
     stored[at] = after
     at = if has_released { 0 } else { at + 1 }
@@ -238,11 +238,16 @@ fn save_next_deadline(edit tx: Tx, work: LockedWork) {
 
 // ## Loading
 
-fn open_offers(edit tx: Tx, work: LockedWork) -> List<Offer> {
+// This takes no lock, so its transaction has to read one snapshot.
+pub fn quotes(edit tx: Tx, work_id: Int, line_id: Int) -> List<Quote> {
+  load_stored(edit tx, work_id, line_id).quotes(open_offers(edit tx, work_id))
+}
+
+fn open_offers(edit tx: Tx, work_id: Int) -> List<Offer> {
   tx.all<Offer>("""
     select offer.*, printing.edition_id
     from {access.all_offers()} join {access.printings()} on printing.id = offer.printing_id
-    where offer.work_id = {work.id} and remaining > 0 and not is_withdrawn
+    where offer.work_id = {work_id} and remaining > 0 and not is_withdrawn
     """)
 }
 
@@ -251,10 +256,17 @@ data HeldCopyRow is Row { member_id: Int, held: HeldCopy }
 
 // Returns the line as it's stored, and as it is once its overdue orders have lapsed.
 fn load(edit tx: Tx, work: LockedWork, id: Int) -> (Line, Line) {
+  stored = load_stored(edit tx, work.id, id)
+  var current = copy stored
+  current.lapse(work.now)
+  (stored, current)
+}
+
+fn load_stored(edit tx: Tx, work_id: Int, id: Int) -> Line {
   found = row.required(tx.one<LineRow>("""
     select edition_id,
-      array(select id from {access.printings()} where work_id = {work.id} and is_retired) as retired
-    from {access.all_lines()} where id = {id} and work_id = {work.id}
+      array(select id from {access.printings()} where work_id = {work_id} and is_retired) as retired
+    from {access.all_lines()} where id = {id} and work_id = {work_id}
     """))
   orders = tx.all<Order>("""
     select dealer_order.*, printing.edition_id
@@ -262,11 +274,8 @@ fn load(edit tx: Tx, work: LockedWork, id: Int) -> (Line, Line) {
     where line_id = {id} order by number
     """)
 
-  stored = Line.restore(found.edition_id, load_readers(edit tx, id), orders, Set.of(found.retired))
+  Line.restore(found.edition_id, load_readers(edit tx, id), orders, Set.of(found.retired))
     else fail error.other("line {id} is stored in a state that breaks its rules")
-  var current = copy stored
-  current.lapse(work.now)
-  (stored, current)
 }
 
 fn load_readers(edit tx: Tx, line_id: Int) -> Map<Int, Reader> {
