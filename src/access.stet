@@ -181,11 +181,12 @@ pub fn visible_groups(user: MaybeStaff<Text>) -> sql.Rows<Groups> {
   Groups.readable(user.caller.owner())
 }
 
-pub fn visible_members(user: MaybeStaff<Text>) -> sql.Rows<Members> {
-  if user.staff is some(staff) {
-    return Members.whole(Groups.whole()).for_staff(staff).read_only()
-  }
+pub fn members_for_staff(staff: Staff<Text>) -> sql.Rows<Members> {
+  Members.whole(Groups.whole()).for_staff(staff).read_only()
+}
 
+pub fn visible_members(user: MaybeStaff<Text>) -> sql.Rows<Members> {
+  if user.staff is some(staff) { return members_for_staff(staff) }
   Members.under(Groups.writable(user.caller.owner()).as_parents()).readable()
 }
 
@@ -238,8 +239,8 @@ pub fn lines_for_staff(_: Staff<Text>) -> sql.Rows<Lines> { Lines.rows().read_on
 
 pub fn visible_lines(user: MaybeStaff<Text>) -> sql.Rows<Lines> { lines_of(visible_groups(user)) }
 
-pub fn visible_readers(user: MaybeStaff<Text>) -> sql.Rows<Readers> {
-  Readers.rows().where("line_id in (select id from {visible_lines(user)})").read_only()
+pub fn readers_on(lines: sql.Rows<Lines>) -> sql.Rows<Readers> {
+  Readers.rows().where("line_id in (select id from {lines})").read_only()
 }
 
 pub fn copies_on(lines: sql.Rows<Lines>) -> sql.Rows<HeldCopies> {

@@ -127,7 +127,7 @@ fn lock_work_of_edition(edit tx: Tx, id: Int) -> LockedWork {
   work
 }
 
-fn edition_of(edit tx: Tx, work: LockedWork, id: Int) -> Edition {
+pub fn edition_of(edit tx: Tx, work: LockedWork, id: Int) -> Edition {
   tx.find<Edition>(access.editions().where("work_id = {work.id}"), id)
     else fail error.not_found("The work has no such edition.")
 }

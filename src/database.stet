@@ -348,5 +348,11 @@ pub Migrations is db.Schema {
             and returned.returned_at = work.changed_at)
         """,
     ),
+    // No copy is taken back for a switch that leaves anyone without one on order.
+    db_rules.on_insert(
+      "switch_covers_everyone",
+      "returned_copy",
+      "new.reason <> 'switched' or (select unsourced from line where id = new.line_id) = 0",
+    ),
   ]
 }

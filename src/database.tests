@@ -154,12 +154,17 @@ test "the database refuses a second charge, a changed one, and a copy that's una
 }
 
 // These take back the first member's copy, which is of printing 2 and was charged at 500.
-fn returning(member: Int, printing: Int, cents: Int) -> List<sql.Statement> {
+fn returning(
+  member: Int,
+  printing: Int,
+  cents: Int,
+  reason: Str = "damaged",
+) -> List<sql.Statement> {
   [
     """
       insert into returned_copy (
         line_id, member_id, order_id, printing_id, credited_cents, reason, returned_at)
-      select 1, {member}, 1, {printing}, {cents}, 'damaged', changed_at from work
+      select 1, {member}, 1, {printing}, {cents}, {reason}, changed_at from work
       """,
     "delete from held_copy",
     "update line set unsourced = 1",
@@ -188,4 +193,8 @@ test "the database refuses to change or remove a return" {
     "return_is_kept",
     returning(1, 2, 500) + returning(1, 2, 500) + ["delete from returned_copy where id = 2"],
   )
+}
+
+test "the database refuses a switch that takes a copy back and doesn't order another" {
+  expect_refused("switch_covers_everyone", returning(1, 2, 500, "switched"))
 }

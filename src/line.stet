@@ -67,6 +67,7 @@ pub type Refusal =
   | order_closed
   | already_accepted
   | too_many_copies
+  | cannot_switch
 
 pub type Line {
   pub readonly edition_id: Int? = none,
@@ -102,15 +103,18 @@ pub type Line {
   }
 
   // No other method adds or removes a member, or changes their copy or their charge.
-  claim every method except [join, leave, receive, take_back] { identical(@readers, old @readers) }
+  claim every method except [join, leave, receive, take_back, switch] {
+    identical(@readers, old @readers)
+  }
 
-  // An edition is only chosen if everyone then has a copy, or has one on order. `switch_to` is the
+  // An edition is only chosen if everyone then has a copy, or has one on order. `move_to` is the
   // first half of such a change.
-  claim every method except [switch_to] { @edition_id == old @edition_id or @unsourced() == 0 }
+  claim every method except [move_to] { @edition_id == old @edition_id or @unsourced() == 0 }
 
-  // A line with an accepted order keeps its edition, since those copies may be in the post. This
-  // doesn't call `is_settled`, or a slip there would change the rule along with the code.
-  claim every method {
+  // Until a bookseller switches it, a line with an accepted order keeps its edition, since those
+  // copies may be in the post. This doesn't call `is_settled`, or a slip there would change the
+  // rule along with the code.
+  claim every method except [switch] {
     if has_accepted_order(old @orders) { @edition_id == old @edition_id }
   }
 
@@ -465,7 +469,7 @@ pub fn Line.receive(edit self, number: Size, parcel: Parcel, now: Moment) -> Cou
   price_cents = @orders[number].price_cents
   @orders[number].take_in(parcel, @retired.has(parcel.printing_id), now)
   if not can_use(parcel.printing_id, @readers, @retired) { return parcel.copies }
-  if @should_return_to(number, parcel) { @switch_to(parcel.edition_id) }
+  if @should_return_to(number, parcel) { @move_to(parcel.edition_id) }
   if @edition_id != parcel.edition_id { return parcel.copies }
 
   held = HeldCopy {
@@ -644,6 +648,67 @@ pub fn Line.take_back(edit self, member_id: Int, reason: SingleReason) {
 
 // ## Switching
 
+// Takes back every copy that isn't an unretired printing of the edition, cancels every open order,
+// and orders all that the line then needs.
+pub fn Line.switch(edit self, edition_id: Int, offers: [Offer], now: Moment) {
+  claim succeeds == can_switch(old self, edition_id, offers)
+  claim if fails { identical(self, old self) }
+
+  // Everyone stays, and has an unretired copy of the edition, in hand or on order.
+  claim @readers.keys() == (old @readers).keys()
+  claim if succeeds {
+    @edition_id == edition_id and nobody_has_any(@readers, @retired) and @unsourced() == 0
+  }
+
+  // Those who had one keep it, and the others have nothing.
+  claim if succeeds {
+    every member_id, reader in old @readers {
+      @readers.get(member_id)
+        == if keeps(reader, edition_id, @retired) { reader } else { Reader {} }
+    }
+  }
+
+  claim every returned in @returns[(old @returns).size..] { returned.reason is :switched }
+
+  // The open orders are all canceled, with no blame.
+  claim if succeeds { cancels_all(old @orders, @orders[..(old @orders).size]) }
+
+  // The new ones are placed just as `source` would place them.
+  claim every order in @orders[(old @orders).size..] {
+    is_new(order, now) and any offer in offers {
+      is_from(order, offer) and is_askable(old @orders, @retired, offer)
+    }
+  }
+
+  claim every id: Int {
+    ordered_from(@orders[(old @orders).size..], id) <= left_of(offers, id)
+  }
+
+  if @quote(edition_id, offers) is none { fail Refusal.cannot_switch }
+  usable = offers.filter(offer => @may_ask(offer))
+  @returns += take_back_others(edit @readers, edition_id, @retired)
+  cancel_all(edit @orders)
+  @edition_id = edition_id
+  @place_orders(usable, now)
+}
+
+// Goes through the members in the order that they joined.
+fn take_back_others(
+  edit readers: Map<Int, Reader>,
+  edition_id: Int,
+  retired: Set<Int>,
+) -> List<Return> {
+  var taken = List<Return>()
+  for member_id, edit reader in readers {
+    if reader.held is some(held) and not can_keep(reader, edition_id, retired) {
+      taken.push(Return { member_id, held, reason: :switched })
+      reader.held = none
+    }
+  }
+
+  taken
+}
+
 // The editions that the line could switch to, in no particular order.
 pub fn Line.quotes(self, offers: [Offer]) -> List<Quote> {
   offers.group_by(offer => offer.edition_id).filter_map((id, own) => @quote(id, own))
@@ -753,7 +818,7 @@ pub fn Line.source(edit self, offers: [Offer], now: Moment) {
   is_covered = @edition_id is some(current) and sourcing.can_cover(usable, current, @unsourced())
   if not is_covered and not @is_settled() {
     if sourcing.cheapest_edition(usable, @waiting()) is some(other) {
-      @switch_to(other)
+      @move_to(other)
     } else if @on_order() == 0 {
       return  // Buying a few copies now would tie the group to an edition that can't cover it.
     }
@@ -808,18 +873,29 @@ fn Line.may_ask(self, offer: Offer) -> Bool {
   })
 }
 
-fn Line.switch_to(edit self, edition_id: Int) {
+fn Line.move_to(edit self, edition_id: Int) {
   proved require @waiting() == @readers.size and not has_accepted_order(@orders)
   claim only_cut(old @orders, @orders)
   claim @edition_id == edition_id and @on_order() == 0 and identical(@readers, old @readers)
 
-  for at, edit order in @orders {
-    invariant @orders[..at].all(each => each.due == 0)
+  cancel_all(edit @orders)
+  @edition_id = edition_id
+}
+
+fn cancel_all(edit orders: List<Order>) {
+  claim cancels_all(old orders, orders) and orders.sum(order => order.due) == 0
+
+  for at, edit order in orders {
+    invariant orders[..at].all(each => each.due == 0)
 
     order.cut(order.due)
   }
+}
 
-  @edition_id = edition_id
+spec fn cancels_all(before: [Order], after: [Order]) -> Bool {
+  only_cut(before, after) and every number, was in before {
+    if was.due > 0 { is_canceled(was, after[number]) } else { after[number] == was }
+  }
 }
 
 fn Line.place_orders(edit self, offers: [Offer], now: Moment) {

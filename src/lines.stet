@@ -6,8 +6,9 @@ import sql { Row }
 import server/db { Page, Tx }
 import server/http { Created, MaybeStaff }
 import server/row
+import server/row_ids { Id }
 import server/verbs { Verbs }
-import ./access { Lines, Organizer }
+import ./access { Lines, Members, Organizer }
 import ./fields { Paging }
 import ./groups { Group }
 import ./store
@@ -20,7 +21,7 @@ pub fn add_routes(edit router: http.Router<Text>) {
   router.change("DELETE /lines/:id/members/:member_id", leave_line)
 }
 
-data Summary {
+pub data Summary {
   id: Int,
   group_id: Int,
   work_id: Int,
@@ -94,11 +95,18 @@ fn list_lines(user: MaybeStaff<Text>, filter: Filter, paging: Paging) -> Page<Su
 }
 
 // A member who's still waiting has no printing and no charge.
-data MemberView { id: Int, name: Text, has_copy: Bool, printing_id: Int?, charged_cents: Int? }
+pub data MemberView {
+  id: Id<Members>,
+  name: Text,
+  has_copy: Bool,
+  printing_id: Int?,
+  charged_cents: Int?,
+}
+
 MemberView is Json { writes_null = true }
 MemberView is Row
 
-data LineView is Json {
+pub data LineView is Json {
   summary: format.Flat<Summary>,
   with_copy: Int,
   waiting: Int,
@@ -107,13 +115,16 @@ data LineView is Json {
 }
 
 fn show_line(user: MaybeStaff<Text>, edit tx: Tx, id: Int) -> LineView {
-  lines = access.visible_lines(user)
+  view(edit tx, access.visible_lines(user), access.visible_members(user), id)
+}
+
+pub fn view(edit tx: Tx, lines: sql.Rows<Lines>, people: sql.Rows<Members>, id: Int) -> LineView {
   summary = error.found(tx.find<Summary>(summaries(lines), id))
   members = tx.all<MemberView>("""
     select member.id, member.name, held_copy.member_id is not null as has_copy,
       held_copy.printing_id, held_copy.price_cents as charged_cents
-    from {access.visible_readers(user)}
-      join {access.visible_members(user)} on member.id = reader.member_id
+    from {access.readers_on(lines)}
+      join {people} on member.id = reader.member_id
       left join {access.copies_on(lines)}
         on held_copy.line_id = reader.line_id and held_copy.member_id = reader.member_id
     where reader.line_id = {id} order by reader.id

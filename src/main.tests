@@ -28,9 +28,10 @@ fn with_long_ids(scene: fn()) {
   test_db.run(main, database.Migrations.steps, inserts: [long_ids], scene)
 }
 
-// An organizer and a dealer, with a work of their own that's partly delivered. A rival dealer has
-// an order for the same line. `reads_pages` also reads a later page of each list, which the access
-// test needs an example of, but which doubles the cost of the request search.
+// An organizer and a dealer, with a work of their own that has been switched and is partly
+// delivered. A rival dealer has an order for the same line. `reads_pages` also reads a later page
+// of each list, which the access test needs an example of, but which doubles the cost of the
+// request search.
 fn set_up_customer(name: Str, reads_pages: Bool) -> Customer {
   organizer = new_account("{name} organizer", "organizer")
   dealer = new_account("{name} dealer", "dealer")
@@ -42,6 +43,7 @@ fn set_up_customer(name: Str, reads_pages: Bool) -> Customer {
   _ = scenes.retire(new_printing(oxford))
   rival = new_account("{name} rival", "dealer")
   rival_offer = new_offer(rival, printing, 1, 87_654_321)
+  _ = new_offer(rival, new_printing(new_edition(work, "Loeb")), 5, 100)
   offers = List.filled_by(4, _ => new_offer(dealer, printing, 2))
   _ = dealer.post("/offers/{offers[3]}/withdraw", "")
 
@@ -51,6 +53,7 @@ fn set_up_customer(name: Str, reads_pages: Bool) -> Customer {
     i => created_id(organizer.post("/groups/{group}/members", named("{name} {i}"))),
   )
   line_id = created_id(organizer.post("/groups/{group}/lines", "\{\"work_id\":{work}}"))
+  expect scenes.switch(line_id, oxford).status() == 200
   _ = organizer.delete("/lines/{line_id}/members/{members[3]}")
   _ = organizer.post("/lines/{line_id}/members", "\{\"member_id\":{members[3]}}")
 
@@ -78,15 +81,14 @@ fn set_up_customer(name: Str, reads_pages: Bool) -> Customer {
   _ = scenes.take_back("{name} return", line_id, members[0], "damaged")
   _ = arrive("{name} replacement", placed[2], printing, 1)
   _ = refuse(dealer, placed[1])
-  rival_order = rival.get("/orders").int_at("items.0.id")
-  _ = new_offer(rival, new_printing(new_edition(work, "Loeb")), 5)
+  rival_order = rival.get("/orders?status=placed").int_at("items.0.id")
 
   Customer {
     people: [organizer, dealer],
     staff: [bookseller()],
     staff_only: [
       "/accounts/*", "POST /works/*", "/editions/*", "/printings/*", "/arrivals",
-      "/orders/:id/arrivals", "/lines/:id/returns",
+      "/orders/:id/arrivals", "/lines/:id/returns", "/lines/:id/switch",
     ],
     refused: [(dealer, "POST DELETE /groups/* /lines/*"), (organizer, "POST /offers/* /orders/*")],
     never_sees: [

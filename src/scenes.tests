@@ -145,6 +145,10 @@ pub fn refuse(dealer: TestClient, order: Int) -> Reply { dealer.post("/orders/{o
 
 pub fn retire(printing: Int) -> Reply { bookseller().post("/printings/{printing}/retire", "") }
 
+pub fn switch(line: Int, edition: Int) -> Reply {
+  bookseller().post("/lines/{line}/switch", json.object().int("edition_id", edition).finish())
+}
+
 // Time passes quickest while the server is off.
 pub fn restart_after(time: Duration) {
   kill()

@@ -67,6 +67,11 @@ pub fn change_line<T: Owned>(
   outcome
 }
 
+pub fn switch_line(edit tx: Tx, work: LockedWork, id: Int, edition_id: Int) {
+  offers = open_offers(edit tx, work.id)
+  change_line(edit tx, work, id, line => line.switch(edition_id, offers, work.now))
+}
+
 fn refusal_error(refusal: Refusal) -> error.Error {
   match refusal {
     :already_reading => error.conflict("That member is on the line.", code: "already_reading")
@@ -77,6 +82,8 @@ fn refusal_error(refusal: Refusal) -> error.Error {
     :already_accepted => error.conflict("That order has been accepted.", code: "already_accepted")
     :too_many_copies =>
       error.conflict("That's more than the order has left.", code: "too_many_copies")
+    :cannot_switch =>
+      error.conflict("The line has no quote for that edition.", code: "cannot_switch")
   }
 }
 

@@ -1,16 +1,20 @@
 // A line that's stranded can be switched to another edition. A quote says what that would cost.
 import error
+import json { Json }
 import sql { Row }
 import server/db { Page, Tx }
-import server/http { MaybeStaff }
+import server/http { MaybeStaff, Staff }
 import server/verbs { Verbs }
 import ./access
+import ./catalog
 import ./fields { Paging }
 import ./line { Quote }
+import ./lines { LineView }
 import ./store
 
 pub fn add_routes(edit router: http.Router<Text>) {
   router.query("GET /lines/:id/quotes", list_quotes)
+  router.change("POST /lines/:id/switch", switch_line)
 }
 
 data EditionId is Row { id: Int }
@@ -24,4 +28,15 @@ fn list_quotes(user: MaybeStaff<Text>, edit tx: Tx, id: Int, paging: Paging) -> 
   editions = access.editions().where("id = any({quotes.keys()})")
   page = tx.page<EditionId>(editions, "id", paging.page())
   Page { items: page.items.map(edition => quotes[edition.id]), next: page.next }
+}
+
+data Target is Json { edition_id: Int }
+
+fn switch_line(staff: Staff<Text>, edit tx: Tx, id: Int, target: Target) -> LineView {
+  every_line = access.lines_for_staff(staff)
+  work_id = error.found(tx.one<Int>("select work_id from {every_line} where id = {id}"))
+  work = store.lock_work(edit tx, work_id)
+  _ = catalog.edition_of(edit tx, work, target.edition_id)
+  store.switch_line(edit tx, work, id, target.edition_id)
+  lines.view(edit tx, every_line, access.members_for_staff(staff), id)
 }

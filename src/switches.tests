@@ -3,8 +3,8 @@ import keys
 import server/scenarios
 import ./line { Quote }
 import ./scenes {
-  Shop, arrive, bookseller, column, new_account, new_edition, new_offer, new_printing, refuse,
-  remaining_of, retire, test_keys, with_shop,
+  Shop, accept, arrive, bookseller, column, new_account, new_edition, new_offer, new_printing,
+  new_work, refuse, remaining_of, retire, switch, test_keys, with_shop,
 }
 
 with scenarios
@@ -113,5 +113,133 @@ test "quotes come in pages, in order of edition" {
     cursor = first.text_at("next")
     expect column(first, "edition_id") == editions[..2]
     expect column(shop.ann.get("{path}&after={cursor}"), "edition_id") == editions[2..]
+  })
+}
+
+// ## Switching
+
+// Each return's member, credit and reason.
+fn Shop.credits(self) -> List<(Int, Int, Text)> {
+  page = @ann.get("/returns")
+  List.filled_by(
+    page.int_at("items.size"),
+    i => (
+      page.int_at("items.{i}.member_id"),
+      page.int_at("items.{i}.credited_cents"),
+      page.text_at("items.{i}.reason"),
+    ),
+  )
+}
+
+test "a stranded line is switched to an edition that covers it, and late copies of the old are spare" {
+  with_shop(shop => {
+    line_id = shop.line_that_loeb_can_cover()
+    refused = switch(line_id, shop.oxford)
+    expect refused.status() == 409 and refused.contains("cannot_switch")
+    for other in [shop.ann, shop.dee] {
+      expect other.post("/lines/{line_id}/switch", `{"edition_id":2}`).status() == 403
+    }
+
+    switched = switch(line_id, shop.loeb)
+    expect switched.status() == 200 and switched.body == shop.ann.get("/lines/{line_id}").body
+    expect switched.int_at("edition_id") == shop.loeb and switched.int_at("waiting") == 4
+    expect shop.credits() == [(1, 500, "switched")]
+    orders: List<Text> = [
+      "Dee at 500: delivered, 0 due",
+      "Eli at 500: refused, 0 due",
+      "Fay at 600: placed, 3 due",
+      "Dee at 700: placed, 1 due",
+    ]
+    expect shop.orders(line_id) == orders
+
+    expect arrive("a", 2, shop.oxford_1969, 3).int_at("spare") == 3
+    expect shop.charges(line_id) == [none, none, none, none] and shop.orders(line_id) == orders
+  })
+}
+
+test "a switch that wouldn't be quoted, or that's to another work's edition, changes nothing" {
+  with_shop(shop => {
+    line_id = shop.stranded_line(() => {
+      _ = new_offer(shop.eli, shop.loeb_1999, 2, 600)
+      _ = new_offer(shop.fay, shop.loeb_1999, 3, 700)
+    })
+
+    before = shop.ann.get("/lines/{line_id}").body
+    expect switch(line_id, shop.loeb).status() == 409
+    expect switch(line_id, new_edition(shop.work, "Unprinted")).status() == 409
+    expect switch(line_id, new_edition(new_work("Odes"), "Teubner")).status() == 404
+    expect switch(line_id, 99).status() == 404 and switch(99, shop.loeb).status() == 404
+
+    expect shop.ann.get("/lines/{line_id}").body == before
+    expect shop.charges(line_id) == [500, none, none, none] and shop.credits() == []
+    expect remaining_of(bookseller()) == [0, 0, 2, 3]
+  })
+}
+
+test "a switch cancels every open order, and other lines get the copies that weren't accepted" {
+  with_shop(shop => {
+    _ = new_offer(shop.dee, shop.oxford_1969, 1, 500)
+    _ = new_offer(shop.eli, shop.oxford_1969, 2, 600)
+    _ = new_offer(shop.fay, shop.oxford_1969, 1, 700)
+    first = shop.new_line(4)
+    _ = arrive("a", 1, shop.oxford_1969, 1)
+    _ = accept(shop.fay, 3, 1)
+    _ = new_offer(shop.fay, shop.loeb_1999, 4, 900)
+    second = shop.new_line(5)
+    _ = new_offer(shop.dee, shop.oxford_1969, 3, 550)
+    expect shop.orders(second) == []
+
+    expect switch(first, shop.loeb).status() == 200
+    expect shop.orders(first) == [
+      "Dee at 500: delivered, 0 due",
+      "Eli at 600: canceled, 0 due",
+      "Fay at 700: canceled, 0 due",
+      "Fay at 900: placed, 4 due",
+    ]
+    expect shop.orders(second) == ["Dee at 550: placed, 3 due", "Eli at 600: placed, 2 due"]
+    expect remaining_of(shop.fay) == [0, 0]
+  })
+}
+
+test "a switch to a line's own edition replaces just its retired copies" {
+  with_shop(shop => {
+    line_id = shop.line_with_retired_copies()
+    expect switch(line_id, shop.oxford).json_at("has_retired_copy") == "false"
+    expect shop.credits() == [(1, 500, "switched"), (2, 500, "switched")]
+    expect shop.charges(line_id) == [none, none, 800, none]
+    expect shop.orders(line_id)[2..] == ["Fay at 900: canceled, 0 due", "Fay at 900: placed, 3 due"]
+
+    _ = arrive("a", 4, shop.oxford_1969, 2)
+    expect shop.charges(line_id) == [900, 900, 800, none]
+  })
+}
+
+test "a switch takes copies back in the order that members joined, and a repeat takes no more" {
+  with_shop(shop => {
+    _ = new_offer(shop.dee, shop.oxford_1969, 3, 500)
+    _ = new_offer(shop.eli, shop.loeb_1999, 9, 600)
+    group = scenes.new_group(shop.ann, 3)
+    _ = shop.ann.post("/groups/{group}/lines", `{"work_id":1,"member_ids":[3,1,2]}`)
+    _ = arrive("a", 1, shop.oxford_1969, 3)
+
+    keyed = bookseller().with_header("idempotency-key", "b")
+    first = keyed.post("/lines/1/switch", `{"edition_id":2}`)
+    expect keyed.post("/lines/1/switch", `{"edition_id":2}`).body == first.body
+    expect switch(1, shop.loeb).status() == 409
+    expect shop.credits().map(credit => credit.0) == [3, 1, 2] and shop.due() == [0, 3, 0]
+  })
+}
+
+test "a late parcel that's enough for everyone takes a switched line back, until it's settled" {
+  is_accepted = each(false, true)
+  with_shop(shop => {
+    _ = new_offer(shop.dee, shop.oxford_1969, 2, 500)
+    _ = new_offer(shop.eli, shop.loeb_1999, 2, 600)
+    line_id = shop.new_line(2)
+    _ = accept(shop.dee, 1, 2)
+    _ = switch(line_id, shop.loeb)
+    if is_accepted { _ = accept(shop.eli, 2, 2) }
+    expect arrive("a", 1, shop.oxford_1969, 2).int_at("spare") == if is_accepted { 2 } else { 0 }
+    expect shop.due() == if is_accepted { [0, 2, 0] } else { [0, 0, 0] }
   })
 }
