@@ -6,7 +6,7 @@ import random
 import tasks
 import server/scenarios { Reply, TestClient, move_clock, wait }
 import server/test_db
-import ./model { Model, Seat, Status, Step, places }
+import ./model { Model, Quote, Seat, Status, Step, places }
 import ./scenes {
   Shop, bookseller, column, created_id, new_account, new_edition, new_group, new_offer,
   new_printing, new_work, offer_json, test_keys, with_clock_off, with_shop,
@@ -25,7 +25,7 @@ type Run {
   model: Model,
   offer_ids: List<Int> = [],
   order_ids: List<Int> = [],
-  parcels: Int = 0,
+  keys_used: Int = 0,
 }
 
 fn Run.new(shop: Shop) -> Run {
@@ -57,19 +57,21 @@ fn one_of(edit rng: random.Rng, choices: [Int]) -> Int? { copy rng.choice(choice
 
 // How often each kind of step is drawn, in each mix. With `churn`, members come and go, so that
 // many copies arrive after their orders gave them back.
-table Kind        | usual: Size | churn: Size | retiring: Size {
-  make_offer      | 11          | 4           | 14
-  withdraw        | 2           | 0           | 0
-  open_line       | 4           | 6           | 3
-  join            | 3           | 8           | 6
-  leave           | 4           | 14          | 1
-  accept          | 3           | 1           | 3
-  refuse          | 6           | 1           | 1
-  arrive          | 3           | 2           | 5
-  arrive_unwanted | 0           | 4           | 2
-  merge           | 1           | 0           | 1
-  move            | 3           | 0           | 1
-  retire          | 0           | 0           | 3
+table Kind        | usual: Size | churn: Size | retiring: Size | returning: Size {
+  make_offer      | 11          | 4           | 14             | 14
+  withdraw        | 2           | 0           | 0              | 0
+  open_line       | 4           | 6           | 3              | 3
+  join            | 3           | 8           | 6              | 3
+  leave           | 4           | 14          | 1              | 1
+  accept          | 3           | 1           | 3              | 2
+  refuse          | 6           | 1           | 1              | 2
+  arrive          | 3           | 2           | 5              | 9
+  arrive_unwanted | 0           | 4           | 2              | 2
+  merge           | 1           | 0           | 1              | 1
+  move            | 3           | 0           | 1              | 1
+  retire          | 0           | 0           | 3              | 2
+  take_back       | 0           | 0           | 0              | 6
+  switch          | 0           | 0           | 0              | 5
 }
 
 // Returns none if there's nothing yet for that kind of step to act on.
@@ -108,6 +110,15 @@ fn draw_step(edit rng: random.Rng, model: Model, mix: [Kind]) -> Step? {
     :merge => :merge(try one_of(edit rng, model.editions), edition)
     :move => :move(printing, edition)
     :retire => :retire(model.offers[model.orders[try order].offer].printing)
+    :take_back => {
+      seats = model.lines[try line].seats
+      holders = seats.filter(seat => seat.cents is not none).map(seat => seat.member)
+      :take_back(try line, one_of(edit rng, holders) else member, rng.below(4) == 0)
+    }
+    :switch => {
+      quoted = model.quotes(try line).map(quote => quote.edition_id)
+      :switch(try line, try one_of(edit rng, quoted + quoted + [edition]))
+    }
   }
 }
 
@@ -139,14 +150,20 @@ fn Run.send(edit self, step: Step) -> Reply {
     :accept(order, copies) => scenes.accept(@dealer_of(order), @order_ids[order], copies)
     :refuse(order) => scenes.refuse(@dealer_of(order), @order_ids[order])
     :arrive(order, printing, copies) => {
-      @parcels += 1
-      scenes.arrive("{@parcels}", @order_ids[order], printing, copies)
+      @keys_used += 1
+      scenes.arrive("{@keys_used}", @order_ids[order], printing, copies)
     }
     :merge(edition, into) =>
       bookseller().post("/editions/{edition}/merge", with_int("edition_id", into))
     :move(printing, into) =>
       bookseller().post("/printings/{printing}/move", with_int("edition_id", into))
     :retire(printing) => scenes.retire(printing)
+    :take_back(line, member, is_leaving) => {
+      @keys_used += 1
+      reason = if is_leaving { "leaving" } else { "damaged" }
+      scenes.take_back("{@keys_used}", line + 1, member_id(line, member), reason)
+    }
+    :switch(line, edition) => scenes.switch(line + 1, edition)
   }
 }
 
@@ -236,6 +253,32 @@ fn Run.expect_same(edit self) {
   }
 }
 
+data SeenReturn is Json {
+  line_id: Int,
+  member_id: Int,
+  order_id: Int?,
+  printing_id: Int?,
+  credited_cents: Int?,
+  reason: Text,
+}
+
+fn Run.expect_same_returns_and_quotes(self) {
+  expect json.decode<List<SeenReturn>>(@shop.ann.get("/returns").json_at("items"))
+    == @model.returns.map(returned => SeenReturn {
+      line_id: returned.line + 1,
+      member_id: member_id(returned.line, returned.seat.member),
+      order_id: returned.seat.order.map(at => @order_ids[at]),
+      printing_id: returned.seat.printing,
+      credited_cents: returned.seat.cents,
+      reason: returned.reason,
+    })
+
+  for at in places(@model.lines.size) {
+    quotes = @shop.ann.get("/lines/{at + 1}/quotes").json_at("items")
+    expect json.decode<List<Quote>>(quotes) == @model.quotes(at)
+  }
+}
+
 // Asks the rows themselves, in case the model has misread a rule in the same way as the server. A
 // line may use any offer from a dealer who has never let it down, unless it has a retired copy.
 fn expect_nobody_left_short() {
@@ -287,6 +330,7 @@ fn play_history(seed: u64, weight: fn(Kind) -> Size, pace: Int) {
         else => run.take_step(1s, step)
       })
 
+      if mix.has(:switch) { run.expect_same_returns_and_quotes() }
       expect_nobody_left_short()
       expect_nobody_asked_for_what_has_come()
     }
@@ -308,6 +352,13 @@ test "the server agrees with a plain model, on copies that come after they were 
 test "the server agrees with a plain model, while printings are retired" (seed: u64) {
   set_time_limit(10m)
   play_history(seed, kind => kind.retiring, pace: 40)
+}
+
+test "the server agrees with a plain model, while copies are taken back and lines are switched" (
+  seed: u64,
+) {
+  set_time_limit(10m)
+  play_history(seed, kind => kind.returning, pace: 40)
 }
 
 type Windfall = new_offer | member_leaves | editions_merge | printing_moves

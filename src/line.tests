@@ -328,6 +328,8 @@ type Step =
   | deliver(Choice, Few)
   | misdeliver(Choice, edition_id: Few)
   | pass_days(Choice)
+  | take_back(Choice, SingleReason)
+  | switch(edition_id: Few)
 
 // A line and its surroundings, with books that are kept apart from the line's own.
 type World {
@@ -337,6 +339,7 @@ type World {
   arrived: Int = 0,
   spare: Int = 0,
   charged: Map<Int, HeldCopy> = Map(),
+  credited: Size = 0,  // How many of the line's returns are in these books.
 }
 
 fn World.taken_from(self, listed: Offer) -> Int {
@@ -381,17 +384,27 @@ fn World.apply(edit self, step: Step) {
       @now += 72h * days
       @line.lapse(@now)
     }
+    :take_back(member_id, reason) => @line.take_back(member_id, reason)
+    :switch(edition_id) => {
+      @line.switch(edition_id, @on_offer(), @now)
+      expect @line.edition_id == edition_id and @line.unsourced() == 0
+    }
   }
 }
 
 fn World.expect_no_harm(edit self) {
+  for returned in @line.returns[@credited..] {
+    expect @charged.swap_remove(returned.member_id) == returned.held
+  }
+
+  @credited = @line.returns.size
   for member_id, reader in @line.readers {
     if reader.held is some(held) { _ = @charged.get_or_insert(member_id, held) }
   }
 
-  // Everyone's first charge still stands, and every other copy that came is a spare.
+  // Every charge stands until it's credited, and every other copy that came is a spare.
   expect @charged.all((member_id, held) => @line.readers.get(member_id)?.held == held)
-  expect @charged.size + @spare == @arrived
+  expect @charged.size + @credited + @spare == @arrived
 
   open = @line.orders.filter(order => order.status is :placed | :accepted)
   editions = @charged.map((_, held) => held.edition_id) + open.map(order => order.edition_id)

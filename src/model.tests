@@ -17,6 +17,8 @@ pub type Step =
   | merge(edition: Int, into: Int)
   | move(printing: Int, into: Int)
   | retire(printing: Int)
+  | take_back(line: Int, member: Int, is_leaving: Bool)
+  | switch(line: Int, edition: Int)
 
 pub data Offer {
   dealer: Int,
@@ -39,7 +41,12 @@ pub data Order {
 }
 
 // A member who's still waiting has no printing and no charge.
-pub data Seat { member: Int, printing: Int? = none, cents: Int? = none }
+pub data Seat { member: Int, printing: Int? = none, cents: Int? = none, order: Int? = none }
+
+// `seat` is as it was before.
+pub data Return { line: Int, seat: Seat, reason: Text }
+
+pub data Quote is Json { edition_id: Int, copies: Int, total_cents: Int, credit_cents: Int }
 
 pub data Line {
   seats: List<Seat>,
@@ -56,6 +63,7 @@ pub data Model {
   orders: List<Order> = [],
   lines: List<Line> = [],
   spares: List<Int> = [],  // One number for each parcel.
+  returns: List<Return> = [],
 }
 
 pub fn places(size: Int) -> List<Int> { List.filled_by(size, at => Int(at)) }
@@ -114,6 +122,30 @@ pub fn Model.copies_for(self, line: Int, edition: Int?) -> List<Int> {
     })
     .sorted_by(at => @offers[at].cents)
     .flat_map(at => List.filled(@remaining(at), at))
+}
+
+// The places of the line's members who lack an unretired printing of the edition.
+fn Model.lacking(self, line: Int, edition: Int) -> List<Int> {
+  places(@lines[line].seats.size).filter(at => {
+    printing = @lines[line].seats[at].printing else return true
+    @retired.has(printing) or @edition(printing) != edition
+  })
+}
+
+pub fn Model.quotes(self, line: Int) -> List<Quote> {
+  seats = @lines[line].seats
+  @editions.sorted().filter_map(edition => {
+    if seats.is_empty() { return none }
+    if @lines[line].edition == edition and not @has_retired_copy(line) { return none }
+    (lacking, copies) = (@lacking(line, edition), @copies_for(line, edition))
+    if copies.size < lacking.size { return none }
+    Quote {
+      edition_id: edition,
+      copies: lacking.size,
+      total_cents: copies[..lacking.size].sum(offer => @offers[offer].cents),
+      credit_cents: lacking.filter_map(at => seats[at].cents).sum(),
+    }
+  })
 }
 
 // ## What happens
@@ -213,7 +245,39 @@ fn Model.change(edit self, step: Step) -> Int {
 
       200
     }
+    :take_back(line, member, is_leaving) => {
+      at = @lines[line].seats.find_where(seat => seat.member == member) else return 404
+      printing = @lines[line].seats[at].printing else return 409
+      @take_back(line, at, if is_leaving { "leaving" } else { "damaged" })
+      if is_leaving { @lines[line].seats.remove(at) }
+      if @retired.has(printing) and not @held(line).has(printing) {
+        for order in places(@orders.size) {
+          if @orders[order].line == line and @offers[@orders[order].offer].printing == printing {
+            while @orders[order].due > 0 { @cut_one(order) }
+          }
+        }
+      }
+
+      201
+    }
+    :switch(line, edition) => {
+      if not @quotes(line).any(quote => quote.edition_id == edition) { return 409 }
+      for at in @lacking(line, edition) {
+        if @lines[line].seats[at].printing is not none { @take_back(line, at, "switched") }
+      }
+
+      @cut_to(line, 0)
+      @lines[line].edition = edition
+      @order(line, copy @copies_for(line, edition)[..@waiting(line)])
+      200
+    }
   }
+}
+
+fn Model.take_back(edit self, line: Int, at: Int, reason: Str) {
+  seat = @lines[line].seats[at]
+  @returns.push(Return { line, seat, reason })
+  @lines[line].seats[at] = Seat { member: seat.member }
 }
 
 fn Model.is_in_use(self, printing: Int) -> Bool {
@@ -254,7 +318,7 @@ fn Model.arrive(edit self, at: Int, printing: Int, copies: Int) {
   if @lines[line].edition == edition and not is_barred {
     for edit seat in @lines[line].seats {
       if left > 0 and seat.cents is none {
-        seat = Seat { member: seat.member, printing, cents: offer.cents }
+        seat = Seat { member: seat.member, printing, cents: offer.cents, order: at }
         left -= 1
       }
     }
@@ -296,10 +360,14 @@ fn Model.fill_lines(edit self) {
     edition = @edition(@offers[copies[0]].printing)
     if @lines[line].edition != edition { @cut_to(line, 0) }
     @lines[line].edition = edition
-    for offer in Set.of(copies) {
-      count = copies.count(each => each == offer)
-      @orders.push(Order { line, offer, deadline: @now + 48h, ordered: count, due: count })
-    }
+    @order(line, copies)
+  }
+}
+
+fn Model.order(edit self, line: Int, copies: [Int]) {
+  for offer in Set.of(copies) {
+    count = copies.count(each => each == offer)
+    @orders.push(Order { line, offer, deadline: @now + 48h, ordered: count, due: count })
   }
 }
 
