@@ -128,6 +128,31 @@ test "an upgrade replaces an order for a copy that had already come, with no bla
   })
 }
 
+test "a copy that was handed out before an upgrade can be taken back" {
+  old_rows: Sql = """
+    insert into work (title) values ('Aeneid');
+    insert into edition (work_id, name) values (1, 'Oxford');
+    insert into printing (work_id, edition_id, name) values (1, 1, '1969');
+    insert into reading_group (organizer_id, name) values (1, 'Circle');
+    insert into member (group_id, name) values (1, 'Marcus');
+    with lines as (insert into line (group_id, work_id, edition_id) values (1, 1, 1)),
+      readers as (insert into reader (line_id, member_id) values (1, 1)),
+      offers as (
+        insert into offer (dealer_id, work_id, printing_id, price_cents, copies, remaining, made_at)
+        values (1, 1, 1, 500, 1, 0, now())),
+      orders as (
+        insert into dealer_order (
+          line_id, number, work_id, offer_id, dealer_id, printing_id, price_cents, status, ordered,
+          due, received, deadline)
+        values (1, 0, 1, 1, 1, 1, 500, 'delivered', 1, 0, 1, now())),
+      copies as (insert into held_copy values (1, 1, 0, 1, 500))
+    insert into arrival (order_id, printing_id, copies, spare, arrived_at) values (1, 1, 1, 0, now())
+    """
+  test_db.run(main.main, Migrations.steps[..steps_at_first_release], inserts: [old_rows], () => {
+    expect scenes.take_back("a", 1, 1, "damaged").int_at("credited_cents") == 500
+  })
+}
+
 test "an upgrade ends a token that the first bookseller had beside ADMIN_TOKEN, and no other" {
   old_rows: Sql = """
     update account set token_hash = 'first';

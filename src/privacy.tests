@@ -127,6 +127,23 @@ test "a dealer or another organizer can't tell which members are reading" {
   })
 }
 
+test "a dealer or another organizer can't tell whose copy was taken back" {
+  set_time_limit(5m)
+  two_worlds.run(with_server, worlds => {
+    (shop, bo) = (new_shop(), new_account("bo", "organizer"))
+    _ = new_offer(shop.dee, shop.oxford_1969, 5)
+    line_id = shop.new_line(2)
+    _ = arrive("a", 1, shop.oxford_1969, 2)
+    _ = worlds.secretly_either(
+      owner: shop.ann,
+      outsiders: [shop.dee, bo],
+      () => scenes.take_back("b", line_id, 1, "damaged"),
+      () => scenes.take_back("b", line_id, 2, "damaged"),
+    )
+    answer_in_every_way(shop.dee, 2)
+  })
+}
+
 // Ids come from one counter for each table, so the id of a new row does show how many came before.
 test "apart from its own next id, a dealer can't tell that another has made an offer" {
   set_time_limit(5m)

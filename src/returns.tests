@@ -1,4 +1,5 @@
 import keys
+import tasks
 import server/scenarios { wait }
 import ./scenes {
   accept, arrive, bookseller, column, new_account, new_offer, remaining_of, restart_after, retire,
@@ -119,5 +120,33 @@ test "a late copy replaces a damaged one, and changes no other charge or credit"
     expect arrive("c", 1, shop.oxford_1969, 2).int_at("spare") == 1
     expect shop.charges(line_id) == [500, 800]
     expect column(shop.ann.get("/returns"), "credited_cents") == [800]
+  })
+}
+
+test "a copy that two booksellers take back at once is credited once" {
+  set_time_limit(5m)
+  with_shop(shop => {
+    _ = new_offer(shop.dee, shop.oxford_1969, 3)
+    line_id = shop.new_line(1)
+    _ = arrive("a", 1, shop.oxford_1969, 1)
+    statuses = simulate(
+      only: [],
+      () => tasks.map_index(2, i => take_back("{i}", line_id, 1, "damaged").status()),
+    )
+    expect statuses.sorted() == [201, 409] and shop.due() == [1, 0, 0]
+    expect column(shop.ann.get("/returns"), "credited_cents") == [500]
+  })
+}
+
+test "a return that's sent again after a fault only counts once" {
+  set_time_limit(5m)
+  with_shop(shop => {
+    _ = new_offer(shop.dee, shop.oxford_1969, 3)
+    line_id = shop.new_line(1)
+    _ = arrive("a", 1, shop.oxford_1969, 1)
+    _ = simulate(() => take_back("b", line_id, 1, "damaged"))
+    expect take_back("b", line_id, 1, "damaged").status() == 201
+    expect column(shop.ann.get("/returns"), "credited_cents") == [500]
+    expect shop.charges(line_id) == [none] and shop.due() == [1, 0, 0]
   })
 }

@@ -1,6 +1,7 @@
 import json
 import keys
-import server/scenarios
+import tasks
+import server/scenarios { move_clock }
 import ./line { Quote }
 import ./scenes {
   Shop, accept, arrive, bookseller, column, new_account, new_edition, new_offer, new_printing,
@@ -241,5 +242,63 @@ test "a late parcel that's enough for everyone takes a switched line back, until
     if is_accepted { _ = accept(shop.eli, 2, 2) }
     expect arrive("a", 1, shop.oxford_1969, 2).int_at("spare") == if is_accepted { 2 } else { 0 }
     expect shop.due() == if is_accepted { [0, 2, 0] } else { [0, 0, 0] }
+  })
+}
+
+test "of two lines that are switched at once to the same copies, one is, and the other keeps its own" {
+  set_time_limit(5m)
+  with_shop(shop => {
+    _ = new_offer(shop.dee, shop.oxford_1969, 4, 500)
+    _ = new_offer(shop.eli, shop.loeb_1999, 3, 600)
+    ids = [shop.new_line(2), shop.new_line(2)]
+    for order in [1, 2] { _ = arrive("{order}", order, shop.oxford_1969, 2) }
+    statuses = simulate(only: [], () => tasks.map_index(2, i => switch(ids[i], shop.loeb).status()))
+
+    expect statuses.sorted() == [200, 409] and shop.due() == [0, 2, 0]
+    for i, status in statuses {
+      charge: Int? = if status == 200 { none } else { 500 }
+      expect shop.charges(ids[i]) == [charge, charge]
+    }
+  })
+}
+
+test "a parcel that's recorded just as its line is switched is credited or spare" {
+  set_time_limit(5m)
+  with_shop(shop => {
+    line_id = shop.line_that_loeb_can_cover()
+    (arrived, switched) = simulate(
+      only: [],
+      () => tasks.all(() => arrive("a", 2, shop.oxford_1969, 1), () => switch(line_id, shop.loeb)),
+    )
+
+    expect switched.status() == 200 and shop.credits().size + arrived.int_at("spare") == 2
+    expect shop.charges(line_id) == [none, none, none, none] and shop.due() == [1, 0, 3]
+  })
+}
+
+test "a switch is done whole or not at all, whatever fails" {
+  set_time_limit(5m)
+  with_shop(shop => {
+    line_id = shop.line_that_loeb_can_cover()
+    _ = simulate(() => switch(line_id, shop.loeb))
+    if shop.ann.get("/lines/{line_id}").int_at("edition_id") == shop.loeb {
+      expect shop.credits() == [(1, 500, "switched")] and shop.due() == [1, 0, 3]
+    } else {
+      expect shop.charges(line_id) == [500, none, none, none]
+      expect shop.credits() == [] and shop.due() == [0, 0, 0]
+    }
+  })
+}
+
+test "a dealer whose order is overdue is passed over by a switch that comes before the job" {
+  with_shop(shop => {
+    _ = new_offer(shop.dee, shop.oxford_1969, 2, 500)
+    _ = new_offer(shop.dee, shop.loeb_1999, 2, 600)
+    _ = new_offer(shop.eli, shop.loeb_1999, 2, 700)
+    line_id = shop.new_line(2)
+    _ = arrive("a", 1, shop.oxford_1969, 1)
+    move_clock(48h + 1m)
+    expect switch(line_id, shop.loeb).status() == 200
+    expect shop.orders(line_id) == ["Dee at 500: lapsed, 0 due", "Eli at 700: placed, 2 due"]
   })
 }

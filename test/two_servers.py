@@ -59,3 +59,22 @@ with server(PORT), server(PORT + 1), ThreadPoolExecutor(12) as pool:
     arrivals = items(ADMIN, "/arrivals")
     assert sum(each["copies"] - each["spare"] for each in arrivals) == 12 * len(groups)
     assert any(each["spare"] for each in arrivals)
+
+    # Each line is switched, and some of its copies are taken back twice, all at the same time.
+    lines = [ok(organizer, "GET", f"/lines/{line['id']}") for line in items(organizer, "/lines")]
+    charged = {member["id"]: member["charged_cents"] for line in lines for member in line["members"]}
+    for id in edition_of:
+        add(dealers[0], "/offers", printing_id=id, copies=100, price_cents=1000)
+    posts = []
+    for line in lines:
+        [other] = set(editions) - {line["edition_id"]}
+        posts.append((ADMIN, f"/lines/{line['id']}/switch", {"edition_id": other}))
+        for member in line["members"][:3] * 2:
+            posts.append((ADMIN, f"/lines/{line['id']}/returns", {"member_id": member["id"], "reason": "damaged"}))
+    at_once(posts)
+
+    credited = [(each["member_id"], each["credited_cents"]) for each in items(organizer, "/returns")]
+    assert sorted(credited) == sorted(charged.items())
+    for was in lines:
+        line = ok(organizer, "GET", f"/lines/{was['id']}")
+        assert line["on_order"] == 12 and line["edition_id"] != was["edition_id"], line
