@@ -102,7 +102,10 @@ pub type Line {
       and accounts_for(@returns[(old @returns).size..], old @readers, @readers)
   }
 
-  // No other method adds or removes a member, or changes their copy or their charge.
+  // A line never gives up a copy by itself.
+  claim every method except [take_back, switch] { @returns == old @returns }
+
+  // Only these add or remove a member, or change their copy or their charge.
   claim every method except [join, leave, receive, take_back, switch] {
     identical(@readers, old @readers)
   }
@@ -698,12 +701,27 @@ fn take_back_others(
   edition_id: Int,
   retired: Set<Int>,
 ) -> List<Return> {
+  claim lacking(readers) == needed_for(edition_id, old readers, retired)
+  claim accounts_for(result, old readers, readers)
+  claim every returned in result { returned.reason is :switched }
+  claim readers.keys() == (old readers).keys()
+  claim every member_id, reader in old readers {
+    readers.get(member_id) == if keeps(reader, edition_id, retired) { reader } else { Reader {} }
+  }
+
   var taken = List<Return>()
   for member_id, edit reader in readers {
+    invariant needed_for(edition_id, readers, retired)
+      == needed_for(edition_id, old readers, retired)
+
     if reader.held is some(held) and not can_keep(reader, edition_id, retired) {
       taken.push(Return { member_id, held, reason: :switched })
       reader.held = none
     }
+  }
+
+  prove every _, reader in readers {
+    (reader.held is none) == not keeps(reader, edition_id, retired)
   }
 
   taken
@@ -726,18 +744,22 @@ fn Line.quote(self, edition_id: Int, offers: [Offer]) -> Quote? {
 
   if @readers.is_empty() { return none }
   if @edition_id == edition_id and not has_retired_copy(@readers, @retired) { return none }
-  needy = @readers.values().filter(reader => not can_keep(reader, edition_id, @retired))
+  copies = @readers.count((_, reader) => not can_keep(reader, edition_id, @retired))
   usable = offers.filter(offer => @may_ask(offer))
-  if not sourcing.can_cover(usable, edition_id, needy.size) { return none }
+  if not sourcing.can_cover(usable, edition_id, copies) { return none }
   Quote {
     edition_id,
-    copies: needy.size,
-    total_cents: sourcing.cost(sourcing.cheapest_copies(usable, edition_id, needy.size)),
-    credit_cents: needy.sum(reader => Int(reader.held?.price_cents else 0)),
+    copies,
+    total_cents: sourcing.cost(sourcing.cheapest_copies(usable, edition_id, copies)),
+    credit_cents: @readers.values().sum(reader => {
+      if can_keep(reader, edition_id, @retired) { 0 } else { Int(reader.held?.price_cents else 0) }
+    }),
   }
 }
 
 fn can_keep(reader: Reader, edition_id: Int, retired: Set<Int>) -> Bool {
+  claim result == keeps(reader, edition_id, retired)
+
   held = reader.held else return false
   held.edition_id == edition_id and not retired.has(held.printing_id)
 }
