@@ -907,11 +907,7 @@ fn Line.move_to(edit self, edition_id: Int) {
 fn cancel_all(edit orders: List<Order>) {
   claim cancels_all(old orders, orders) and orders.sum(order => order.due) == 0
 
-  for at, edit order in orders {
-    invariant orders[..at].all(each => each.due == 0)
-
-    order.cut(order.due)
-  }
+  for edit order in orders { order.cut(order.due) }
 }
 
 spec fn cancels_all(before: [Order], after: [Order]) -> Bool {
