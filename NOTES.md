@@ -27,7 +27,7 @@ None.
 
 **Choosing**
 - The edition is the one whose copies cost least for the whole group, and a tie goes to the one recorded first. Within it the cheapest copies are ordered first, and then the oldest offer's.
-- A line keeps its edition while that can cover it, even if a cheaper one turns up.
+- A line keeps its edition while that can cover it, even if a cheaper one turns up, unless a bookseller switches it.
 - A line is settled while any member has a copy or an accepted order is open. Until then, if its edition can't cover it and another can, its orders are canceled and it moves.
 - A line with no copies and no open orders orders nothing until one edition can cover it. Any other line orders whatever there is of its edition, unless a member has a retired printing.
 - New or released copies go to the oldest line that can use them.
