@@ -1,7 +1,8 @@
 # Notes
 
 ## Open questions
-None.
+1. When may a spare of another edition be given to a line on which nobody has a copy? The ticket doesn't say, and the spare would decide the whole group's edition. For now it's given only where a line could already change its edition (see **Spares**). So it's refused if a dealer has accepted an order, or if a line of several members has all its copies on order. A bookseller can switch such a line first.
+2. Should a parcel's other spares count toward covering a group? For now they don't, since rule 4 asks for copies on offer, and nothing keeps a spare for a line. So two spares can't start a line of two that has no edition, unless a copy is on offer too.
 
 ## Rules that must always hold
 1. Everyone in my group gets a copy with the same page and line numbering. Once a printing is retired, nobody is handed a copy that would put it beside another printing in their group.
@@ -13,6 +14,7 @@ None.
 7. No other organizer sees my group, and no other dealer sees my offers or my orders. No dealer learns who is in my group.
 8. I only lose my copy by a recorded return, which credits exactly what I was charged for it, once. That record never changes, even after I leave.
 9. A switch gives all of us a copy of the new edition, in hand or on order, or else changes nothing.
+10. Each spare is given out once at most, and its member is charged for it once.
 
 ## Other rules
 **Decided by the owner**
@@ -27,7 +29,7 @@ None.
 
 **Choosing**
 - The edition is the one whose copies cost least for the whole group, and a tie goes to the one recorded first. Within it the cheapest copies are ordered first, and then the oldest offer's.
-- A line keeps its edition while that can cover it, even if a cheaper one turns up, unless a bookseller switches it.
+- A line keeps its edition while that can cover it, even if a cheaper one turns up, unless a bookseller switches it or gives its only member a spare.
 - A line is settled while any member has a copy or an accepted order is open. Until then, if its edition can't cover it and another can, its orders are canceled and it moves.
 - A line with no copies and no open orders orders nothing until one edition can cover it. Any other line orders whatever there is of its edition, unless a member has a retired printing.
 - New or released copies go to the oldest line that can use them.
@@ -43,9 +45,17 @@ None.
 **Arrivals**
 - A parcel can be recorded for any order, open or closed, up to the number first ordered. That can't be undone.
 - Copies that arrive after their order gave them back come off offer again. If the offer then has more copies ordered or received than it had, the excess is cut at once from its orders that haven't been accepted, newest first, on whichever lines they are. That isn't held against the dealer, and those copies don't go back on offer. The lines then look for copies, oldest first. An accepted order stands.
-- Members get copies in the order that they joined the line. Unless one is retired, any printing of the line's edition will do, whichever was ordered.
+- Members get a parcel's copies in the order that they joined the line. Unless one is retired, any printing of the line's edition will do, whichever was ordered.
 - A parcel of another edition is spare, and its copies are ordered again. But a late parcel of the edition that it was ordered in brings an unsettled line back to that edition, if it's enough for everyone.
-- Spares are the shop's, and are only listed. To use one, the shop offers it from a dealer's account of its own.
+
+**Spares**
+- Spares are the shop's, and no line takes one by itself. A bookseller can give one to any member who's waiting, on any line of its work, even ahead of those who joined earlier.
+- The member is charged the price of the order that it came for, even if it isn't the printing that was ordered. It's then their copy like any other, and a return of it names that order.
+- The line's orders are cut as when a member drops out, which isn't held against a dealer. The parcel's `spare` goes down by one. Its `copies`, and its order's `received`, stay as they were.
+- A spare is of the edition that its printing is filed under now. One of the line's own edition can be given even if the others then have to wait for an offer, and it settles the line.
+- A spare of another edition, or for a line that has none, takes the line to its edition. The line has to be unsettled, and either short of copies or for that member alone, and the offers that it may ask have to cover everyone else. Its open orders are canceled, and it orders the rest at once.
+- A retired printing rules out a spare just as it does a parcel's copies.
+- A member who isn't on the line, or a parcel of another work, gets a 404. The other refusals are `has_copy`, `no_spare` and `cannot_give`, in that order.
 
 **Retired printings**
 - A bookseller can retire a printing, for good. It can be moved or merged just when any other can, and stays retired.
@@ -59,7 +69,7 @@ None.
 **Returns**
 - A bookseller can take back a member's copy. If it's `damaged`, the member waits again in their old place, with no charge, and pays for their next copy at its own price. If they're `leaving`, they come off the line, and nothing is ordered for them.
 - The line then looks for copies by the usual rules, which go by what its members have now. So it may no longer be settled. Once its last copy of a retired printing is back, its open orders for that printing are canceled.
-- A returned copy is the shop's. It isn't handed out again or put back on offer, and doesn't stop its printing from being moved. Its parcel, and its order's `received`, stay as they were.
+- A returned copy is the shop's. It isn't a spare, isn't handed out again or put back on offer, and doesn't stop its printing from being moved. Its parcel, and its order's `received`, stay as they were.
 - Neither a return nor a switch is held against a dealer.
 - Booksellers see all returns, organizers their own groups', and dealers none.
 
