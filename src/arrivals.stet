@@ -37,6 +37,7 @@ fn record_arrival(staff: Staff<Text>, edit tx: Tx, id: Int, new: NewArrival) -> 
     else fail error.not_found("That isn't a printing of the work that was ordered.")
 
   parcel = Parcel {
+    order_id: id,
     printing_id: new.printing_id,
     edition_id: printing.edition_id,
     copies: new.copies,

@@ -354,5 +354,54 @@ pub Migrations is db.Schema {
       "returned_copy",
       "new.reason <> 'switched' or (select unsourced from line where id = new.line_id) = 0",
     ),
+    // A spare may have come for another line, so a copy names its order by id, and no longer by its
+    // number on the member's line. The rules in the way of that are dropped, and then put back.
+    db.step(
+      "add_copy_order_id",
+      "alter table held_copy add order_id bigint references dealer_order",
+    ).block_rollback(),
+    db_rules.drop("charge_is_final"),
+    db.step(
+      "fill_copy_order_id",
+      """
+        update held_copy set order_id = (
+          select id from dealer_order
+          where line_id = held_copy.line_id and number = held_copy.order_number)
+        """,
+    ),
+    db_rules.on_update("charge_never_changes", "held_copy", "false"),
+    db_rules.drop("arrivals_add_up_with_returns"),
+    db_rules.drop("charge_is_kept_or_credited"),
+    db.step(
+      "drop_copy_order_number",
+      """
+        alter table held_copy alter order_id set not null, drop order_number;
+        create index held_copy_by_order on held_copy (order_id)
+        """,
+    ),
+    // A copy that has come is spare, a member's or returned, so none is given or credited twice.
+    db_rules.always(
+      "arrivals_add_up_across_lines",
+      "dealer_order",
+      """
+        received = (select coalesce(sum(spare), 0) from arrival where order_id = dealer_order.id)
+          + (select count(*) from held_copy where order_id = dealer_order.id)
+          + (select count(*) from returned_copy where order_id = dealer_order.id)
+        """,
+    ),
+    db_rules.on_delete(
+      "charge_is_kept_or_returned",
+      "held_copy",
+      """
+        exists (
+          select 1 from dealer_order
+            join work on work.id = dealer_order.work_id
+            join returned_copy returned on returned.order_id = dealer_order.id
+          where dealer_order.id = old.order_id
+            and returned.line_id = old.line_id and returned.member_id = old.member_id
+            and returned.printing_id = old.printing_id and returned.credited_cents = old.price_cents
+            and returned.returned_at = work.changed_at)
+        """,
+    ),
   ]
 }

@@ -74,7 +74,10 @@ test "the database refuses an offer, an order or a copy that a retired printing 
       "update printing set is_retired = true where id = {id}",
       withdraw_all,
       "update dealer_order set status = 'delivered', due = 0, received = 2",
-      "insert into held_copy values (1, 2, 0, 1, 500)",
+      """
+        insert into held_copy (line_id, member_id, order_id, printing_id, price_cents)
+        values (1, 2, 1, 1, 500)
+        """,
     ])
   }
 }
@@ -153,6 +156,35 @@ test "a copy that was handed out before an upgrade can be taken back" {
   })
 }
 
+// Both orders are number 0 on their lines, and their ids are the other way round from the lines'.
+test "an upgrade keeps each copy with the order that it came for" {
+  old_rows: Sql = """
+    insert into work (title) values ('Aeneid');
+    insert into edition (work_id, name) values (1, 'Oxford');
+    insert into printing (work_id, edition_id, name) values (1, 1, '1969');
+    insert into reading_group (organizer_id, name) values (1, 'First'), (1, 'Second');
+    insert into member (group_id, name) values (1, 'Marcus'), (2, 'Julia');
+    with lines as (insert into line (group_id, work_id, edition_id) values (1, 1, 1), (2, 1, 1)),
+      readers as (insert into reader (line_id, member_id) values (1, 1), (2, 2)),
+      offers as (
+        insert into offer (dealer_id, work_id, printing_id, price_cents, copies, remaining, made_at)
+        values (1, 1, 1, 500, 3, 0, now())),
+      orders as (
+        insert into dealer_order (
+          line_id, number, work_id, offer_id, dealer_id, printing_id, price_cents, status, ordered,
+          due, received, deadline)
+        values (2, 0, 1, 1, 1, 1, 500, 'delivered', 1, 0, 1, now()),
+          (1, 0, 1, 1, 1, 1, 500, 'delivered', 2, 0, 2, now())),
+      copies as (insert into held_copy values (1, 1, 0, 1, 500), (2, 2, 0, 1, 500))
+    insert into arrival (order_id, printing_id, copies, spare, arrived_at)
+    values (1, 1, 1, 0, now()), (2, 1, 2, 1, now())
+    """
+  test_db.run(main.main, Migrations.steps[..steps_at_first_release], inserts: [old_rows], () => {
+    expect scenes.take_back("a", 1, 1, "damaged").int_at("order_id") == 2
+    expect scenes.take_back("b", 2, 2, "damaged").int_at("order_id") == 1
+  })
+}
+
 test "an upgrade ends a token that the first bookseller had beside ADMIN_TOKEN, and no other" {
   old_rows: Sql = """
     update account set token_hash = 'first';
@@ -169,7 +201,7 @@ test "the database refuses a stored token for the first bookseller" {
 
 test "the database refuses a second charge, a changed one, and a copy that's unaccounted for" {
   expect_refused("charged_once", ["insert into held_copy select * from held_copy"])
-  expect_refused("charge_is_final", ["update held_copy set price_cents = 1"])
+  expect_refused("charge_never_changes", ["update held_copy set price_cents = 1"])
   expect_refused("arrivals_add_up", ["update arrival set spare = 1"])
   expect_refused("charge_is_kept", [
     "delete from held_copy",
@@ -198,15 +230,15 @@ fn returning(
 
 test "the database refuses a return that isn't of just the copy that was lost, or is made twice" {
   for wrong in [returning(2, 2, 500), returning(1, 1, 500), returning(1, 2, 499)] {
-    expect_refused("charge_is_kept_or_credited", wrong)
+    expect_refused("charge_is_kept_or_returned", wrong)
   }
 
   expect_refused(
-    "charge_is_kept_or_credited",
+    "charge_is_kept_or_returned",
     returning(1, 2, 500) + ["update work set changed_at = changed_at + interval '1 second'"],
   )
-  expect_refused("arrivals_add_up_with_returns", returning(1, 2, 500) + returning(1, 2, 500))
-  expect_refused("arrivals_add_up_with_returns", returning(1, 2, 500)[..1])
+  expect_refused("arrivals_add_up_across_lines", returning(1, 2, 500) + returning(1, 2, 500))
+  expect_refused("arrivals_add_up_across_lines", returning(1, 2, 500)[..1])
 }
 
 test "the database refuses to change or remove a return" {

@@ -28,16 +28,11 @@ pub data Order is Row {
   fell_short_at: Moment? = none,  // When the dealer last failed to supply some of it.
 }
 
-// A member's copy, and what they're charged for it. An order's number is its place in `orders`.
-pub data HeldCopy is Row {
-  order_number: Int,
-  printing_id: Int,
-  edition_id: Int,
-  price_cents: Cents,
-}
+// A member's copy, the order that it came for, and what they're charged for it.
+pub data HeldCopy is Row { order_id: Int, printing_id: Int, edition_id: Int, price_cents: Cents }
 
 // Copies of one printing, which came for one order.
-pub data Parcel { printing_id: Int, edition_id: Int, copies: Copies }
+pub data Parcel { order_id: Int, printing_id: Int, edition_id: Int, copies: Copies }
 
 pub data Reader { held: HeldCopy? = none }
 
@@ -72,9 +67,9 @@ pub type Refusal =
 pub type Line {
   pub readonly edition_id: Int? = none,
   pub readonly readers: Map<Int, Reader> = Map(),  // By member, in the order that they joined.
-  pub readonly orders: List<Order> = [],
-  pub readonly retired: Set<Int> = Set(),   // The work's retired printings.
-  pub readonly returns: List<Return> = [],  // Only those since it was loaded.
+  pub readonly orders: List<Order> = [],           // An order's number is its place here.
+  pub readonly retired: Set<Int> = Set(),          // The work's retired printings.
+  pub readonly returns: List<Return> = [],         // Only those since it was loaded.
 }
   // Every copy that a member has, or that's on order, is of the line's edition.
   claim every _, reader in @readers {
@@ -432,7 +427,7 @@ pub fn Line.receive(edit self, number: Size, parcel: Parcel, now: Moment) -> Cou
   claim every member_id, reader in @readers {
     if reader.held is some(held) and (old @readers).get(member_id) != reader {
       held.price_cents == (old @orders)[number].price_cents
-        and held.order_number == number
+        and held.order_id == parcel.order_id
         and held.printing_id == parcel.printing_id
         and held.edition_id == parcel.edition_id
     }
@@ -476,7 +471,7 @@ pub fn Line.receive(edit self, number: Size, parcel: Parcel, now: Moment) -> Cou
   if @edition_id != parcel.edition_id { return parcel.copies }
 
   held = HeldCopy {
-    order_number: number,
+    order_id: parcel.order_id,
     printing_id: parcel.printing_id,
     edition_id: parcel.edition_id,
     price_cents,

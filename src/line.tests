@@ -107,7 +107,7 @@ test "an order lapses at its deadline and not before, and accepting sets a new o
 }
 
 fn parcel(edition_id: Int, copies: Copies) -> Parcel {
-  Parcel { printing_id: edition_id, edition_id, copies }
+  Parcel { order_id: 1, printing_id: edition_id, edition_id, copies }
 }
 
 // What each member is charged, if they have a copy.
@@ -205,7 +205,7 @@ fn line_of_two_printings() -> Line {
   line
 }
 
-const misfiled = Parcel { printing_id: 9, edition_id: 1, copies: 1 }
+const misfiled = Parcel { order_id: 2, printing_id: 9, edition_id: 1, copies: 1 }
 
 test "a line on which nobody has a retired printing cancels its orders for it, and is never handed it" {
   var line = line_of_two_printings()

@@ -339,9 +339,8 @@ fn save_return(edit tx: Tx, work: LockedWork, line_id: Int, returned: Return) {
     insert into {access.all_returns()} (
       line_id, member_id, order_id, printing_id, credited_cents, reason, returned_at)
     values (
-      {line_id}, {member_id},
-      (select id from {access.all_orders()} where line_id = {line_id} and number = {held.order_number}),
-      {held.printing_id}, {held.price_cents}, {reason}, {work.now})
+      {line_id}, {member_id}, {held.order_id}, {held.printing_id}, {held.price_cents}, {reason},
+      {work.now})
     """)
   tx.must_change(
     "delete from {access.all_copies()} where line_id = {line_id} and member_id = {member_id}"
@@ -366,8 +365,8 @@ fn save_readers(edit tx: Tx, line_id: Int, before: Map<Int, Reader>, after: Map<
 
     if reader.held is some(held) and before.get(member_id) != reader {
       tx.execute("""
-        insert into {access.all_copies()} (line_id, member_id, order_number, printing_id, price_cents)
-        values ({line_id}, {member_id}, {held.order_number}, {held.printing_id}, {held.price_cents})
+        insert into {access.all_copies()} (line_id, member_id, order_id, printing_id, price_cents)
+        values ({line_id}, {member_id}, {held.order_id}, {held.printing_id}, {held.price_cents})
         """)
     }
   }
