@@ -313,6 +313,95 @@ test "a line orders again once the retired copy that was beside another is back"
   expect line.owed() == [(3, 3)]
 }
 
+// ## Spares
+
+fn spares_of(sent: Parcel, left: Count = 1) -> Spares {
+  Parcel { order_id, printing_id, edition_id, .. } = sent
+  Spares { each: HeldCopy { order_id, printing_id, edition_id, price_cents: 300 }, left }
+}
+
+fn spare(edition_id: Int, left: Count = 1) -> Spares { spares_of(parcel(edition_id, 1), left) }
+
+test "a spare goes to the member who's named, and cuts an unanswered order before an accepted one" {
+  var line = line_for(3)
+  line.source([offer(1, 1, 1), offer(2, 1, 2)], start)
+  line.accept(1, 2, start)
+  expect line.give_spare(3, spare(1, left: 2), [], start) == 1
+  expect line.charges() == [none, none, 300] and line.owed() == [(2, 2)]
+  expect line.give_spare(2, spare(1), [], start) == 0 and line.owed() == [(2, 1)]
+  expect line.orders.map(order => order.released) == [1, 0]
+  expect line.orders.all(order => order.fell_short_at is none)
+}
+
+test "a spare's refusals come in order, and change nothing" {
+  var line = line_with_two_copies()
+  expect line.give_spare(4, spare(2, left: 0), [], start) fails :not_reading
+  expect line.give_spare(1, spare(2, left: 0), [], start) fails :has_copy
+  expect line.give_spare(3, spare(2, left: 0), [], start) fails :no_spare
+  expect line.give_spare(3, spare(2), [offer(3, 2, 9)], start) fails :cannot_give
+  expect line == line_with_two_copies()
+}
+
+test "a spare only chooses an edition that has enough on offer for the others" {
+  var line = line_for(3)
+  expect line.give_spare(
+    2,
+    spare(1, left: 3),
+    [offer(1, 1, 1), offer(2, 2, 2)],
+    start,
+  ) fails :cannot_give
+  _ = line.give_spare(2, spare(1), [offer(1, 1, 2)], start)
+  expect line.edition_id == 1 and line.charges() == [none, 300, none] and line.owed() == [(1, 2)]
+}
+
+test "a spare takes a line that's short to its edition, but not by a dealer who let it down" {
+  var line = line_for(3)
+  line.source([offer(1, 1, 1), offer(2, 1, 2)], start)
+  line.refuse(1, start)
+  expect line.give_spare(1, spare(2), [offer(2, 2, 2)], start) fails :cannot_give
+  _ = line.give_spare(1, spare(2), [offer(3, 2, 2)], start)
+  expect line.edition_id == 2 and line.owed() == [(3, 2)] and line.orders[0].released == 1
+}
+
+test "a spare doesn't take other members from an edition that covers them" {
+  var line = line_for(2)
+  line.source([offer(1, 1, 2)], start)
+  expect line.give_spare(1, spare(2), [offer(2, 2, 9)], start) fails :cannot_give
+  line.leave(2)
+  _ = line.give_spare(1, spare(2), [], start)
+  expect line.edition_id == 2 and line.charges() == [300] and line.owed() == []
+}
+
+test "a spare of another edition is refused once a dealer has accepted" {
+  var line = line_for(each(1, 2))
+  line.source([offer(1, 1, 2)], start)
+  line.accept(0, 1, start)
+  expect line.give_spare(1, spare(2), [offer(2, 2, 9)], start) fails :cannot_give
+}
+
+test "a spare of a line's own edition is given even if all its orders have fallen through" {
+  var line = line_for(3)
+  line.source([offer(1, 1, 3)], start)
+  line.refuse(0, start)
+  _ = line.give_spare(1, spare(1), [], start)
+  expect line.is_settled() and line.unsourced() == 2
+}
+
+test "a retired spare only goes to a line that has just that printing, which takes no other" {
+  var without = line_of_two_printings(), only = line_of_two_printings()
+  _ = only.receive(1, misfiled, start)
+  var mixed = copy only
+  _ = mixed.receive(0, parcel(1, 1), start)
+  without.retire(9)
+  only.retire(9)
+  mixed.retire(9)
+
+  expect without.give_spare(4, spares_of(misfiled), [], start) fails :cannot_give
+  expect mixed.give_spare(4, each(spares_of(misfiled), spare(1)), [], start) fails :cannot_give
+  expect only.give_spare(4, spare(1), [], start) fails :cannot_give
+  expect only.give_spare(4, spares_of(misfiled), [], start) == 0
+}
+
 // ## Whole histories
 
 type Few = Int where 1 <= it <= 3
@@ -330,6 +419,7 @@ type Step =
   | pass_days(Choice)
   | take_back(Choice, SingleReason)
   | switch(edition_id: Few)
+  | give_spare(Choice, edition_id: Few)
 
 // A line and its surroundings, with books that are kept apart from the line's own.
 type World {
@@ -388,6 +478,12 @@ fn World.apply(edit self, step: Step) {
     :switch(edition_id) => {
       @line.switch(edition_id, @on_offer(), @now)
       expect @line.edition_id == edition_id and @line.unsourced() == 0
+    }
+    :give_spare(member_id, edition_id) => {
+      was = @line.edition_id
+      @spare += @line.give_spare(member_id, spare(edition_id), @on_offer(), @now)
+      @arrived += 1  // It came for another line.
+      expect @line.edition_id == was or @line.unsourced() == 0
     }
   }
 }

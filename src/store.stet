@@ -84,6 +84,8 @@ fn refusal_error(refusal: Refusal) -> error.Error {
       error.conflict("That's more than the order has left.", code: "too_many_copies")
     :cannot_switch =>
       error.conflict("The line has no quote for that edition.", code: "cannot_switch")
+    :no_spare => error.conflict("That parcel has no spares left.", code: "no_spare")
+    :cannot_give => error.conflict("The line can't use that printing.", code: "cannot_give")
   }
 }
 
