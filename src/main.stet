@@ -21,6 +21,7 @@ import ./lines
 import ./offers
 import ./orders
 import ./returns
+import ./spares
 import ./store
 import ./switches
 
@@ -32,6 +33,7 @@ fn add_routes(edit router: http.Router<Text>) {
   lines.add_routes(edit router)
   orders.add_routes(edit router)
   arrivals.add_routes(edit router)
+  spares.add_routes(edit router)
   returns.add_routes(edit router)
   switches.add_routes(edit router)
   router.background(store.watch_deadlines)

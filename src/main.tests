@@ -39,7 +39,6 @@ fn set_up_customer(name: Str, reads_pages: Bool) -> Customer {
   (oxford, reissue) = (new_edition(work, "Oxford"), new_edition(work, "Oxford reissue"))
   printing = new_printing(oxford)
   cursor = dealer.get("/works/{work}/editions?limit=1").text_at("next")
-  _ = bookseller().post("/editions/{reissue}/merge", "\{\"edition_id\":{oxford}}")
   _ = scenes.retire(new_printing(oxford))
   rival = new_account("{name} rival", "dealer")
   rival_offer = new_offer(rival, printing, 1, 87_654_321)
@@ -83,12 +82,17 @@ fn set_up_customer(name: Str, reads_pages: Bool) -> Customer {
   _ = refuse(dealer, placed[1])
   rival_order = rival.get("/orders?status=placed").int_at("items.0.id")
 
+  // These are spare because they're of another edition, until that's merged.
+  spares = created_id(arrive("{name} reissue", placed[1], new_printing(reissue), 2))
+  _ = bookseller().post("/editions/{reissue}/merge", "\{\"edition_id\":{oxford}}")
+  expect scenes.give_spare("{name} spare", line_id, members[4], spares).status() == 200
+
   Customer {
     people: [organizer, dealer],
     staff: [bookseller()],
     staff_only: [
       "/accounts/*", "POST /works/*", "/editions/*", "/printings/*", "/arrivals",
-      "/orders/:id/arrivals", "/lines/:id/returns", "/lines/:id/switch",
+      "/orders/:id/arrivals", "/lines/:id/spares", "/lines/:id/returns", "/lines/:id/switch",
     ],
     refused: [(dealer, "POST DELETE /groups/* /lines/*"), (organizer, "POST /offers/* /orders/*")],
     never_sees: [
@@ -103,6 +107,7 @@ fn set_up_customer(name: Str, reads_pages: Bool) -> Customer {
     never_changes: [
       ([organizer, dealer], "select is_withdrawn, copies from offer where id = {rival_offer}"),
       ([organizer, dealer], "select * from returned_copy"),
+      ([organizer, dealer], "select * from arrival"),
       ([dealer], "select status, due from dealer_order where id = {rival_order}"),
     ],
   }

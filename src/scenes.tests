@@ -180,6 +180,17 @@ pub fn take_back(key: Str, line: Int, member: Int, reason: Str) -> Reply {
     .post("/lines/{line}/returns", return_json(member, reason))
 }
 
+pub fn spare_json(member: Int, arrival: Int) -> Text {
+  json.object().int("member_id", member).int("arrival_id", arrival).finish()
+}
+
+// And each spare that's given.
+pub fn give_spare(key: Str, line: Int, member: Int, arrival: Int) -> Reply {
+  bookseller()
+    .with_header("idempotency-key", key)
+    .post("/lines/{line}/spares", spare_json(member, arrival))
+}
+
 // What each of the line's members has been charged, if they have a copy.
 pub fn Shop.charges(self, line: Int) -> List<Int?> {
   view = @ann.get("/lines/{line}")

@@ -6,7 +6,7 @@ import server/db { Tx }
 import server/row
 import ./access
 import ./fields { Count }
-import ./line { HeldCopy, Line, Order, Quote, Reader, Refusal, Return }
+import ./line { HeldCopy, Line, Order, Quote, Reader, Refusal, Return, Spares }
 import ./sourcing { Offer }
 
 // Shows that this transaction has locked the work. Read its rows after getting one, and not before.
@@ -70,6 +70,12 @@ pub fn change_line<T: Owned>(
 pub fn switch_line(edit tx: Tx, work: LockedWork, id: Int, edition_id: Int) {
   offers = open_offers(edit tx, work.id)
   change_line(edit tx, work, id, line => line.switch(edition_id, offers, work.now))
+}
+
+// Returns how many spares are left, which the caller has to save.
+pub fn give_spare(edit tx: Tx, work: LockedWork, id: Int, member_id: Int, spares: Spares) -> Count {
+  offers = open_offers(edit tx, work.id)
+  change_line(edit tx, work, id, line => line.give_spare(member_id, spares, offers, work.now))
 }
 
 fn refusal_error(refusal: Refusal) -> error.Error {
