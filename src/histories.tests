@@ -57,21 +57,22 @@ fn one_of(edit rng: random.Rng, choices: [Int]) -> Int? { copy rng.choice(choice
 
 // How often each kind of step is drawn, in each mix. With `churn`, members come and go, so that
 // many copies arrive after their orders gave them back.
-table Kind        | usual: Size | churn: Size | retiring: Size | returning: Size {
-  make_offer      | 11          | 4           | 14             | 14
-  withdraw        | 2           | 0           | 0              | 0
-  open_line       | 4           | 6           | 3              | 3
-  join            | 3           | 8           | 6              | 3
-  leave           | 4           | 14          | 1              | 1
-  accept          | 3           | 1           | 3              | 2
-  refuse          | 6           | 1           | 1              | 2
-  arrive          | 3           | 2           | 5              | 9
-  arrive_unwanted | 0           | 4           | 2              | 2
-  merge           | 1           | 0           | 1              | 1
-  move            | 3           | 0           | 1              | 1
-  retire          | 0           | 0           | 3              | 2
-  take_back       | 0           | 0           | 0              | 6
-  switch          | 0           | 0           | 0              | 5
+table Kind        | usual: Size | churn: Size | retiring: Size | returning: Size | sparing: Size {
+  make_offer      | 11          | 4           | 14             | 14              | 10
+  withdraw        | 2           | 0           | 0              | 0               | 2
+  open_line       | 4           | 6           | 3              | 3               | 3
+  join            | 3           | 8           | 6              | 3               | 5
+  leave           | 4           | 14          | 1              | 1               | 5
+  accept          | 3           | 1           | 3              | 2               | 2
+  refuse          | 6           | 1           | 1              | 2               | 4
+  arrive          | 3           | 2           | 5              | 9               | 8
+  arrive_unwanted | 0           | 4           | 2              | 2               | 5
+  merge           | 1           | 0           | 1              | 1               | 0
+  move            | 3           | 0           | 1              | 1               | 1
+  retire          | 0           | 0           | 3              | 2               | 1
+  take_back       | 0           | 0           | 0              | 6               | 4
+  switch          | 0           | 0           | 0              | 5               | 2
+  give_spare      | 0           | 0           | 0              | 0               | 14
 }
 
 // Returns none if there's nothing yet for that kind of step to act on.
@@ -119,6 +120,14 @@ fn draw_step(edit rng: random.Rng, model: Model, mix: [Kind]) -> Step? {
       quoted = model.quotes(try line).map(quote => quote.edition_id)
       :switch(try line, try one_of(edit rng, quoted + quoted + [edition]))
     }
+    :give_spare => {
+      seats = model.lines[try line].seats
+      waiting = seats.filter(seat => seat.cents is none).map(seat => seat.member)
+      parcels = places(model.parcels.size)
+      parcel = one_of(edit rng, parcels.filter(at => model.parcels[at].spare > 0))
+        else try one_of(edit rng, parcels)
+      :give_spare(try line, try one_of(edit rng, waiting + waiting + [member]), parcel)
+    }
   }
 }
 
@@ -164,6 +173,10 @@ fn Run.send(edit self, step: Step) -> Reply {
       scenes.take_back("{@keys_used}", line + 1, member_id(line, member), reason)
     }
     :switch(line, edition) => scenes.switch(line + 1, edition)
+    :give_spare(line, member, parcel) => {
+      @keys_used += 1
+      scenes.give_spare("{@keys_used}", line + 1, member_id(line, member), parcel + 1)
+    }
   }
 }
 
@@ -178,7 +191,7 @@ fn Run.take_step(edit self, delay: Duration, step: Step) {
   if reply.status() >= 400 {
     if delay > 1s { wait(3s) }  // A refusal saves nothing, so the deadlines are left to the job.
   } else if step is :arrive(_, _, _) {
-    expect reply.int_at("spare") == @model.spares.last()
+    expect reply.int_at("spare") == @model.parcels.last()?.spare
   } else if step is :merge(_, _) {
     @model.editions.push(new_edition(@shop.work, "Another"))  // so that they never run out
   } else if step is :retire(printing) and not was_retired.has(printing) {
@@ -279,6 +292,11 @@ fn Run.expect_same_returns_and_quotes(self) {
   }
 }
 
+fn Run.expect_same_spares(self) {
+  expect column(bookseller().get("/arrivals"), "spare")
+    == @model.parcels.map(parcel => parcel.spare)
+}
+
 // Asks the rows themselves, in case the model has misread a rule in the same way as the server. A
 // line may use any offer from a dealer who has never let it down, unless it has a retired copy.
 fn expect_nobody_left_short() {
@@ -331,6 +349,7 @@ fn play_history(seed: u64, weight: fn(Kind) -> Size, pace: Int) {
       })
 
       if mix.has(:switch) { run.expect_same_returns_and_quotes() }
+      if mix.has(:give_spare) { run.expect_same_spares() }
       expect_nobody_left_short()
       expect_nobody_asked_for_what_has_come()
     }
@@ -359,6 +378,11 @@ test "the server agrees with a plain model, while copies are taken back and line
 ) {
   set_time_limit(10m)
   play_history(seed, kind => kind.returning, pace: 40)
+}
+
+test "the server agrees with a plain model, while spares are given out" (seed: u64) {
+  set_time_limit(10m)
+  play_history(seed, kind => kind.sparing, pace: 40)
 }
 
 type Windfall = new_offer | member_leaves | editions_merge | printing_moves

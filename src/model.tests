@@ -1,5 +1,6 @@
 // A slow, plain shop with one work, written from NOTES.md. It handles one copy at a time, and
-// shares no code with the server. Offers, orders and lines are known by their places in its lists.
+// shares no code with the server. Offers, orders, lines and parcels are known by their places in
+// its lists.
 import json { Json }
 
 pub type Status = placed | accepted | delivered | refused | lapsed | canceled
@@ -19,6 +20,7 @@ pub type Step =
   | retire(printing: Int)
   | take_back(line: Int, member: Int, is_leaving: Bool)
   | switch(line: Int, edition: Int)
+  | give_spare(line: Int, member: Int, parcel: Int)
 
 pub data Offer {
   dealer: Int,
@@ -43,6 +45,8 @@ pub data Order {
 // A member who's still waiting has no printing and no charge.
 pub data Seat { member: Int, printing: Int? = none, cents: Int? = none, order: Int? = none }
 
+pub data Parcel { order: Int, printing: Int, spare: Int }
+
 // `seat` is as it was before.
 pub data Return { line: Int, seat: Seat, reason: Text }
 
@@ -62,7 +66,7 @@ pub data Model {
   offers: List<Offer> = [],
   orders: List<Order> = [],
   lines: List<Line> = [],
-  spares: List<Int> = [],  // One number for each parcel.
+  parcels: List<Parcel> = [],
   returns: List<Return> = [],
 }
 
@@ -271,6 +275,29 @@ fn Model.change(edit self, step: Step) -> Int {
       @order(line, copy @copies_for(line, edition)[..@waiting(line)])
       200
     }
+    :give_spare(line, member, parcel) => {
+      at = @lines[line].seats.find_where(seat => seat.member == member) else return 404
+      Parcel { order, printing, spare } = @parcels[parcel]
+      if @lines[line].seats[at].cents is not none or spare == 0 { return 409 }
+      if @is_barred(line, printing) { return 409 }
+
+      edition = @edition(printing)
+      others = @waiting(line) - 1
+      if @lines[line].edition != edition {
+        copies = @copies_for(line, edition)
+        if @is_settled(line) or copies.size < others { return 409 }
+        if others > 0 and @due(line) == @waiting(line) { return 409 }
+        @cut_to(line, 0)
+        @lines[line].edition = edition
+        @order(line, copies[..others])
+      }
+
+      cents = @offers[@orders[order].offer].cents
+      @lines[line].seats[at] = Seat { member, printing, cents, order }
+      @parcels[parcel].spare -= 1
+      @cut_to(line, others)
+      200
+    }
   }
 }
 
@@ -324,7 +351,7 @@ fn Model.arrive(edit self, at: Int, printing: Int, copies: Int) {
     }
   }
 
-  @spares.push(left)
+  @parcels.push(Parcel { order: at, printing, spare: left })
   @cut_to(line, @waiting(line))
 
   source = @orders[at].offer
