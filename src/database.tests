@@ -157,7 +157,7 @@ test "a copy that was handed out before an upgrade can be taken back" {
 }
 
 // Both orders are number 0 on their lines, and their ids are the other way round from the lines'.
-test "an upgrade keeps each copy with the order that it came for" {
+test "an upgrade keeps each copy with the order that it came for, and its spares can be given" {
   old_rows: Sql = """
     insert into work (title) values ('Aeneid');
     insert into edition (work_id, name) values (1, 'Oxford');
@@ -182,6 +182,7 @@ test "an upgrade keeps each copy with the order that it came for" {
   test_db.run(main.main, Migrations.steps[..steps_at_first_release], inserts: [old_rows], () => {
     expect scenes.take_back("a", 1, 1, "damaged").int_at("order_id") == 2
     expect scenes.take_back("b", 2, 2, "damaged").int_at("order_id") == 1
+    expect scenes.give_spare("c", 2, 2, 2).int_at("members.0.charged_cents") == 500
   })
 }
 
@@ -208,6 +209,30 @@ test "the database refuses a second charge, a changed one, and a copy that's una
     "update line set unsourced = 1",
     "update arrival set spare = 1",
   ])
+}
+
+test "the database refuses a spare that's given and stays on the shelf, or that wasn't there" {
+  // The order has a second copy, which is spare, and a second line has a member who's waiting.
+  spare_and_line: List<sql.Statement> = [
+    "update dealer_order set status = 'delivered', due = 0, received = 2",
+    "insert into arrival (order_id, printing_id, copies, spare, arrived_at) values (1, 1, 1, 1, now())",
+    "update line set unsourced = 1",
+    "insert into reading_group (organizer_id, name) values (2, 'Second')",
+    "insert into member (group_id, name) values (2, 'Julia')",
+    "insert into line (group_id, work_id, edition_id) values (2, 1, 1)",
+    "insert into reader (line_id, member_id) values (2, 3)",
+  ]
+  give: List<sql.Statement> = [
+    """
+      insert into held_copy (line_id, member_id, order_id, printing_id, price_cents)
+      values (2, 3, 1, 1, 500)
+      """,
+  ]
+  expect_refused("arrivals_add_up_across_lines", spare_and_line + give)
+  expect_refused(
+    "arrival_check",
+    spare_and_line + give + ["update arrival set spare = spare - 1 where id = 1"],
+  )
 }
 
 // These take back the first member's copy, which is of printing 2 and was charged at 500.

@@ -144,6 +144,25 @@ test "a dealer or another organizer can't tell whose copy was taken back" {
   })
 }
 
+test "a dealer or the organizer whose parcel it was can't tell who was given a spare" {
+  set_time_limit(5m)
+  two_worlds.run(with_server, worlds => {
+    (shop, bo) = (new_shop(), new_account("bo", "organizer"))
+    _ = new_offer(shop.dee, shop.oxford_1969, 3)
+    _ = bo.post("/groups/{new_group(bo, 1)}/lines", `{"work_id":1}`)
+    line_id = shop.new_line(2)
+    _ = bo.delete("/lines/1/members/1")
+    expect arrive("a", 1, shop.oxford_1969, 1).int_at("spare") == 1
+    _ = worlds.secretly_either(
+      owner: shop.ann,
+      outsiders: [shop.dee, bo],
+      () => scenes.give_spare("b", line_id, 2, 1),
+      () => scenes.give_spare("b", line_id, 3, 1),
+    )
+    answer_in_every_way(shop.dee, 2)
+  })
+}
+
 // Ids come from one counter for each table, so the id of a new row does show how many came before.
 test "apart from its own next id, a dealer can't tell that another has made an offer" {
   set_time_limit(5m)

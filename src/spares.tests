@@ -1,4 +1,5 @@
 import keys
+import tasks
 import server/scenarios { TestClient, wait }
 import ./scenes {
   Shop, accept, arrive, bookseller, column, created_id, give_spare, named, new_account, new_edition,
@@ -209,5 +210,56 @@ test "a spare starts a line that has no edition, once there's enough on offer fo
     expect shop.orders(second) == []
     expect give_spare("a", second, 3, parcel).int_at("edition_id") == shop.oxford
     expect shop.orders(second) == ["Eli at 800: placed, 2 due", "Fay at 900: placed, 1 due"]
+  })
+}
+
+// ## Races and faults
+
+test "of two members who are given the last spare at once, one gets it and is charged" {
+  set_time_limit(5m)
+  with_spares(shop => {
+    _ = give_spare("a", 1, shop.add_reader(), parcel)
+    takers = [(1, shop.add_reader()), (shop.new_line(1), 5)]
+    statuses = simulate(
+      only: [],
+      () => tasks.map_index(2, i => give_spare("{i}", takers[i].0, takers[i].1, parcel).status()),
+    )
+
+    expect statuses.sorted() == [200, 409] and shelf() == [0, 0] and shop.due() == [0, 1, 0]
+    for i, charge in [shop.charges(1)[3], shop.charges(2)[0]] {
+      expect charge == if statuses[i] == 200 { some(800) } else { none }
+    }
+  })
+}
+
+test "a member who's given a spare just as their own copy arrives gets one, and the other is spare" {
+  set_time_limit(5m)
+  with_spares(shop => {
+    _ = new_offer(shop.fay, shop.oxford_1969, 1, 600)
+    member = shop.add_reader()
+    (given, _) = simulate(
+      only: [],
+      () => tasks.all(
+        () => give_spare("a", 1, member, parcel),
+        () => arrive("b", 3, shop.oxford_1969, 1),
+      ),
+    )
+
+    if given.status() == 200 {
+      expect shop.charges(1) == [500, 500, 800] and shelf() == [0, 1, 1]
+    } else {
+      expect given.contains("has_copy")
+      expect shop.charges(1) == [500, 500, 600] and shelf() == [0, 2, 0]
+    }
+  })
+}
+
+test "a spare that's given again after a fault only counts once" {
+  set_time_limit(5m)
+  with_spares(shop => {
+    member = shop.add_reader()
+    _ = simulate(() => give_spare("a", 1, member, parcel))
+    expect give_spare("a", 1, member, parcel).status() == 200
+    expect shop.charges(1) == [500, 500, 800] and shelf() == [0, 1] and shop.due() == [0, 0, 0]
   })
 }

@@ -78,3 +78,22 @@ with server(PORT), server(PORT + 1), ThreadPoolExecutor(12) as pool:
     for was in lines:
         line = ok(organizer, "GET", f"/lines/{was['id']}")
         assert line["on_order"] == 12 and line["edition_id"] != was["edition_id"], line
+
+    # Every spare is offered to a member of every line, and each member is offered several, at once.
+    shelf = items(ADMIN, "/arrivals?has_spare=true")
+    at_once([
+        (ADMIN, f"/lines/{line['id']}/spares", {"member_id": rng.choice(line["members"])["id"], "arrival_id": each["id"]})
+        for line in lines
+        for each in shelf
+    ])
+
+    price_of = {order["id"]: order["price_cents"] for order in items(ADMIN, "/orders")}
+    left = {each["id"]: each["spare"] for each in items(ADMIN, "/arrivals")}
+    given = [
+        (each["printing_id"], price_of[each["order_id"]])
+        for each in shelf
+        for _ in range(each["spare"] - left[each["id"]])
+    ]
+    members = [member for line in lines for member in ok(organizer, "GET", f"/lines/{line['id']}")["members"]]
+    held = [(member["printing_id"], member["charged_cents"]) for member in members if member["has_copy"]]
+    assert given and sorted(held) == sorted(given)
