@@ -70,34 +70,63 @@ Every route but `GET /healthz` takes a bearer token. Organizers and dealers reac
 A line's `unsourced` copies are those that it needs and no dealer has been asked for. Its `has_retired_copy` says whether any member has a retired printing, and if so it orders nothing until those copies are back. An order's `due` copies are those that it still expects. Its `status` is `placed` or `accepted` while any are, and then `delivered`, `refused`, `lapsed` or `canceled`.
 
 ## What's proved, and what's tested
-**Proved,** for every change to a line once it's loaded (src/line.stet and src/sourcing.stet):
-- All the copies that its members have, or that are on order for it, are of one edition.
+These rules are proved of a line once it's loaded (src/line.stet and src/sourcing.stet). Each is about one step, and a request can take several. In particular, lines look for copies after a change, and one that moves to another edition then cancels all its orders. So a return or a retirement can end with more orders canceled than its own rule says.
+
+A line *may ask* for the copies of any offer, except one of a retired printing, or one that its dealer had already made when they let that line down. To *blame* a dealer is to record that they let it down.
+
+**Proved of every change**
+- All the copies that a line's members have, or that are on order for it, are of one edition.
 - Its dealers together never owe more copies than there are members waiting.
-- A member who has a copy keeps it at its price, and is never given another, unless a bookseller takes it back or switches the line. Each copy that's taken back gets exactly one return, of that copy at that price, and there are no other returns. Only a parcel, or a spare that's given to them, gets a member a copy, and nobody comes off a line unless they're taken off it or return their copy as `leaving`.
-- An edition is only chosen if everyone then has a copy on order or in hand. Unless it's switched, a line keeps its edition while an accepted order is open. One whose orders have all fallen through, and that has no copies, orders for everyone or for nobody.
+- A member only gets a copy from a parcel, or as a spare that's given to them. They keep it at its price, and get no other, unless a bookseller takes it back or switches the line.
+- Each copy that's taken back gets exactly one return, of that copy at that price. There are no other returns.
+- A member only comes off a line if they're taken off it, or return their copy as `leaving`.
+- A line only takes a new edition if everyone then has a copy on order or in hand. That doesn't mean that it stays covered: if those orders fall through, one late copy or one spare still ties it to that edition.
+- Unless it's switched, a line keeps its edition while an accepted order is open.
 - An order keeps its dealer, printing and price, never asks for more, and is never reopened. An accepted order's copies never go back on offer.
-- Each copy that arrives goes to one member, as the printing and edition that came and at its order's price, or else is spare. It's only spare if nobody is waiting, it isn't of the line's edition, or a retired printing rules it out.
-- A parcel adds its copies to its own order's `received`, and takes them off its `due`, down to 0. Other orders are only cut by as much as is no longer needed, and accepted ones last.
-- When a line that has a copy or an open order looks for copies, it orders all that it needs, or else all that are left in its edition. It only passes over retired printings, and the offers that a dealer had made by the time that they let it down. It asks no offer for more than it has left. But a line whose members have a retired printing orders nothing.
-- Once a printing is retired, nobody is handed a copy that would put it beside another printing on their line, and a line that doesn't have it is never handed it.
-- A spare is given just when its member is waiting, its parcel has one left, no retired printing rules it out, and it's of the line's edition or may take the line to its own (see NOTES.md). Otherwise the line doesn't change. That member gets it, nobody else's copy or place changes, and the parcel is counted as having one fewer. Looking up its printing and price, and saving that count, are only tested.
-- A spare of the line's edition only cuts orders by as much as is no longer needed, and accepted ones last. One of another edition cancels them all, and the new ones only go to offers that the line may ask, for no more than those have left. Neither blames a dealer.
-- Retiring a printing cancels a line's orders for it, unless it's the only one that the members have. It cancels the line's other orders if any member has it. It changes no others, and blames no dealer.
-- Taking back one copy changes no other member. If it was damaged, its member waits in their old place. It cancels the orders for a retired printing that nobody on the line has any more, changes no others, and blames no dealer.
-- A switch succeeds just when the line has members, the edition is another or a member has a retired printing, and there are enough copies that it may ask for. Otherwise it changes nothing. Everyone keeps their place, and has an unretired copy of the new edition in hand or on order. Those who had one keep it. The orders that were open are all canceled, with no blame, and the new ones only go to offers that the line may ask, for no more than those have left.
-- Given an edition's offers, a line quotes it just when it could switch to it, with the right `copies` and `credit_cents`. Its `total_cents`, and putting the list together, are only tested.
-- Cutting an order whose copies have come for another blames no dealer, and changes no other order. Choosing which to cut, and by how much, is only tested.
+- New orders are only for copies that the line may ask for, and for no more than their offers have left.
+- Once a printing is retired, nobody is handed a copy that would put it beside another printing on their line. A line that doesn't have it is never handed it.
+
+**Proved of looking for copies**
+- A line that has a copy or an open order orders all that it needs, or else all of its edition that it may ask for. But if a member has a retired printing, it orders nothing.
+- A line with no copies and no open orders either covers everyone, or orders nothing.
+
+**Proved of parcels and spares**
+- Each copy that arrives goes to one member or is spare. A member's is recorded as the printing that came, at its order's price.
+- A copy is only spare if nobody is waiting, it isn't of the line's edition, or a retired printing rules it out.
+- A parcel adds its copies to its order's `received`, and takes them off its `due`, down to 0.
+- A spare can be given if its member is waiting, its parcel has one left, and no retired printing rules it out. It also has to be of the line's edition, or able to move the line to its own (see NOTES.md). Any other is refused, and the line doesn't change.
+- That member gets the spare, and its parcel has one fewer. Nobody else's copy or place changes.
+- A parcel, or a spare of the line's edition, only cuts the line's other orders by as much as is no longer needed, and accepted ones last. A spare of another edition cancels them all. These cuts blame no dealer.
+- If an order's copies have already come for another order, cutting it blames no dealer, and changes no other order.
+
+**Proved of retiring, returns and switches**
+- Retiring a printing cancels a line's orders for it, unless members have that printing and no other. If any member has it, the line's other orders are canceled.
+- Taking back one copy changes no other member's. If it was damaged, its member waits in their old place. If it was the line's last copy of a retired printing, the orders for that printing are canceled.
+- Neither of those steps changes any other order, or blames a dealer.
+- A line can be switched if it has members, and may ask for enough copies of the edition. That has to be another edition, unless a member has a retired printing. Any other switch changes nothing.
+- After a switch, everyone has their old place, and an unretired copy of the new edition in hand or on order. Those who had one keep it. The orders that were open are all canceled, and no dealer is blamed.
+- An edition is quoted if the line could switch to it, and not otherwise. The quote's `copies` and `credit_cents` are right.
 
 **Proved of every save of a line** (`save` in src/store.stet): each order that was open past its deadline is saved as lapsed, and gives no copies back. No other order lapses.
 
-**Where the proofs stop:** they can't see what a SQL statement does. They take the line, the offers and the list of retired printings as they were loaded, and end at the values that are passed to `save`. Merging editions and moving a printing change the rows directly, so no proof covers those.
+**Where the proofs stop:** they can't see what a SQL statement does. They trust the line, offers, parcel, spares and retired printings that they're given, and end at the values that are passed to `save`. Merging editions and moving a printing change the rows directly, so no proof covers those.
 
-**Checked by the database at every commit:** the first two of the rules above, that a charge never changes and is only removed along with a return that credits it exactly, that a return is never changed or removed, that a switch which takes copies back leaves none unsourced, that every copy received is a member's on some line, a spare or a return, so that no spare is given twice, that no offer is ordered from beyond its size, and that an offer's `remaining` leaves out the copies that were ordered or have come. Also that no parcel leaves its offer with an unanswered order and more copies due or received than it had, that no new copy puts a retired printing beside another, that a retired printing's offers are withdrawn, and that no order which it rules out is open.
+**Checked by the database at every commit**
+- A line's copies and open orders are of one edition, and no more are due than there are members waiting.
+- A charge never changes, and is only removed along with a return that credits it exactly. A return is never changed or removed.
+- A switch that takes copies back leaves none unsourced.
+- Every copy received is a member's on some line, a spare or a return, so no spare is given twice.
+- No offer is ordered from beyond its size, and its `remaining` leaves out the copies that were ordered or have come.
+- No parcel leaves its offer with both an unanswered order and more copies due or received than it had.
+- No new copy puts a retired printing beside another. A retired printing's offers are withdrawn, and no order that it rules out is open.
 
-**Only tested:**
-- Loading, saving, locking, finding the overdue orders and the lines that a retirement affects, corrections to the catalog, and the replies.
-- That the cheapest edition and copies are chosen, that a switch records its returns in the order that members joined, that no line is left short while copies that it may use are on offer, and that the oldest line gets them first. Random histories of up to four lines run on the server and on a plain model, which have to agree after each step, even with the clock some minutes off (src/histories.tests).
+**Only tested**
+- Loading, saving and locking, corrections to the catalog, and the replies, including which refusal is sent. So looking up a spare's printing and price, and saving how many are left, are only tested.
+- Finding the overdue orders, the lines that a retirement affects, and the orders whose copies have already come.
+- That the cheapest edition and copies are chosen, a quote's `total_cents`, and which editions are considered for quotes.
+- Who goes first: that the oldest line gets copies first, that members get a parcel's copies and a switch's returns in the order that they joined, and that the newest orders are cut first.
+- When lines look for copies and which offers they're shown, so that none is left short while copies that it may ask for are on offer. Also that a late parcel brings a line back to its edition when it should.
 - That the database's work grows in step with the number of waiting lines (src/store.tests).
 - Who may see and do what, on every route (src/main.tests). src/privacy.tests also plays scenes twice, and checks that a dealer's replies don't change with a rival's price, offer or acceptance, or with who is in a group, whose copy was taken back or who was given a spare. NOTES.md says what does show. How long a reply takes isn't compared.
 
-The tests also include generated requests, crashes and lost replies, two real servers racing on one database, the largest group with its switch and its spares, a backlog of 1,000 lines, and a retirement that moves as many.
+Random histories of up to four lines run on the server and on a plain model, which have to agree after each step, even with the clock some minutes off (src/histories.tests). The tests also include generated requests, crashes and lost replies, two real servers racing on one database, the largest group with its switch and its spares, a backlog of 1,000 lines, and a retirement that moves as many.
