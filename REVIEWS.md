@@ -28,3 +28,38 @@ These follow NOTES.md, or fall in a gap that it names. I saw each, and each coul
 6. **A dealer can still be asked for copies that they've sent.** Dee offers 2 of 1969 and 2 of 1972, two lines order them, and Dee sends the 1972s for the 1969 order. The unanswered order for the 1972s stands, so Dee has to refuse it or let it lapse, and is then passed over for that line. Does rule 6 cover this?
 7. **Two short lines can hold each other up.** Each has grown to three, and has 2 of the only 4 copies on order. Neither is covered, though one could be.
 8. **Two spares can't serve a line of two that has no edition** (question 2 in NOTES.md). Both members wait while their copies are on the shelf. It works if the organizer takes one member off, and puts them back after the first spare.
+
+## 2027-01-09, of da38d5d
+One more bug was found. The code is as it was at the last review, so that one's bug still stands.
+
+**Tried,** on the built program and Postgres, where the last review didn't look. I aged the stored times to bring deadlines forward.
+- 20,000 random steps with lapses among them, by eight callers on two servers and a dozen works at once. In half of the steps, database connections were being cut (238 in all), and each 503 was retried with its key. Every parcel and return was recorded once, no line was left short, no deadline was missed, and no reply was a 500.
+- Upgrades from the real builds of 8539a8b and ba8735b, with 4,000 random steps before each and as many after. Also a dump and restore, and README.md's example. Nothing broke.
+- A shop of 20,000 lines and 240,000 copies, which was upgraded in 4 s. Retiring a printing that 2,000 of its lines had took 11 s of the 30 allowed, and nothing but a retirement took over a second.
+- A group of 500 on 4,000 offers of one copy, through seven rounds of lapses, and 300 groups on 8,000 such offers. Nothing took over 4 s. Also 230 quotes, paged across two servers and a merge.
+- Corrections to the catalog while a parcel is in the post, which found the bug.
+
+### Bug: moving a printing changes which edition its closed orders were placed in
+A parcel for such an order is then judged against the wrong edition. Each case starts with 1969 and 1972 filed under Oxford, and a line of two. Without the move, each gets the right answer.
+
+**1. Members are charged for an edition that was never ordered.** Dee offers 2 of 1969 at 900, and the line orders them. Eli offers 2 of 1972 at 300. Dee's order lapses, and the line orders Eli's. The bookseller moves 1969 to Loeb. Then 2 of Loeb's own printing arrive for Dee's order.
+- *Right answer.* Both are spare, and Eli's order stands. NOTES.md says that "a parcel of another edition is spare", unless it's "of the edition that it was ordered in". This one was ordered in Oxford, and isn't the printing that was ordered either.
+- *What it did.* The line went to Loeb, which it had never had. Both members were charged 900, and Eli's order at 300 was canceled.
+
+**2. A dealer is blamed for sending the right edition, and a member is left waiting.** Dee offers 2 of 1969 at 500 and 5 of 1972 at 600, and accepts the line's order for the 1969s. The bookseller retires 1969, and moves it to Loeb. Dee sends 2 of 1972 for that order, and the members get them. A third member is put on the line.
+- *Right answer.* Dee gets an order for 1 at 600. Dee sent Oxford for an order in Oxford, and the owner decided that such a dealer "isn't at fault".
+- *What it did.* It ordered nothing, and showed `unsourced` 1, while Dee's offer had 5 remaining.
+
+**3. A late parcel that serves everyone is shelved.** Dee offers 2 of 1969 at 500, and Eli 2 of Penguin at 800. Dee's order lapses, and the line orders Eli's. The bookseller moves 1969 to Loeb. Then 2 of 1972 arrive for Dee's order, before Eli has answered.
+- *Right answer.* The line goes back to Oxford, and both members have a copy at 500. By NOTES.md, that's what "a late parcel of the edition that it was ordered in" does.
+- *What it did.* Both copies were spare, so the shop pays for them, and the members still wait for Penguin at 800.
+
+### For the owner to decide
+These follow NOTES.md, and aren't in the last review's list. I saw each, and each could hurt someone.
+1. **Late copies that would serve everyone are wasted if they come in two parcels.** A line of four has two orders for 2 of Oxford. Both lapse, it orders 4 of Loeb, and then both parcels come. All four copies are spare, though one parcel of four would have been handed out. Giving one gets `cannot_give`. Question 1 in NOTES.md says to switch the line first, but Oxford isn't quoted, since none is on offer.
+2. **A dealer who sent the wrong book can't put it right.** Two of Loeb come for an order for 2 of Oxford, which is then `delivered`. When the right two follow, they get a 409, `too_many_copies`, so they can't even be recorded as spares. The members still wait.
+3. **A wrong book can be handed out at the right book's price.** A line is switched from Oxford at 9,000 to Loeb at 300, and the Loeb dealer accepts. The Oxford dealer then sends Loebs for the canceled order. Members are charged 9,000, and the order at 300 is canceled. It's like the last review's case 4, but nobody chooses it.
+4. **A wrong book can cancel another group's order.** Dee's only 1969 is given back by one line, and ordered by a second. Dee sends a Loeb for the first order. The second line's order is canceled and the offer has none remaining, though the 1969 never came.
+5. **One unanswered order can leave a settled group without its only dealer.** Dee has delivered 3 of an offer of 10. A fourth member joins, and Dee, who isn't notified, misses that order. That member and any later one wait, while Dee has 6 on offer. A bookseller can't lift that, and Dee has to think of making a new offer.
+6. **A mistaken merge can't be taken back.** A waiting line at once orders a copy from each of the two editions, and moving the printing back then gets a 409, `printing_in_use`. The bookseller can stop the mix by retiring a sound printing, but that is for good.
+7. **An emptied line keeps its edition.** Its only member was taken off, and nothing was in hand or on order. The next member's copy was ordered at 9,000, while another edition was on offer at 300.
