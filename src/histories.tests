@@ -1,5 +1,6 @@
 // Sends random histories to the real server and to model.tests, and compares them after each step.
-// Several lines compete for few copies, while deadlines pass and the catalog is corrected.
+// Several lines compete for few copies, while deadlines pass, the catalog is corrected and old
+// requests are repeated.
 import json { Json }
 import keys
 import random
@@ -18,6 +19,9 @@ with Keys, keys.KeyChecks = test_keys()
 const max_lines = 4
 const group_size = 5
 
+// A parcel, a spare or a return that the server has recorded, and its reply.
+data Recorded { step: Step, key: Text, at: Moment, reply: Text }
+
 // The server's ids are listed in the model's order.
 type Run {
   shop: Shop,
@@ -26,6 +30,7 @@ type Run {
   offer_ids: List<Int> = [],
   order_ids: List<Int> = [],
   keys_used: Int = 0,
+  recorded: List<Recorded> = [],
 }
 
 fn Run.new(shop: Shop) -> Run {
@@ -142,7 +147,7 @@ fn Run.dealer_of(self, order: Int) -> TestClient {
   @dealers[@model.offers[@model.orders[order].offer].dealer]
 }
 
-fn Run.send(edit self, step: Step) -> Reply {
+fn Run.send(self, step: Step, key: Str) -> Reply {
   match step {
     :make_offer(dealer, printing, copies, cents) =>
       @dealers[dealer].post("/offers", offer_json(printing, copies, cents))
@@ -158,34 +163,41 @@ fn Run.send(edit self, step: Step) -> Reply {
     :leave(line, member) => @shop.ann.delete("/lines/{line + 1}/members/{member_id(line, member)}")
     :accept(order, copies) => scenes.accept(@dealer_of(order), @order_ids[order], copies)
     :refuse(order) => scenes.refuse(@dealer_of(order), @order_ids[order])
-    :arrive(order, printing, copies) => {
-      @keys_used += 1
-      scenes.arrive("{@keys_used}", @order_ids[order], printing, copies)
-    }
+    :arrive(order, printing, copies) => scenes.arrive(key, @order_ids[order], printing, copies)
     :merge(edition, into) =>
       bookseller().post("/editions/{edition}/merge", with_int("edition_id", into))
     :move(printing, into) =>
       bookseller().post("/printings/{printing}/move", with_int("edition_id", into))
     :retire(printing) => scenes.retire(printing)
     :take_back(line, member, is_leaving) => {
-      @keys_used += 1
       reason = if is_leaving { "leaving" } else { "damaged" }
-      scenes.take_back("{@keys_used}", line + 1, member_id(line, member), reason)
+      scenes.take_back(key, line + 1, member_id(line, member), reason)
     }
     :switch(line, edition) => scenes.switch(line + 1, edition)
-    :give_spare(line, member, parcel) => {
-      @keys_used += 1
-      scenes.give_spare("{@keys_used}", line + 1, member_id(line, member), parcel + 1)
-    }
+    :give_spare(line, member, parcel) =>
+      scenes.give_spare(key, line + 1, member_id(line, member), parcel + 1)
   }
 }
 
-// The step follows `delay`, and comes before the job has noticed that.
-fn Run.take_step(edit self, delay: Duration, step: Step) {
+// The model isn't told of a repeat, so the next comparison shows whatever it changed.
+fn Run.repeat(self, first: Recorded) {
+  reply = @send(first.step, first.key)
+  if @model.now - first.at < 24h {
+    expect reply.body == first.reply
+  } else {
+    expect reply.status() == 409
+  }
+}
+
+// The step follows `delay`, and comes before the job has noticed that. Then something that was
+// recorded earlier is sent again.
+fn Run.take_step(edit self, delay: Duration, step: Step, edit rng: random.Rng) {
   move_clock(delay)
   @model.pass(delay)
   was_retired = copy @model.retired
-  reply = @send(step)
+  @keys_used += 1
+  key = "{@keys_used}"
+  reply = @send(step, key)
   expect reply.status() == @model.apply(step)
 
   if reply.status() >= 400 {
@@ -199,6 +211,12 @@ fn Run.take_step(edit self, delay: Duration, step: Step) {
     @model.edition_of[new_printing(edition)] = edition  // nor these
   }
 
+  if reply.status() < 400
+      and step is :arrive(_, _, _) | :give_spare(_, _, _) | :take_back(_, _, _) {
+    @recorded.push(Recorded { step, key, at: @model.now, reply: reply.body })
+  }
+
+  if rng.choice(@recorded) is some(first) { @repeat(first) }
   @expect_same()
 }
 
@@ -344,8 +362,8 @@ fn play_history(seed: u64, weight: fn(Kind) -> Size, pace: Int) {
       delay = [25h, 50h, 50h, 350h][rng.below(4)]
       with_clock_off(5m * (rng.below(3) - 1), () => match rng.below(pace) {
         0 => run.let_job_run(delay)
-        1 => run.take_step(delay, step)
-        else => run.take_step(1s, step)
+        1 => run.take_step(delay, step, edit rng)
+        else => run.take_step(1s, step, edit rng)
       })
 
       if mix.has(:switch) { run.expect_same_returns_and_quotes() }
