@@ -15,6 +15,7 @@
 8. I only lose my copy by a recorded return, which credits exactly what I was charged for it, once. That record never changes, even after I leave.
 9. A switch gives all of us a copy of the new edition, in hand or on order, or else changes nothing.
 10. Each spare is given out once at most, and its member is charged for it once.
+11. A parcel, spare or return is recorded once, however late I repeat it.
 
 ## Other rules
 **Decided by the owner**
@@ -78,6 +79,11 @@
 - A quote is for booksellers and the line's organizer. It names no dealer and reserves nothing, so a later switch may cost more or be refused. Like any read, it takes an overdue order as open until that has lapsed.
 - A bookseller can switch a line to any edition that would be quoted. Every copy that isn't an unretired printing of it is taken back, in the order that members joined. All the line's open orders are canceled, accepted ones too, and give copies back as after any cut. The line orders all that it needs, cheapest first, and then other lines look for copies, oldest first.
 - From then on the usual rules apply. So until the line is settled again, a refusal or a late parcel can take it to another edition, even the one that it left.
+
+**Repeats**
+- A key belongs to the account that sent it. A request that was refused doesn't use it up.
+- For a day, a different request with a used key gets a 409, `key_reused`. After that it's taken as new, and the earlier parcel, spare or return still can't be repeated.
+- A key that was recorded by a build that kept none for good only lasts its day.
 
 **Groups and the catalog**
 - A group has one line for each work. Someone who's added to the group later has to be put on its lines. An organizer can take a member off a line while they have no copy.

@@ -38,7 +38,7 @@ curl -s 127.0.0.1:8080/lines/1 -H "Authorization: Bearer $ANN"  # Marcus has a c
 ```
 
 ## Routes
-Every route but `GET /healthz` takes a bearer token. Organizers and dealers reach only their own rows, and booksellers read everyone's. A list has up to 100 `items`, and a `next` to pass as `?after=`. A write that's repeated with the same `Idempotency-Key` header is done once, except that asking for a token always makes a new one.
+Every route but `GET /healthz` takes a bearer token. Organizers and dealers reach only their own rows, and booksellers read everyone's. A list has up to 100 `items`, and a `next` to pass as `?after=`. For a day, a write that's repeated with the same `Idempotency-Key` header is done once and gets the first reply, except that asking for a token always makes a new one. After that, a repeated parcel, spare or return gets a 409, `already_done`, however late it is, and any other write is done again.
 
 | Who | Route | Body or query |
 |-|-|-|

@@ -273,6 +273,16 @@ pub fn arrivals_for_staff(staff: Staff<Text>) -> sql.Writable<Arrivals, sql.Ever
   Arrivals.whole().for_staff(staff)
 }
 
+// ## Requests that mustn't be repeated
+// Only booksellers make these.
+
+pub type DoneRequests {}
+DoneRequests is tables.Unowned { name = "done_request" }
+
+pub fn done_requests_for_staff(staff: Staff<Text>) -> sql.Writable<DoneRequests, sql.Everyone> {
+  DoneRequests.whole().for_staff(staff)
+}
+
 // ## Everyone's rows
 // package.stet lets only store.stet call these.
 

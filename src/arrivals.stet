@@ -9,6 +9,7 @@ import server/verbs { Verbs }
 import ./access { Printing }
 import ./fields { Copies, Count, Paging }
 import ./line { Parcel }
+import ./once
 import ./orders { Place }
 import ./store
 
@@ -30,7 +31,14 @@ data Arrival is Json, Row {
 
 data NewArrival is Json { printing_id: Int, copies: Copies }
 
-fn record_arrival(staff: Staff<Text>, edit tx: Tx, id: Int, new: NewArrival) -> Created<Arrival> {
+fn record_arrival(
+  staff: Staff<Text>,
+  edit tx: Tx,
+  id: Int,
+  key: once.Key,
+  new: NewArrival,
+) -> Created<Arrival> {
+  once.refuse_repeat(edit tx, staff, key, "parcel {id} {new.printing_id} {new.copies}")
   place = error.found(tx.find<Place>(access.orders_for_staff(staff), id))
   work = store.lock_work(edit tx, place.work_id)
   printing = tx.find<Printing>(access.printings().where("work_id = {work.id}"), new.printing_id)

@@ -403,5 +403,16 @@ pub Migrations is db.Schema {
             and returned.returned_at = work.changed_at)
         """,
     ),
+    // An older build wouldn't look here, and would record a late repeat again.
+    db.step(
+      "create_done_request",
+      """
+        create table done_request (
+          account_id bigint not null references account,
+          key_hash bytea not null,
+          request text not null,
+          primary key (account_id, key_hash, request))
+        """,
+    ).block_rollback(),
   ]
 }

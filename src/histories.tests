@@ -185,7 +185,7 @@ fn Run.repeat(self, first: Recorded) {
   if @model.now - first.at < 24h {
     expect reply.body == first.reply
   } else {
-    expect reply.status() == 409
+    expect reply.status() == 409 and reply.contains("already_done")
   }
 }
 

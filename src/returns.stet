@@ -9,6 +9,7 @@ import server/verbs { Verbs }
 import ./access
 import ./fields { Cents, Paging }
 import ./line { Reason, SingleReason }
+import ./once
 import ./store
 
 pub fn add_routes(edit router: http.Router<Text>) {
@@ -30,7 +31,14 @@ data ReturnView is Json, Row {
 
 data NewReturn is Json { member_id: Int, reason: SingleReason }
 
-fn record_return(staff: Staff<Text>, edit tx: Tx, id: Int, new: NewReturn) -> Created<ReturnView> {
+fn record_return(
+  staff: Staff<Text>,
+  edit tx: Tx,
+  id: Int,
+  key: once.Key,
+  new: NewReturn,
+) -> Created<ReturnView> {
+  once.refuse_repeat(edit tx, staff, key, "return {id} {new.member_id} {new.reason.name}")
   lines = access.lines_for_staff(staff)
   work_id = error.found(tx.one<Int>("select work_id from {lines} where id = {id}"))
   work = store.lock_work(edit tx, work_id)

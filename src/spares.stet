@@ -7,6 +7,7 @@ import server/verbs { Verbs }
 import ./access
 import ./line { Spares }
 import ./lines { LineView }
+import ./once
 import ./store
 
 pub fn add_routes(edit router: http.Router<Text>) {
@@ -16,7 +17,14 @@ pub fn add_routes(edit router: http.Router<Text>) {
 
 data Handover is Json { member_id: Int, arrival_id: Int }
 
-fn hand_over(staff: Staff<Text>, edit tx: Tx, id: Int, handover: Handover) -> LineView {
+fn hand_over(
+  staff: Staff<Text>,
+  edit tx: Tx,
+  id: Int,
+  key: once.Key,
+  handover: Handover,
+) -> LineView {
+  once.refuse_repeat(edit tx, staff, key, "spare {id} {handover.member_id} {handover.arrival_id}")
   (every_line, arrivals) = (access.lines_for_staff(staff), access.arrivals_for_staff(staff))
   work_id = error.found(tx.one<Int>("select work_id from {every_line} where id = {id}"))
   work = store.lock_work(edit tx, work_id)
