@@ -2,8 +2,8 @@ import keys
 import tasks
 import server/scenarios { becomes_true }
 import ./scenes {
-  Shop, arrive, bookseller, column, new_edition, new_offer, new_printing, new_work, refuse,
-  remaining_of, restart_after, test_keys, with_shop,
+  Shop, accept, arrive, bookseller, column, give_spare, new_edition, new_offer, new_printing,
+  new_work, refuse, remaining_of, restart_after, retire, switch, test_keys, with_shop,
 }
 
 with scenarios
@@ -183,7 +183,7 @@ test "the newest orders for such copies are cut first, on whichever lines they a
 test "an accepted order for such copies stands, and an older one is cut instead" {
   with_shop(shop => {
     (older, newer) = shop.lines_sharing_an_offer()
-    _ = scenes.accept(shop.dee, 3, 1)
+    _ = accept(shop.dee, 3, 1)
     _ = arrive("a", 1, shop.oxford_1969, 2)
     expect shop.orders(older) == ["Dee at 500: canceled, 0 due", "Eli at 800: placed, 2 due"]
     expect shop.orders(newer) == ["Dee at 500: accepted, 1 due"]
@@ -208,5 +208,39 @@ test "an older line that loses such a copy looks for another before the parcel's
     expect arrive("a", 1, shop.oxford_1969, 1).int_at("spare") == 0
     expect shop.orders(older) == ["Dee at 500: canceled, 0 due", "Eli at 800: placed, 1 due"]
     expect column(shop.ann.get("/lines"), "unsourced") == [0, 1]
+  })
+}
+
+// ## Wrong parcels
+
+test "a wrong parcel is spare even if it's of the edition that the line now has" {
+  with_shop(shop => {
+    _ = new_offer(shop.dee, shop.oxford_1969, 2, 9_000)
+    line_id = shop.new_line(2)
+    _ = accept(shop.dee, 1, 2)
+    _ = new_offer(shop.eli, shop.loeb_1999, 2, 300)
+    _ = switch(line_id, shop.loeb)
+    _ = accept(shop.eli, 2, 2)
+
+    expect arrive("a", 1, shop.loeb_1999, 2).int_at("spare") == 2
+    expect shop.charges(line_id) == [none, none]
+    expect shop.orders(line_id) == ["Dee at 9000: canceled, 0 due", "Eli at 300: accepted, 2 due"]
+
+    _ = arrive("b", 2, shop.loeb_1999, 2)
+    expect shop.charges(line_id) == [300, 300]
+  })
+}
+
+test "a retired printing that wasn't ordered is spare even where it would do, but can be given" {
+  with_shop(shop => {
+    _ = new_offer(shop.dee, shop.oxford_1990, 1, 300)
+    _ = new_offer(shop.eli, shop.oxford_1969, 1, 9_000)
+    line_id = shop.new_line(2)
+    _ = arrive("a", 1, shop.oxford_1990, 1)
+    _ = retire(shop.oxford_1990)
+
+    expect arrive("b", 2, shop.oxford_1990, 1).int_at("spare") == 1
+    expect shop.charges(line_id) == [300, none]
+    expect give_spare("c", line_id, 2, 2).status() == 200 and shop.charges(line_id) == [300, 9_000]
   })
 }
