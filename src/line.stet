@@ -414,6 +414,11 @@ pub fn Line.receive(edit self, number: Size, parcel: Parcel, now: Moment) -> Cou
       or not suits(parcel.printing_id, old @readers, @retired)
   }
 
+  // Nobody is charged for a wrong book, and it takes no line to its edition.
+  claim if not is_right(parcel, (old @orders)[number], @retired) {
+    identical(@readers, old @readers) and @edition_id == old @edition_id
+  }
+
   // No copy that's handed out puts a retired printing beside another, or is a line's first of one.
   claim every member_id, reader in @readers {
     if reader.held is some(held) and (old @readers).get(member_id) != reader {
@@ -485,6 +490,12 @@ pub fn Line.receive(edit self, number: Size, parcel: Parcel, now: Moment) -> Cou
   spare = hand_out(edit @readers, held, parcel.copies)
   cut_down_to(edit @orders, lacking(@readers))
   spare
+}
+
+// It's the printing that was ordered, or an unretired one of the order's edition.
+spec fn is_right(parcel: Parcel, order: Order, retired: Set<Int>) -> Bool {
+  parcel.printing_id == order.printing_id
+    or (parcel.edition_id == order.edition_id and not retired.has(parcel.printing_id))
 }
 
 // A late parcel of an edition that the line has left can still serve everyone at once.

@@ -334,15 +334,16 @@ fn Model.arrive(edit self, at: Int, printing: Int, copies: Int) {
   }
 
   is_barred = @is_barred(line, printing)
-  if edition != @edition(offer.printing)
-      or (@retired.has(printing) and printing != offer.printing) {
+  is_wrong =
+    printing != offer.printing and (@retired.has(printing) or edition != @edition(offer.printing))
+  if is_wrong {
     @let_down(at, @now)
   } else if not is_barred and not @is_settled(line) and copies >= @waiting(line) {
     @lines[line].edition = edition
   }
 
   var left = copies
-  if @lines[line].edition == edition and not is_barred {
+  if @lines[line].edition == edition and not is_barred and not is_wrong {
     for edit seat in @lines[line].seats {
       if left > 0 and seat.cents is none {
         seat = Seat { member: seat.member, printing, cents: offer.cents, order: at }
