@@ -16,6 +16,7 @@
 9. A switch gives all of us a copy of the new edition, in hand or on order, or else changes nothing.
 10. Each spare is given out once at most, and its member is charged for it once.
 11. A parcel, spare or return is recorded once, however late I repeat it.
+12. Nobody is charged for a wrong book unless a bookseller gives it to them as a spare.
 
 ## Other rules
 **Decided by the owner**
@@ -39,15 +40,17 @@
 - A dealer has 48 hours to answer, and 14 days from accepting to deliver. They can refuse after accepting. Nobody is notified, so dealers have to look at their orders.
 - A deadline takes effect before any later change to that work, even if the background job is behind. Until one or the other comes, the order still reads as open.
 - Time is by the database's clock, and a work's never goes back. So if that clock is set back, the work's new deadlines are late by up to as much.
-- A dealer who refuses, accepts only part, misses a deadline or sends another edition isn't asked again for that line, except for an offer that they make afterward. Those copies don't go back on offer.
+- A dealer who refuses, accepts only part, misses a deadline or sends a wrong parcel isn't asked again for that line, except for an offer that they make afterward. Those copies don't go back on offer.
 - When fewer copies are needed, orders that haven't been accepted are cut first, newest first. Only their copies go back on offer.
 - Withdrawing an offer doesn't cancel the orders that it already has.
 
 **Arrivals**
 - A parcel can be recorded for any order, open or closed, up to the number first ordered. That can't be undone.
 - Copies that arrive after their order gave them back come off offer again. If the offer then has more copies ordered or received than it had, the excess is cut at once from its orders that haven't been accepted, newest first, on whichever lines they are. That isn't held against the dealer, and those copies don't go back on offer. The lines then look for copies, oldest first. An accepted order stands.
-- Members get a parcel's copies in the order that they joined the line. Unless one is retired, any printing of the line's edition will do, whichever was ordered.
-- A parcel of another edition is spare, and its copies are ordered again. But a late parcel of the edition that it was ordered in brings an unsettled line back to that edition, if it's enough for everyone.
+- A parcel is *wrong* if it isn't the printing that was ordered, and is either retired or not of the order's edition. Any other is *right*.
+- A wrong parcel is all spare, whatever edition the line has. It comes off its order's `due`, so those copies are ordered again, and it counts against the dealer.
+- Members get a right parcel's copies in the order that they joined the line.
+- A right parcel that isn't of the line's edition is spare. But it takes an unsettled line to its own edition, if it's enough for everyone.
 
 **Spares**
 - Spares are the shop's, and no line takes one by itself. A bookseller can give one to any member who's waiting, on any line of its work, even ahead of those who joined earlier.
@@ -65,7 +68,7 @@
 - A line whose members have only that printing keeps its open orders for it, and is handed no other. Its other open orders are canceled, and it orders nothing more.
 - A line whose members have it and another printing has all its open orders canceled. It's handed nothing, and orders nothing more.
 - Accepted orders are canceled too, and none of this is held against a dealer. Copies are given back as after any cut, and then the oldest line looks first.
-- Copies that can't be handed out are spare. A dealer who sends a retired printing in place of another has sent another edition.
+- Copies that can't be handed out are spare.
 
 **Returns**
 - A bookseller can take back a member's copy. If it's `damaged`, the member waits again in their old place, with no charge, and pays for their next copy at its own price. If they're `leaving`, they come off the line, and nothing is ordered for them.

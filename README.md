@@ -92,7 +92,8 @@ A line *may ask* for the copies of any offer, except one of a retired printing, 
 
 **Proved of parcels and spares**
 - Each copy that arrives goes to one member or is spare. A member's is recorded as the printing that came, at its order's price.
-- A copy is only spare if nobody is waiting, it isn't of the line's edition, or a retired printing rules it out.
+- A wrong parcel (see NOTES.md) gives nobody a copy or a charge, leaves the line's edition as it was, and blames its dealer. A right one blames nobody.
+- A copy of a right parcel is only spare if nobody is waiting, it isn't of the line's edition, or a retired printing rules it out.
 - A parcel adds its copies to its order's `received`, and takes them off its `due`, down to 0.
 - A spare can be given if its member is waiting, its parcel has one left, and no retired printing rules it out. It also has to be of the line's edition, or able to move the line to its own (see NOTES.md). Any other is refused, and the line doesn't change.
 - That member gets the spare, and its parcel has one fewer. Nobody else's copy or place changes.

@@ -401,15 +401,17 @@ fn Order.fall_through(edit self, status: OrderStatus, at: Moment) {
 
 // ## Arrivals
 
-// Hands a parcel's copies to members who have none, even if its order has closed, and cuts any
-// orders that this leaves unneeded. Returns how many copies are spare.
+// Hands a right parcel's copies to members who have none, even if its order has closed, and cuts
+// any orders that this leaves unneeded. Returns how many copies are spare.
 pub fn Line.receive(edit self, number: Size, parcel: Parcel, now: Moment) -> Count {
   claim fails == (parcel.copies > (old @orders)[number].ordered - (old @orders)[number].received)
 
-  // Each copy either goes to one member or is spare. It's only spare if nobody waiting can use it.
+  // Each copy either goes to one member or is spare. It's only spare if the parcel is wrong, or
+  // nobody waiting can use it.
   claim if succeeds { (old self).waiting() - @waiting() + result == parcel.copies }
   claim if succeeds and result > 0 {
-    @waiting() == 0
+    not is_right(parcel, (old @orders)[number], @retired)
+      or @waiting() == 0
       or @edition_id != parcel.edition_id
       or not suits(parcel.printing_id, old @readers, @retired)
   }
@@ -452,12 +454,11 @@ pub fn Line.receive(edit self, number: Size, parcel: Parcel, now: Moment) -> Cou
   claim if succeeds {
     was = (old @orders)[number]
     order = @orders[number]
-    is_another_edition = parcel.edition_id != was.edition_id
-      or (@retired.has(parcel.printing_id) and parcel.printing_id != was.printing_id)
     order.received == was.received + parcel.copies
       and order.due == max(was.due - parcel.copies, 0)
       and order.released == was.released
-      and order.fell_short_at == if is_another_edition { some(now) } else { was.fell_short_at }
+      and order.fell_short_at
+        == if is_right(parcel, was, @retired) { was.fell_short_at } else { some(now) }
       and order.status == if 0 < was.due <= parcel.copies { :delivered } else { was.status }
   }
 
@@ -475,9 +476,10 @@ pub fn Line.receive(edit self, number: Size, parcel: Parcel, now: Moment) -> Cou
   claim if fails { identical(self, old self) }
 
   price_cents = @orders[number].price_cents
-  @orders[number].take_in(parcel, @retired.has(parcel.printing_id), now)
-  if not can_use(parcel.printing_id, @readers, @retired) { return parcel.copies }
-  if @should_return_to(number, parcel) { @move_to(parcel.edition_id) }
+  is_wrong = @orders[number].is_wrong(parcel, @retired)
+  @orders[number].take_in(parcel.copies, is_wrong, now)
+  if is_wrong or not can_use(parcel.printing_id, @readers, @retired) { return parcel.copies }
+  if @should_return_to(parcel) { @move_to(parcel.edition_id) }
   if @edition_id != parcel.edition_id { return parcel.copies }
 
   held = HeldCopy {
@@ -499,25 +501,23 @@ spec fn is_right(parcel: Parcel, order: Order, retired: Set<Int>) -> Bool {
 }
 
 // A late parcel of an edition that the line has left can still serve everyone at once.
-fn Line.should_return_to(self, number: Size, parcel: Parcel) -> Bool {
-  is_as_ordered = parcel.edition_id == @orders[number].edition_id
-  is_as_ordered
-    and @edition_id != parcel.edition_id
-    and not @is_settled()
-    and parcel.copies >= @waiting()
+fn Line.should_return_to(self, parcel: Parcel) -> Bool {
+  @edition_id != parcel.edition_id and not @is_settled() and parcel.copies >= @waiting()
 }
 
-// Copies of the wrong edition use up the order too, so that they're sought from the next dealer.
 // A retired printing is an edition of its own.
-fn Order.take_in(edit self, parcel: Parcel, is_retired: Bool, now: Moment) {
-  if parcel.copies > @ordered - @received { fail Refusal.too_many_copies }
-  @received += parcel.copies
-  if parcel.edition_id != @edition_id or (is_retired and parcel.printing_id != @printing_id) {
-    @fell_short_at = now
-  }
+fn Order.is_wrong(self, parcel: Parcel, retired: Set<Int>) -> Bool {
+  parcel.printing_id != @printing_id
+    and (retired.has(parcel.printing_id) or parcel.edition_id != @edition_id)
+}
 
+// Wrong copies come off what's due too, so that they're sought from the next dealer.
+fn Order.take_in(edit self, copies: Copies, is_wrong: Bool, now: Moment) {
+  if copies > @ordered - @received { fail Refusal.too_many_copies }
+  @received += copies
+  if is_wrong { @fell_short_at = now }
   if @due == 0 { return }
-  @due -= min(@due, parcel.copies)
+  @due -= min(@due, copies)
   if @due == 0 { @status = :delivered }
 }
 
