@@ -1,9 +1,9 @@
 import json
 import keys
 import tasks
-import server/scenarios
+import server/scenarios { move_clock, wait }
 import ./scenes {
-  arrive, bookseller, new_offer, with_shop, new_account, new_edition, new_printing, new_work,
+  Shop, arrive, bookseller, new_offer, with_shop, new_account, new_edition, new_printing, new_work,
   test_keys, with_server, column, offer_json, remaining_of, retire,
 }
 
@@ -258,5 +258,78 @@ test "a parcel that's recorded just as its printing is retired counts as before 
     } else {
       expect shop.charges(line_id) == [none, none, none] and shop.due() == [0, 3, 0]
     }
+  })
+}
+
+// ## Correcting the catalog while a parcel is in the post
+
+fn move(printing: Int, edition: Int) {
+  expect bookseller().post("/printings/{printing}/move", target(edition)).status() == 200
+}
+
+// Dee's order 1, for two of 1969 at 900, has lapsed. Line 1 has ordered Eli's Penguins instead.
+fn with_lapsed_order(scene: fn(Shop)) {
+  with_shop(shop => {
+    _ = new_offer(shop.dee, shop.oxford_1969, 2, 900)
+    _ = shop.new_line(2)
+    _ = new_offer(shop.eli, new_printing(new_edition(shop.work, "Penguin")), 2, 300)
+    move_clock(49h)
+    wait(3s)
+    expect shop.orders(1) == ["Dee at 900: lapsed, 0 due", "Eli at 300: placed, 2 due"]
+    scene(shop)
+  })
+}
+
+fn Shop.expect_served_by_dee(self, edition: Int) {
+  expect @charges(1) == [900, 900] and @ann.get("/lines/1").int_at("edition_id") == edition
+  expect @orders(1) == ["Dee at 900: lapsed, 0 due", "Eli at 300: canceled, 0 due"]
+}
+
+test "a parcel of the edition that the ordered printing was moved to is wrong" {
+  with_lapsed_order(shop => {
+    move(shop.oxford_1969, shop.loeb)
+    expect arrive("a", 1, shop.loeb_1999, 2).int_at("spare") == 2
+    expect shop.orders(1) == ["Dee at 900: lapsed, 0 due", "Eli at 300: placed, 2 due"]
+  })
+}
+
+test "a parcel of the edition that the ordered printing was moved from is right" {
+  with_lapsed_order(shop => {
+    move(shop.oxford_1969, shop.loeb)
+    expect arrive("a", 1, shop.oxford_1990, 2).int_at("spare") == 0
+    shop.expect_served_by_dee(shop.oxford)
+  })
+}
+
+test "a parcel of the ordered printing is right, and of the edition that it's now filed in" {
+  with_lapsed_order(shop => {
+    move(shop.oxford_1969, shop.loeb)
+    expect arrive("a", 1, shop.oxford_1969, 2).int_at("spare") == 0
+    shop.expect_served_by_dee(shop.loeb)
+  })
+}
+
+test "a merge carries an order's edition along" {
+  with_lapsed_order(shop => {
+    expect bookseller().post("/editions/{shop.oxford}/merge", target(shop.loeb)).status() == 200
+    expect arrive("a", 1, shop.loeb_1999, 2).int_at("spare") == 0
+    shop.expect_served_by_dee(shop.loeb)
+  })
+}
+
+test "a dealer isn't blamed for sending the order's edition after its printing was moved" {
+  with_shop(shop => {
+    _ = new_offer(shop.dee, shop.oxford_1969, 2, 500)
+    _ = new_offer(shop.dee, shop.oxford_1990, 5, 600)
+    line_id = shop.new_line(2)
+    _ = scenes.accept(shop.dee, 1, 2)
+    _ = retire(shop.oxford_1969)
+    move(shop.oxford_1969, shop.loeb)
+    _ = arrive("a", 1, shop.oxford_1990, 2)
+    expect shop.charges(line_id) == [500, 500]
+
+    _ = shop.ann.post("/groups/1/members", scenes.named("Newcomer"))
+    expect shop.ann.post("/lines/{line_id}/members", `{"member_id":3}`).int_at("unsourced") == 0
+    expect shop.orders(line_id)[2..] == ["Dee at 600: placed, 1 due"]
   })
 }
