@@ -403,6 +403,37 @@ test "the server agrees with a plain model, while spares are given out" (seed: u
   play_history(seed, kind => kind.sparing, pace: 40)
 }
 
+// Random histories seldom correct the catalog at just this point, so these are all tried. Dee's
+// order for 1969 has closed, and the line has Eli's Penguins on order. Oxford, Loeb and Penguin are
+// editions 1, 2 and 4, and their printings are 1 and 2, 3, and 5.
+test "the server agrees with a plain model, whatever is corrected while a parcel is in the post" {
+  set_time_limit(10m)
+  closing = each(Step.refuse(0), :switch(0, 4))
+  corrections: List<List<Step>> = [
+    [],
+    [:move(1, 2)],
+    [:move(1, 4)],
+    [:move(2, 2)],
+    [:move(3, 1)],
+    [:move(1, 2), :move(1, 1)],
+    [:merge(1, 2)],
+    [:merge(2, 1)],
+    [:merge(4, 2)],
+    [:move(1, 2), :merge(1, 4)],
+    [:move(1, 2), :merge(2, 4)],
+    [:retire(1), :move(1, 2)],
+    [:retire(2)],
+  ]
+  (correction, sent) = (each(corrections), each(1, 2, 3, 5))
+  with_shop(shop => {
+    var run = Run(shop), rng = random.new(0)
+    expect run.model.edition_of == Map.of_pairs([(1, 1), (2, 1), (3, 2), (5, 4)])
+    opening: List<Step> = [:make_offer(0, 1, 2, 900), :open_line(2), :make_offer(1, 5, 2, 300)]
+    parcels: List<Step> = [:arrive(0, sent, 2), :arrive(0, 1, 2), :arrive(0, sent, 1)]
+    for step in opening + [closing] + correction + parcels { run.take_step(1s, step, edit rng) }
+  })
+}
+
 type Windfall = new_offer | member_leaves | editions_merge | printing_moves
 
 // Whichever request comes second has to notice what the first did, or the line would wait for good.

@@ -34,6 +34,7 @@ pub data Offer {
 pub data Order {
   line: Int,
   offer: Int,
+  edition: Int,  // The one that it was placed in.
   deadline: Moment,
   status: Status = :placed,
   ordered: Int = 0,
@@ -226,6 +227,10 @@ fn Model.change(edit self, step: Step) -> Int {
         if line.edition == edition { line.edition = into }
       }
 
+      for edit order in @orders {
+        if order.edition == edition { order.edition = into }
+      }
+
       @editions.retain(each => each != edition)
       200
     }
@@ -335,7 +340,7 @@ fn Model.arrive(edit self, at: Int, printing: Int, copies: Int) {
 
   is_barred = @is_barred(line, printing)
   is_wrong =
-    printing != offer.printing and (@retired.has(printing) or edition != @edition(offer.printing))
+    printing != offer.printing and (@retired.has(printing) or edition != @orders[at].edition)
   if is_wrong {
     @let_down(at, @now)
   } else if not is_barred and not @is_settled(line) and copies >= @waiting(line) {
@@ -395,7 +400,8 @@ fn Model.fill_lines(edit self) {
 fn Model.order(edit self, line: Int, copies: [Int]) {
   for offer in Set.of(copies) {
     count = copies.count(each => each == offer)
-    @orders.push(Order { line, offer, deadline: @now + 48h, ordered: count, due: count })
+    edition = @edition(@offers[offer].printing)
+    @orders.push(Order { line, offer, edition, deadline: @now + 48h, ordered: count, due: count })
   }
 }
 
