@@ -17,6 +17,7 @@
 10. Each spare is given out once at most, and its member is charged for it once.
 11. A parcel, spare or return is recorded once, however late I repeat it.
 12. Nobody is charged for a wrong book unless a bookseller gives it to them as a spare.
+13. Moving a printing never changes which edition an order was placed in.
 
 ## Other rules
 **Decided by the owner**
@@ -26,7 +27,7 @@
 - What can be inferred about others is acceptable, despite rule 7. A dealer who tries several prices can narrow down a rival's, and an order that comes late suggests that a rival fell through. A dealer sees how many copies a line asks of them, under the line's id. And ids are counters, so gaps in them show how many rows others have added.
 - For now there's no price limit. The cheapest copies on offer are ordered, however dear.
 - A settled line whose edition runs out waits for a new offer of it, even if another edition could cover everyone, until a bookseller switches it. No line does that by itself.
-- A dealer who sends another printing in place of a retired one isn't at fault, if it's filed under the same edition. That copy goes to a member if the line can use it.
+- A dealer who sends another printing in place of a retired one isn't at fault, if it's of the order's edition. That copy goes to a member if the line can use it.
 - Refused and lapsed copies count toward an offer's excess, since they never go back on offer. So a parcel can cut an order that its dealer could have filled, if they refused an earlier one because those copies were already in the post.
 
 **Choosing**
@@ -47,6 +48,7 @@
 **Arrivals**
 - A parcel can be recorded for any order, open or closed, up to the number first ordered. That can't be undone.
 - Copies that arrive after their order gave them back come off offer again. If the offer then has more copies ordered or received than it had, the excess is cut at once from its orders that haven't been accepted, newest first, on whichever lines they are. That isn't held against the dealer, and those copies don't go back on offer. The lines then look for copies, oldest first. An accepted order stands.
+- An order's edition is the one that it was placed in. A merge carries that along, and a move doesn't change it. A parcel's edition is where its printing is filed when it arrives.
 - A parcel is *wrong* if it isn't the printing that was ordered, and is either retired or not of the order's edition. Any other is *right*.
 - A wrong parcel is all spare, whatever edition the line has. It comes off its order's `due`, so those copies are ordered again, and it counts against the dealer.
 - Members get a right parcel's copies in the order that they joined the line.

@@ -82,7 +82,7 @@ A line *may ask* for the copies of any offer, except one of a retired printing, 
 - A member only comes off a line if they're taken off it, or return their copy as `leaving`.
 - A line only takes a new edition if everyone then has a copy on order or in hand. That doesn't mean that it stays covered: if those orders fall through, one late copy or one spare still ties it to that edition.
 - Unless it's switched, a line keeps its edition while an accepted order is open.
-- An order keeps its dealer, printing and price, never asks for more, and is never reopened. An accepted order's copies never go back on offer.
+- An order keeps its dealer, printing, edition and price, never asks for more, and is never reopened. An accepted order's copies never go back on offer.
 - New orders are only for copies that the line may ask for, and for no more than their offers have left.
 - Once a printing is retired, nobody is handed a copy that would put it beside another printing on their line. A line that doesn't have it is never handed it.
 
@@ -114,6 +114,7 @@ A line *may ask* for the copies of any offer, except one of a retired printing, 
 
 **Checked by the database at every commit**
 - A line's copies and open orders are of one edition, and no more are due than there are members waiting.
+- An order's edition only changes if that edition is deleted, as a merge does.
 - A charge never changes, and is only removed along with a return that credits it exactly. A return is never changed or removed.
 - A switch that takes copies back leaves none unsourced.
 - Every copy received is a member's on some line, a spare or a return, so no spare is given twice.

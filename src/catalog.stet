@@ -70,8 +70,8 @@ fn list_printings(_: SignedIn<Text>, edit tx: Tx, id: Int, paging: Paging) -> Pa
 
 data Target is Json { edition_id: Int }
 
-// Two editions have turned out to be interchangeable. The first one's printings and lines go to the
-// target, and it's deleted.
+// Two editions have turned out to be interchangeable. The first one's printings, lines and orders
+// go to the target, and it's deleted.
 fn merge_edition(staff: Staff<Text>, edit tx: Tx, id: Int, target: Target) -> Edition {
   if id == target.edition_id {
     fail error.bad_request("An edition can't be merged with itself.")

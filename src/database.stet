@@ -414,5 +414,33 @@ pub Migrations is db.Schema {
           primary key (account_id, key_hash, request))
         """,
     ).block_rollback(),
+    // An order keeps the edition that it was placed in, wherever its printing is filed later.
+    db.step("add_order_edition_id", "alter table dealer_order add edition_id bigint")
+      .block_rollback(),
+    db.step(
+      "fill_order_edition_id",
+      """
+        update dealer_order
+        set edition_id = (select edition_id from printing where id = dealer_order.printing_id)
+        """,
+    ),
+    db.step(
+      "require_order_edition_id",
+      """
+        alter table dealer_order
+          alter edition_id set not null,
+          add foreign key (work_id, edition_id) references edition (work_id, id);
+        create index order_by_edition on dealer_order (edition_id)
+        """,
+    ),
+    // Only a merge deletes an edition.
+    db_rules.on_update(
+      "order_keeps_its_edition",
+      "dealer_order",
+      """
+        new.edition_id = old.edition_id
+          or not exists (select 1 from edition where id = old.edition_id)
+        """,
+    ),
   ]
 }

@@ -34,6 +34,10 @@ test "the database refuses a second edition" {
   expect_refused("orders_are_one_edition", ["update printing set edition_id = 2 where id = 1"])
 }
 
+test "the database refuses to change an order's edition, short of a merge" {
+  expect_refused("order_keeps_its_edition", ["update dealer_order set edition_id = 2"])
+}
+
 test "the database refuses an order that nobody needs, or that wasn't offered" {
   expect_refused("line_adds_up", ["delete from reader where member_id = 2"])
   expect_refused("offer_is_not_overdrawn", [
@@ -47,9 +51,9 @@ test "the database refuses a parcel that leaves its dealer asked for the same co
   expect_refused("parcel_cuts_excess", [
     """
       insert into dealer_order (
-        line_id, number, work_id, offer_id, dealer_id, printing_id, price_cents, status, ordered,
-        due, released, deadline)
-      select line_id, 1, work_id, offer_id, dealer_id, printing_id, 500, 'canceled', 2, 0, 2, now()
+        line_id, number, work_id, offer_id, dealer_id, printing_id, edition_id, price_cents, status,
+        ordered, due, released, deadline)
+      select line_id, 1, work_id, offer_id, dealer_id, printing_id, 1, 500, 'canceled', 2, 0, 2, now()
       from dealer_order
       """,
     "update dealer_order set received = 2 where id = 2",
@@ -183,6 +187,30 @@ test "an upgrade keeps each copy with the order that it came for, and its spares
     expect scenes.take_back("a", 1, 1, "damaged").int_at("order_id") == 2
     expect scenes.take_back("b", 2, 2, "damaged").int_at("order_id") == 1
     expect scenes.give_spare("c", 2, 2, 2).int_at("members.0.charged_cents") == 500
+  })
+}
+
+// The order's line has moved on to Loeb, and is short.
+test "an order from before an upgrade counts as placed where its printing was then filed" {
+  old_rows: Sql = """
+    insert into work (title) values ('Aeneid');
+    insert into edition (work_id, name) values (1, 'Loeb'), (1, 'Oxford');
+    insert into printing (work_id, edition_id, name) values (1, 2, '1969'), (1, 2, '1972'), (1, 1, 'Loeb');
+    insert into reading_group (organizer_id, name) values (1, 'Circle');
+    insert into member (group_id, name) values (1, 'Marcus');
+    with lines as (insert into line (group_id, work_id, edition_id, unsourced) values (1, 1, 1, 1)),
+      readers as (insert into reader (line_id, member_id) values (1, 1)),
+      offers as (
+        insert into offer (dealer_id, work_id, printing_id, price_cents, copies, remaining, made_at)
+        values (1, 1, 1, 500, 2, 0, now()))
+    insert into dealer_order (
+      line_id, number, work_id, offer_id, dealer_id, printing_id, price_cents, status, ordered, due,
+      deadline)
+    values (1, 0, 1, 1, 1, 1, 500, 'lapsed', 2, 0, now())
+    """
+  test_db.run(main.main, Migrations.steps[..steps_at_first_release], inserts: [old_rows], () => {
+    expect scenes.bookseller().post("/printings/1/move", `{"edition_id":1}`).status() == 200
+    expect arrive("a", 1, 3, 1).int_at("spare") == 1 and arrive("b", 1, 2, 1).int_at("spare") == 0
   })
 }
 

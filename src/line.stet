@@ -17,7 +17,7 @@ pub data Order is Row {
   offer_id: Int,
   dealer_id: Int,
   printing_id: Int,
-  edition_id: Int,
+  edition_id: Int,  // The one that it was placed in, even if its printing has been moved since.
   price_cents: Cents,
   status: OrderStatus,
   ordered: Count,
@@ -31,7 +31,7 @@ pub data Order is Row {
 // A member's copy, the order that it came for, and what they're charged for it.
 pub data HeldCopy is Row { order_id: Int, printing_id: Int, edition_id: Int, price_cents: Cents }
 
-// Copies of one printing, which came for one order.
+// Copies of one printing, which came for one order. Its edition is where that printing is filed.
 pub data Parcel { order_id: Int, printing_id: Int, edition_id: Int, copies: Copies }
 
 // What's on the shop's shelf of one parcel. `each` is a copy as its member would have it.

@@ -181,6 +181,7 @@ pub fn replace_edition(edit tx: Tx, work: LockedWork, old_id: Int, new_id: Int) 
     update {access.all_lines()} set edition_id = {new_id}
     where work_id = {work.id} and edition_id = {old_id}
     """)
+  tx.execute("update {access.all_orders()} set edition_id = {new_id} where edition_id = {old_id}")
 }
 
 // Whether a line of any other edition has copies of the printing, or has some on order.
@@ -283,11 +284,7 @@ fn load_stored(edit tx: Tx, work_id: Int, id: Int) -> Line {
       array(select id from {access.printings()} where work_id = {work_id} and is_retired) as retired
     from {access.all_lines()} where id = {id} and work_id = {work_id}
     """))
-  orders = tx.all<Order>("""
-    select dealer_order.*, printing.edition_id
-    from {access.all_orders()} join {access.printings()} on printing.id = dealer_order.printing_id
-    where line_id = {id} order by number
-    """)
+  orders = tx.all<Order>("select * from {access.all_orders()} where line_id = {id} order by number")
 
   Line.restore(found.edition_id, load_readers(edit tx, id), orders, Set.of(found.retired))
     else fail error.other("line {id} is stored in a state that breaks its rules")
@@ -383,11 +380,12 @@ fn save_readers(edit tx: Tx, line_id: Int, before: Map<Int, Reader>, after: Map<
 fn insert_order(edit tx: Tx, work: LockedWork, line_id: Int, number: Int, order: Order) {
   tx.execute("""
     insert into {access.all_orders()} (
-      line_id, number, work_id, offer_id, dealer_id, printing_id, price_cents, status, ordered, due,
-      deadline)
+      line_id, number, work_id, offer_id, dealer_id, printing_id, edition_id, price_cents, status,
+      ordered, due, deadline)
     values (
       {line_id}, {number}, {work.id}, {order.offer_id}, {order.dealer_id}, {order.printing_id},
-      {order.price_cents}, {order.status}, {order.ordered}, {order.due}, {order.deadline})
+      {order.edition_id}, {order.price_cents}, {order.status}, {order.ordered}, {order.due},
+      {order.deadline})
     """)
   tx.must_change("""
     update {access.all_offers()} set remaining = remaining - {order.ordered}
