@@ -244,3 +244,50 @@ test "a retired printing that wasn't ordered is spare even where it would do, bu
     expect give_spare("c", line_id, 2, 2).status() == 200 and shop.charges(line_id) == [300, 9_000]
   })
 }
+
+test "the right copies can follow the wrong ones, and no more of either than were ordered" {
+  with_shop(shop => {
+    _ = new_offer(shop.dee, shop.oxford_1969, 5, 500)
+    _ = new_offer(shop.eli, shop.oxford_1990, 2, 800)
+    line_id = shop.new_line(2)
+    _ = accept(shop.dee, 1, 2)
+    expect arrive("a", 1, shop.loeb_1999, 2).int_at("spare") == 2
+    expect shop.orders(line_id) == ["Dee at 500: delivered, 0 due", "Eli at 800: placed, 2 due"]
+
+    expect arrive("b", 1, shop.oxford_1969, 2).status() == 201
+    expect shop.charges(line_id) == [500, 500]
+    expect shop.orders(line_id) == ["Dee at 500: delivered, 0 due", "Eli at 800: canceled, 0 due"]
+    expect shop.dee.get("/orders/1").int_at("received") == 4 and remaining_of(shop.dee) == [3]
+    for printing in [shop.oxford_1969, shop.loeb_1999] {
+      refused = arrive("c", 1, printing, 1)
+      expect refused.status() == 409 and refused.contains("too_many_copies")
+    }
+
+    // The wrong ones still count against Dee.
+    _ = scenes.take_back("d", line_id, 1, "damaged")
+    expect shop.orders(line_id)[2..] == ["Eli at 800: placed, 1 due"]
+  })
+}
+
+test "a wrong book doesn't cut another line's order for the copy that never came" {
+  with_shop(shop => {
+    _ = new_offer(shop.dee, shop.oxford_1969, 1, 500)
+    shop.abandon_line(1)
+    second = shop.new_line(1)
+    expect arrive("a", 1, shop.loeb_1999, 1).int_at("spare") == 1
+    expect shop.orders(second) == ["Dee at 500: placed, 1 due"]
+
+    expect arrive("b", 1, shop.oxford_1969, 1).int_at("spare") == 1
+    expect shop.orders(second) == ["Dee at 500: canceled, 0 due"]
+    expect shop.ann.get("/lines/{second}").int_at("unsourced") == 1
+  })
+}
+
+test "a wrong book takes nothing off offer" {
+  with_shop(shop => {
+    _ = new_offer(shop.dee, shop.oxford_1969, 2)
+    shop.abandon_line(2)
+    expect arrive("a", 1, shop.loeb_1999, 2).status() == 201 and remaining_of(shop.dee) == [2]
+    expect arrive("b", 1, shop.oxford_1990, 1).status() == 201 and remaining_of(shop.dee) == [1]
+  })
+}
