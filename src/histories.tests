@@ -266,7 +266,7 @@ fn Run.expect_same(edit self) {
       status: order.status,
       ordered: order.ordered,
       due: order.due,
-      received: order.received,
+      received: order.right + order.wrong,
     })
 
   for at, line in @model.lines {

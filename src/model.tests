@@ -39,7 +39,8 @@ pub data Order {
   status: Status = :placed,
   ordered: Int = 0,
   due: Int = 0,
-  received: Int = 0,
+  right: Int = 0,  // How many copies have come in right parcels,
+  wrong: Int = 0,  // and in wrong ones.
   released: Int = 0,
 }
 
@@ -77,11 +78,11 @@ pub fn Model.edition(self, printing: Int) -> Int {
   @edition_of.get(printing) else panic("every printing has an edition")
 }
 
-// How many of the offer's copies have been ordered or received.
+// How many of the offer's copies have been ordered, or have come in a right parcel.
 fn Model.taken(self, offer: Int) -> Int {
   @orders
     .filter(order => order.offer == offer)
-    .sum(order => max(order.ordered - order.released, order.received))
+    .sum(order => max(order.ordered - order.released, order.right))
 }
 
 pub fn Model.remaining(self, offer: Int) -> Int { max(@offers[offer].copies - @taken(offer), 0) }
@@ -213,7 +214,8 @@ fn Model.change(edit self, step: Step) -> Int {
       200
     }
     :arrive(at, printing, copies) => {
-      if @orders[at].received + copies > @orders[at].ordered { return 409 }
+      so_far = if @is_wrong(at, printing) { @orders[at].wrong } else { @orders[at].right }
+      if so_far + copies > @orders[at].ordered { return 409 }
       @arrive(at, printing, copies)
       201
     }
@@ -329,18 +331,22 @@ fn Model.fall_through(edit self, order: Int, status: Status, at: Moment) {
   @orders[order].due = 0
 }
 
+fn Model.is_wrong(self, order: Int, printing: Int) -> Bool {
+  if printing == @offers[@orders[order].offer].printing { return false }
+  @retired.has(printing) or @edition(printing) != @orders[order].edition
+}
+
 fn Model.arrive(edit self, at: Int, printing: Int, copies: Int) {
   (line, offer, edition) = (@orders[at].line, @offers[@orders[at].offer], @edition(printing))
+  is_wrong = @is_wrong(at, printing)
   for _ in 0..copies {
     edit order = @orders[at]
-    order.received += 1
+    if is_wrong { order.wrong += 1 } else { order.right += 1 }
     if order.due == 1 { order.status = :delivered }
     if order.due > 0 { order.due -= 1 }
   }
 
   is_barred = @is_barred(line, printing)
-  is_wrong =
-    printing != offer.printing and (@retired.has(printing) or edition != @orders[at].edition)
   if is_wrong {
     @let_down(at, @now)
   } else if not is_barred and not @is_settled(line) and copies >= @waiting(line) {
