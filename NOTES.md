@@ -46,13 +46,14 @@
 - Withdrawing an offer doesn't cancel the orders that it already has.
 
 **Arrivals**
-- A parcel can be recorded for any order, open or closed, up to the number first ordered. That can't be undone.
-- Copies that arrive after their order gave them back come off offer again. If the offer then has more copies ordered or received than it had, the excess is cut at once from its orders that haven't been accepted, newest first, on whichever lines they are. That isn't held against the dealer, and those copies don't go back on offer. The lines then look for copies, oldest first. An accepted order stands.
+- A parcel can be recorded for any order, open or closed. That can't be undone.
 - An order's edition is the one that it was placed in. A merge carries that along, and a move doesn't change it. A parcel's edition is where its printing is filed when it arrives.
-- A parcel is *wrong* if it isn't the printing that was ordered, and is either retired or not of the order's edition. Any other is *right*.
+- A parcel is *wrong* if it isn't the printing that was ordered, and is either retired or not of the order's edition. Any other is *right*. That's decided once, as it arrives.
+- An order can receive as many right copies as were first ordered, and as many wrong ones besides. Its `received` counts both. Right ones that follow wrong ones are handled like any late parcel, and don't clear the dealer.
 - A wrong parcel is all spare, whatever edition the line has. It comes off its order's `due`, so those copies are ordered again, and it counts against the dealer.
 - Members get a right parcel's copies in the order that they joined the line.
 - A right parcel that isn't of the line's edition is spare. But it takes an unsettled line to its own edition, if it's enough for everyone.
+- Right copies that arrive after their order gave them back come off offer again. If the offer then has more copies ordered or arrived than it had, leaving out wrong ones, the excess is cut at once from its orders that haven't been accepted, newest first, on whichever lines they are. That isn't held against the dealer, and those copies don't go back on offer. The lines then look for copies, oldest first. An accepted order stands.
 
 **Spares**
 - Spares are the shop's, and no line takes one by itself. A bookseller can give one to any member who's waiting, on any line of its work, even ahead of those who joined earlier.

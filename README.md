@@ -94,7 +94,7 @@ A line *may ask* for the copies of any offer, except one of a retired printing, 
 - Each copy that arrives goes to one member or is spare. A member's is recorded as the printing that came, at its order's price.
 - A wrong parcel (see NOTES.md) gives nobody a copy or a charge, leaves the line's edition as it was, and blames its dealer. A right one blames nobody.
 - A copy of a right parcel is only spare if nobody is waiting, it isn't of the line's edition, or a retired printing rules it out.
-- A parcel adds its copies to its order's `received`, and takes them off its `due`, down to 0.
+- A parcel is refused just if its order would then have had more right copies than were ordered, or more wrong ones. Any other adds its copies to that count, and takes them off the order's `due`, down to 0.
 - A spare can be given if its member is waiting, its parcel has one left, and no retired printing rules it out. It also has to be of the line's edition, or able to move the line to its own (see NOTES.md). Any other is refused, and the line doesn't change.
 - That member gets the spare, and its parcel has one fewer. Nobody else's copy or place changes.
 - A parcel, or a spare of the line's edition, only cuts the line's other orders by as much as is no longer needed, and accepted ones last. A spare of another edition cancels them all. These cuts blame no dealer.
@@ -118,8 +118,9 @@ A line *may ask* for the copies of any offer, except one of a retired printing, 
 - A charge never changes, and is only removed along with a return that credits it exactly. A return is never changed or removed.
 - A switch that takes copies back leaves none unsourced.
 - Every copy received is a member's on some line, a spare or a return, so no spare is given twice.
-- No offer is ordered from beyond its size, and its `remaining` leaves out the copies that were ordered or have come.
-- No parcel leaves its offer with both an unanswered order and more copies due or received than it had.
+- No offer is ordered from beyond its size, and its `remaining` leaves out the copies that were ordered or have come in right parcels.
+- No order has had more right copies than were ordered, or more wrong ones.
+- No right parcel leaves its offer with both an unanswered order and more copies due or rightly sent than it had.
 - No new copy puts a retired printing beside another. A retired printing's offers are withdrawn, and no order that it rules out is open.
 
 **Only tested**

@@ -442,5 +442,39 @@ pub Migrations is db.Schema {
           or not exists (select 1 from edition where id = old.edition_id)
         """,
     ),
+    // An order can receive its copies in wrong parcels, and then again in right ones. `received`
+    // counts both, and only the right ones are the offer's.
+    db.step(
+      "add_received_wrong",
+      """
+        alter table dealer_order
+          add received_wrong bigint not null default 0,
+          drop constraint dealer_order_check1,
+          add constraint wrong_copies_fit check (received_wrong between 0 and ordered),
+          add constraint right_copies_fit check (received - received_wrong between 0 and ordered),
+          add constraint due_has_not_come check (due = 0 or due + received <= ordered)
+        """,
+    ).block_rollback(),
+    db_rules.drop("remaining_adds_up"),
+    db_rules.always(
+      "remaining_adds_up_with_right_copies",
+      "offer",
+      """
+        remaining = greatest(0, copies - (
+          select coalesce(sum(greatest(ordered - released, received - received_wrong)), 0)
+          from dealer_order where offer_id = offer.id))
+        """,
+    ),
+    db_rules.drop("parcel_cuts_excess"),
+    db_rules.on_update(
+      "right_parcel_cuts_excess",
+      "dealer_order",
+      """
+        new.received - new.received_wrong = old.received - old.received_wrong or not exists (
+          select 1 from dealer_order where offer_id = new.offer_id
+          having bool_or(status = 'placed')
+            and sum(due + received - received_wrong) > (select copies from offer where id = new.offer_id))
+        """,
+    ),
   ]
 }

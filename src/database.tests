@@ -62,6 +62,16 @@ test "the database refuses a parcel that leaves its dealer asked for the same co
   ])
 }
 
+test "the database refuses more right or wrong copies than were ordered, or any that are still due" {
+  expect_refused("right_copies_fit", [
+    "update dealer_order set status = 'delivered', due = 0, received = 3",
+  ])
+  expect_refused("wrong_copies_fit", [
+    "update dealer_order set status = 'delivered', due = 0, received = 4, received_wrong = 3",
+  ])
+  expect_refused("due_has_not_come", ["update dealer_order set received = 2, received_wrong = 1"])
+}
+
 test "the database refuses an offer, an order or a copy that a retired printing rules out" {
   withdraw_all: sql.Statement = "update offer set is_withdrawn = true"
   expect_refused("orders_suit_retired", ["update printing set is_retired = true where id = 2"])
@@ -104,6 +114,28 @@ test "an upgrade takes copies off offer that had arrived after their order gave 
     """
   test_db.run(main.main, Migrations.steps[..steps_at_first_release], inserts: [old_rows], () => {
     expect scenes.remaining_of(scenes.bookseller()) == [1, 3]
+  })
+}
+
+test "a parcel from before an upgrade counts as right, whatever was in it" {
+  old_rows: Sql = """
+    insert into work (title) values ('Aeneid');
+    insert into edition (work_id, name) values (1, 'Oxford'), (1, 'Loeb');
+    insert into printing (work_id, edition_id, name) values (1, 1, '1969'), (1, 2, '1999');
+    insert into reading_group (organizer_id, name) values (1, 'Circle');
+    insert into line (group_id, work_id) values (1, 1);
+    insert into offer (dealer_id, work_id, printing_id, price_cents, copies, remaining, made_at)
+    values (1, 1, 1, 500, 3, 3, now());
+    with canceled as (
+      insert into dealer_order (
+        line_id, number, work_id, offer_id, dealer_id, printing_id, price_cents, status, ordered,
+        due, released, received, deadline)
+      values (1, 0, 1, 1, 1, 1, 500, 'canceled', 2, 0, 2, 2, now()))
+    insert into arrival (order_id, printing_id, copies, spare, arrived_at) values (1, 2, 2, 2, now())
+    """
+  test_db.run(main.main, Migrations.steps[..steps_at_first_release], inserts: [old_rows], () => {
+    expect arrive("a", 1, 1, 1).contains("too_many_copies") and arrive("b", 1, 2, 2).status() == 201
+    expect scenes.remaining_of(scenes.bookseller()) == [1]
   })
 }
 

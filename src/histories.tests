@@ -344,7 +344,7 @@ fn expect_nobody_left_short() {
 fn expect_nobody_asked_for_what_has_come() {
   expect test_db.rows("""
     select offer.id from offer join dealer_order on dealer_order.offer_id = offer.id
-    group by offer.id having bool_or(status = 'placed') and sum(due + received) > copies
+    group by offer.id having bool_or(status = 'placed') and sum(due + received - received_wrong) > copies
     """)
     .is_empty()
 }

@@ -22,7 +22,8 @@ pub data Order is Row {
   status: OrderStatus,
   ordered: Count,
   due: Count,  // The copies that the line still expects.
-  received: Count = 0,
+  received_right: Count = 0,
+  received_wrong: Count = 0,
   released: Count = 0,  // The copies that were given back to the offer.
   deadline: Moment,
   fell_short_at: Moment? = none,  // When the dealer last failed to supply some of it.
@@ -335,7 +336,7 @@ pub fn Line.accept(edit self, number: Size, copies: Copies, now: Moment) {
     order.status is :accepted
       and order.due == copies
       and order.deadline == now + 24h * 14
-      and order.received == was.received
+      and has_received_same(was, order)
       and order.released == was.released
       and order.fell_short_at == if copies < was.due { some(now) } else { was.fell_short_at }
   }
@@ -388,6 +389,10 @@ spec fn only_changes(before: [Order], after: [Order], number: Int) -> Bool {
     and every other, was in before { other == number or after[other] == was }
 }
 
+spec fn has_received_same(was: Order, order: Order) -> Bool {
+  order.received_right == was.received_right and order.received_wrong == was.received_wrong
+}
+
 spec fn fallen_through(was: Order, status: OrderStatus, at: Moment) -> Order {
   Order { ..was, status, due: 0, fell_short_at: at }
 }
@@ -404,7 +409,12 @@ fn Order.fall_through(edit self, status: OrderStatus, at: Moment) {
 // Hands a right parcel's copies to members who have none, even if its order has closed, and cuts
 // any orders that this leaves unneeded. Returns how many copies are spare.
 pub fn Line.receive(edit self, number: Size, parcel: Parcel, now: Moment) -> Count {
-  claim fails == (parcel.copies > (old @orders)[number].ordered - (old @orders)[number].received)
+  // An order can receive as many right copies as were ordered, and as many wrong ones besides.
+  claim {
+    was = (old @orders)[number]
+    so_far = if is_right(parcel, was, @retired) { was.received_right } else { was.received_wrong }
+    fails == (so_far + parcel.copies > was.ordered)
+  }
 
   // Each copy either goes to one member or is spare. It's only spare if the parcel is wrong, or
   // nobody waiting can use it.
@@ -450,11 +460,13 @@ pub fn Line.receive(edit self, number: Size, parcel: Parcel, now: Moment) -> Cou
   // It only changes the edition if that gives everyone a copy.
   claim if @edition_id != old @edition_id { @waiting() == 0 }
 
-  // Its own order counts every copy as received, and expects that many fewer.
+  // Its own order counts every copy as received, right or wrong, and expects that many fewer.
   claim if succeeds {
     was = (old @orders)[number]
     order = @orders[number]
-    order.received == was.received + parcel.copies
+    right = if is_right(parcel, was, @retired) { parcel.copies } else { 0 }
+    order.received_right == was.received_right + right
+      and order.received_wrong == was.received_wrong + parcel.copies - right
       and order.due == max(was.due - parcel.copies, 0)
       and order.released == was.released
       and order.fell_short_at
@@ -513,8 +525,9 @@ fn Order.is_wrong(self, parcel: Parcel, retired: Set<Int>) -> Bool {
 
 // Wrong copies come off what's due too, so that they're sought from the next dealer.
 fn Order.take_in(edit self, copies: Copies, is_wrong: Bool, now: Moment) {
-  if copies > @ordered - @received { fail Refusal.too_many_copies }
-  @received += copies
+  edit received = if is_wrong { @received_wrong } else { @received_right }
+  if copies > @ordered - received { fail Refusal.too_many_copies }
+  received += copies
   if is_wrong { @fell_short_at = now }
   if @due == 0 { return }
   @due -= min(@due, copies)
@@ -612,7 +625,7 @@ spec fn is_cut_in_turn(was: Order, number: Int, after: [Order]) -> Bool {
 // A cut isn't the dealer's fault, so it isn't held against them.
 spec fn is_cut_from(was: Order, order: Order) -> Bool {
   follows(was, order)
-    and order.received == was.received
+    and has_received_same(was, order)
     and order.fell_short_at == was.fell_short_at
     and (order.status == was.status or order.status is :canceled)
 }
@@ -960,7 +973,10 @@ pub fn Line.source(edit self, offers: [Offer], now: Moment) {
 }
 
 spec fn is_new(order: Order, now: Moment) -> Bool {
-  is_untouched = order.received == 0 and order.released == 0 and order.fell_short_at is none
+  is_untouched = order.received_right == 0
+    and order.received_wrong == 0
+    and order.released == 0
+    and order.fell_short_at is none
   is_untouched
     and order.status is :placed
     and order.due == order.ordered

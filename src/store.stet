@@ -52,7 +52,7 @@ pub fn change_line<T: Owned>(
   save(edit tx, work, id, before, changed)
 
   // If an older line has lost copies to that parcel, it looks before this one does.
-  if received(changed) > received(before) and cut_excess_orders(edit tx, work) {
+  if received_right(changed) > received_right(before) and cut_excess_orders(edit tx, work) {
     source_waiting_lines(edit tx, work)
     return outcome
   }
@@ -131,7 +131,10 @@ pub fn source_waiting_lines(edit tx: Tx, work: LockedWork) {
 }
 
 fn released(of: Line) -> Int { of.orders.sum(order => order.released) }
-fn received(of: Line) -> Int { of.orders.sum(order => order.received) }
+fn received_right(of: Line) -> Int { of.orders.sum(order => order.received_right) }
+
+// `taken_from_offer`, for an order's row.
+const taken: Sql = "greatest(ordered - released, received - received_wrong)"
 
 data Excess is Row { offer_id: Int, copies: Size }
 data Unanswered is Row { line_id: Int, number: Size, due: Count }
@@ -141,12 +144,12 @@ data Unanswered is Row { line_id: Int, number: Size, due: Count }
 // counts as released, but that only offsets what came, so the offer still has none remaining.
 fn cut_excess_orders(edit tx: Tx, work: LockedWork) -> Bool {
   overdrawn = tx.all<Excess>("""
-    select offer.id as offer_id, sum(greatest(ordered - released, received))::bigint - copies as copies
+    select offer.id as offer_id, sum({taken})::bigint - copies as copies
     from {access.all_offers()} join {access.all_orders()} on dealer_order.offer_id = offer.id
     where remaining = 0 and offer.id in (
       select offer_id from {access.all_orders()}
       where work_id = {work.id} and due > 0 and status = 'placed')
-    group by offer.id, copies having sum(greatest(ordered - released, received)) > copies
+    group by offer.id, copies having sum({taken}) > copies
     """)
 
   var cuts_by_line = Map<Int, List<(Size, Count)>>()
@@ -284,7 +287,10 @@ fn load_stored(edit tx: Tx, work_id: Int, id: Int) -> Line {
       array(select id from {access.printings()} where work_id = {work_id} and is_retired) as retired
     from {access.all_lines()} where id = {id} and work_id = {work_id}
     """))
-  orders = tx.all<Order>("select * from {access.all_orders()} where line_id = {id} order by number")
+  orders = tx.all<Order>("""
+    select *, received - received_wrong as received_right
+    from {access.all_orders()} where line_id = {id} order by number
+    """)
 
   Line.restore(found.edition_id, load_readers(edit tx, id), orders, Set.of(found.retired))
     else fail error.other("line {id} is stored in a state that breaks its rules")
@@ -396,24 +402,27 @@ fn insert_order(edit tx: Tx, work: LockedWork, line_id: Int, number: Int, order:
 fn update_order(edit tx: Tx, line_id: Int, number: Int, was: Order, order: Order) {
   tx.must_change("""
     update {access.all_orders()}
-    set status = {order.status}, due = {order.due}, received = {order.received},
-      released = {order.released}, deadline = {order.deadline},
-      fell_short_at = {order.fell_short_at}
+    set status = {order.status}, due = {order.due},
+      received = {Int(order.received_right) + order.received_wrong},
+      received_wrong = {order.received_wrong}, released = {order.released},
+      deadline = {order.deadline}, fell_short_at = {order.fell_short_at}
     where line_id = {line_id} and number = {number}
     """)
   if taken_from_offer(order) != taken_from_offer(was) { recount_offer(edit tx, order.offer_id) }
 }
 
 // Copies that went back on offer may turn up all the same, and then the dealer no longer has them.
-fn taken_from_offer(order: Order) -> Int { max(order.ordered - order.released, order.received) }
+// A wrong parcel's copies aren't the offer's.
+fn taken_from_offer(order: Order) -> Int {
+  max(order.ordered - order.released, order.received_right)
+}
 
 // Another line may have ordered those copies in the meantime, so this stops at 0.
 fn recount_offer(edit tx: Tx, id: Int) {
   tx.must_change("""
     update {access.all_offers()}
     set remaining = greatest(0, copies - (
-      select sum(greatest(ordered - released, received)) from {access.all_orders()}
-      where offer_id = {id}))
+      select sum({taken}) from {access.all_orders()} where offer_id = {id}))
     where id = {id}
     """)
 }
