@@ -231,20 +231,6 @@ test "a switch takes copies back in the order that members joined, and a repeat 
   })
 }
 
-test "a late parcel that's enough for everyone takes a switched line back, until it's settled" {
-  is_accepted = each(false, true)
-  with_shop(shop => {
-    _ = new_offer(shop.dee, shop.oxford_1969, 2, 500)
-    _ = new_offer(shop.eli, shop.loeb_1999, 2, 600)
-    line_id = shop.new_line(2)
-    _ = accept(shop.dee, 1, 2)
-    _ = switch(line_id, shop.loeb)
-    if is_accepted { _ = accept(shop.eli, 2, 2) }
-    expect arrive("a", 1, shop.oxford_1969, 2).int_at("spare") == if is_accepted { 2 } else { 0 }
-    expect shop.due() == if is_accepted { [0, 2, 0] } else { [0, 0, 0] }
-  })
-}
-
 test "of two lines that are switched at once to the same copies, one is, and the other keeps its own" {
   set_time_limit(5m)
   with_shop(shop => {
@@ -300,5 +286,73 @@ test "a dealer whose order is overdue is passed over by a switch that comes befo
     move_clock(48h + 1m)
     expect switch(line_id, shop.loeb).status() == 200
     expect shop.orders(line_id) == ["Dee at 500: lapsed, 0 due", "Eli at 700: placed, 2 due"]
+  })
+}
+
+// ## Late parcels of the edition that a line was switched from
+
+// Line 1 is for three, and has been switched from Dee's accepted order 1 to Eli's Loebs, order 2.
+fn with_switched_line(scene: fn(Shop)) {
+  with_shop(shop => {
+    _ = new_offer(shop.dee, shop.oxford_1969, 3, 500)
+    line_id = shop.new_line(3)
+    _ = accept(shop.dee, 1, 3)
+    _ = new_offer(shop.eli, shop.loeb_1999, 3, 300)
+    expect switch(line_id, shop.loeb).status() == 200
+    scene(shop)
+  })
+}
+
+fn Shop.expect_late_parcel_is_spare(self, edition: Int) {
+  orders = @orders(1)
+  expect arrive("late", 1, @oxford_1969, 3).int_at("spare") == 3
+  expect @ann.get("/lines/1").int_at("edition_id") == edition and @orders(1) == orders
+}
+
+fn Shop.expect_late_parcel_takes_line_back(self) {
+  expect arrive("late", 1, @oxford_1969, 3).int_at("spare") == 0
+  expect @ann.get("/lines/1").int_at("edition_id") == @oxford and @charges(1) == [500, 500, 500]
+}
+
+test "a late parcel doesn't undo a switch, whether or not the new dealer has answered" {
+  is_accepted = each(false, true)
+  with_switched_line(shop => {
+    if is_accepted { _ = accept(shop.eli, 2, 3) }
+    shop.expect_late_parcel_is_spare(shop.loeb)
+    expect shop.due() == [0, 3, 0]
+  })
+}
+
+test "nor does it once the switched line has gone on to the next dealer" {
+  with_switched_line(shop => {
+    _ = new_offer(shop.fay, shop.loeb_1999, 3, 400)
+    _ = refuse(shop.eli, 2)
+    shop.expect_late_parcel_is_spare(shop.loeb)
+    expect shop.due() == [0, 0, 3]
+  })
+}
+
+test "nor once the line's new edition has been merged into another" {
+  with_switched_line(shop => {
+    reissue = new_edition(shop.work, "Loeb reissue")
+    _ = bookseller().post("/editions/{shop.loeb}/merge", "\{\"edition_id\":{reissue}}")
+    shop.expect_late_parcel_is_spare(reissue)
+  })
+}
+
+test "a late parcel takes back a switched line that's short of copies" {
+  with_switched_line(shop => {
+    _ = refuse(shop.eli, 2)
+    shop.expect_late_parcel_takes_line_back()
+  })
+}
+
+test "a late parcel takes back a switched line that has changed edition since" {
+  with_switched_line(shop => {
+    _ = new_offer(shop.fay, new_printing(new_edition(shop.work, "Penguin")), 3, 400)
+    _ = refuse(shop.eli, 2)
+    expect shop.orders(1)[2..] == ["Fay at 400: placed, 3 due"]
+    shop.expect_late_parcel_takes_line_back()
+    expect shop.orders(1)[2..] == ["Fay at 400: canceled, 0 due"]
   })
 }
