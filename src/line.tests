@@ -429,7 +429,8 @@ type World {
   arrived: Int = 0,
   spare: Int = 0,
   charged: Map<Int, HeldCopy> = Map(),
-  credited: Size = 0,  // How many of the line's returns are in these books.
+  credited: Size = 0,        // How many of the line's returns are in these books.
+  switched_to: Int? = none,  // Until the line leaves that edition.
 }
 
 fn World.taken_from(self, listed: Offer) -> Int {
@@ -447,8 +448,10 @@ fn World.number(self, choice: Choice) -> Size? {
 }
 
 fn World.deliver(edit self, number: Size, sent: Parcel) {
+  is_covered = @line.unsourced() == 0
   @spare += @line.receive(number, sent, @now)
   @arrived += sent.copies
+  if @switched_to is some(edition_id) and is_covered { expect @line.edition_id == edition_id }
 }
 
 fn World.apply(edit self, step: Step) {
@@ -478,6 +481,7 @@ fn World.apply(edit self, step: Step) {
     :switch(edition_id) => {
       @line.switch(edition_id, @on_offer(), @now)
       expect @line.edition_id == edition_id and @line.unsourced() == 0
+      @switched_to = edition_id
     }
     :give_spare(member_id, edition_id) => {
       was = @line.edition_id
@@ -528,6 +532,7 @@ test "no history does harm" (members: Few, first: [(Few, Few, Few)], steps: [Ste
     before = copy world.line
     world.apply(step) catch _ { expect world.line == before }
     world.line.source(world.on_offer(), world.now)
+    if world.line.edition_id != world.switched_to { world.switched_to = none }
     world.expect_no_harm()
   }
 }

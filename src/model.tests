@@ -58,6 +58,7 @@ pub data Line {
   seats: List<Seat>,
   edition: Int? = none,
   let_down_at: Map<Int, Moment> = Map(),  // By dealer.
+  is_switched: Bool = false,  // Until it next changes edition.
 }
 
 pub data Model {
@@ -279,6 +280,7 @@ fn Model.change(edit self, step: Step) -> Int {
 
       @cut_to(line, 0)
       @lines[line].edition = edition
+      @lines[line].is_switched = true
       @order(line, copy @copies_for(line, edition)[..@waiting(line)])
       200
     }
@@ -295,7 +297,7 @@ fn Model.change(edit self, step: Step) -> Int {
         if @is_settled(line) or copies.size < others { return 409 }
         if others > 0 and @due(line) == @waiting(line) { return 409 }
         @cut_to(line, 0)
-        @lines[line].edition = edition
+        @set_edition(line, edition)
         @order(line, copies[..others])
       }
 
@@ -306,6 +308,11 @@ fn Model.change(edit self, step: Step) -> Int {
       200
     }
   }
+}
+
+fn Model.set_edition(edit self, line: Int, edition: Int) {
+  if @lines[line].edition != edition { @lines[line].is_switched = false }
+  @lines[line].edition = edition
 }
 
 fn Model.take_back(edit self, line: Int, at: Int, reason: Str) {
@@ -339,6 +346,7 @@ fn Model.is_wrong(self, order: Int, printing: Int) -> Bool {
 fn Model.arrive(edit self, at: Int, printing: Int, copies: Int) {
   (line, offer, edition) = (@orders[at].line, @offers[@orders[at].offer], @edition(printing))
   is_wrong = @is_wrong(at, printing)
+  must_stay = @lines[line].is_switched and @due(line) == @waiting(line)
   for _ in 0..copies {
     edit order = @orders[at]
     if is_wrong { order.wrong += 1 } else { order.right += 1 }
@@ -350,7 +358,7 @@ fn Model.arrive(edit self, at: Int, printing: Int, copies: Int) {
   if is_wrong {
     @let_down(at, @now)
   } else if not is_barred and not @is_settled(line) and copies >= @waiting(line) {
-    @lines[line].edition = edition
+    if not must_stay { @set_edition(line, edition) }
   }
 
   var left = copies
@@ -398,7 +406,7 @@ fn Model.fill_lines(edit self) {
     copies = @next_copies(line)
     edition = @edition(@offers[copies[0]].printing)
     if @lines[line].edition != edition { @cut_to(line, 0) }
-    @lines[line].edition = edition
+    @set_edition(line, edition)
     @order(line, copies)
   }
 }
