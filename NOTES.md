@@ -52,7 +52,7 @@
 - An order can receive as many right copies as were first ordered, and as many wrong ones besides. Its `received` counts both. Right ones that follow wrong ones are handled like any late parcel, and don't clear the dealer.
 - A wrong parcel is all spare, whatever edition the line has. It comes off its order's `due`, so those copies are ordered again, and it counts against the dealer.
 - Members get a right parcel's copies in the order that they joined the line.
-- A right parcel that isn't of the line's edition is spare. But it takes an unsettled line to its own edition, if it's enough for everyone.
+- A right parcel that isn't of the line's edition is spare. But it takes an unsettled line to its own edition, if it's enough for everyone, unless that would undo a switch (see **Quotes and switches**).
 - Right copies that arrive after their order gave them back come off offer again. If the offer then has more copies ordered or arrived than it had, leaving out wrong ones, the excess is cut at once from its orders that haven't been accepted, newest first, on whichever lines they are. That isn't held against the dealer, and those copies don't go back on offer. The lines then look for copies, oldest first. An accepted order stands.
 
 **Spares**
@@ -84,7 +84,8 @@
 - A switch needs a copy for each member, except those who have an unretired printing of that edition. An edition is quoted if the offers that the line may ask have that many remaining. The line's own edition is only quoted if a member has a retired printing, and a line with no members has no quotes.
 - A quote is for booksellers and the line's organizer. It names no dealer and reserves nothing, so a later switch may cost more or be refused. Like any read, it takes an overdue order as open until that has lapsed.
 - A bookseller can switch a line to any edition that would be quoted. Every copy that isn't an unretired printing of it is taken back, in the order that members joined. All the line's open orders are canceled, accepted ones too, and give copies back as after any cut. The line orders all that it needs, cheapest first, and then other lines look for copies, oldest first.
-- From then on the usual rules apply. So until the line is settled again, a refusal or a late parcel can take it to another edition, even the one that it left.
+- Until a switched line next changes edition, no parcel takes it to another while its `unsourced` is 0. That parcel is spare. A merge isn't such a change.
+- Otherwise the usual rules apply. So until the line is settled again, a refusal can take it to another edition, even the one that it left, and so can a late parcel while it's short.
 
 **Repeats**
 - A key belongs to the account that sent it. A request that was refused doesn't use it up.

@@ -94,6 +94,7 @@ A line *may ask* for the copies of any offer, except one of a retired printing, 
 - Each copy that arrives goes to one member or is spare. A member's is recorded as the printing that came, at its order's price.
 - A wrong parcel (see NOTES.md) gives nobody a copy or a charge, leaves the line's edition as it was, and blames its dealer. A right one blames nobody.
 - A copy of a right parcel is only spare if nobody is waiting, it isn't of the line's edition, or a retired printing rules it out.
+- A right parcel of an unretired printing serves an unsettled line if it's enough for everyone, whatever edition the line had. But no parcel changes the edition of a switched line whose `unsourced` is 0. A line counts as switched until it next changes edition.
 - A parcel is refused just if its order would then have had more right copies than were ordered, or more wrong ones. Any other adds its copies to that count, and takes them off the order's `due`, down to 0.
 - A spare can be given if its member is waiting, its parcel has one left, and no retired printing rules it out. It also has to be of the line's edition, or able to move the line to its own (see NOTES.md). Any other is refused, and the line doesn't change.
 - That member gets the spare, and its parcel has one fewer. Nobody else's copy or place changes.
@@ -128,7 +129,7 @@ A line *may ask* for the copies of any offer, except one of a retired printing, 
 - Finding the overdue orders, the lines that a retirement affects, and the orders whose copies have already come.
 - That the cheapest edition and copies are chosen, a quote's `total_cents`, and which editions are considered for quotes.
 - Who goes first: that the oldest line gets copies first, that members get a parcel's copies and a switch's returns in the order that they joined, and that the newest orders are cut first.
-- When lines look for copies and which offers they're shown, so that none is left short while copies that it may ask for are on offer. Also that a late parcel brings a line back to its edition when it should.
+- When lines look for copies and which offers they're shown, so that none is left short while copies that it may ask for are on offer.
 - That the database's work grows in step with the number of waiting lines (src/store.tests).
 - Who may see and do what, on every route (src/main.tests). src/privacy.tests also plays scenes twice, and checks that a dealer's replies don't change with a rival's price, offer or acceptance, or with who is in a group, whose copy was taken back or who was given a spare. NOTES.md says what does show. How long a reply takes isn't compared.
 

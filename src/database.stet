@@ -476,5 +476,8 @@ pub Migrations is db.Schema {
             and sum(due + received - received_wrong) > (select copies from offer where id = new.offer_id))
         """,
     ),
+    // Earlier switches don't count. An older build wouldn't clear this when a line moves on.
+    db.step("add_is_switched", "alter table line add is_switched boolean not null default false")
+      .block_rollback(),
   ]
 }

@@ -72,6 +72,7 @@ pub type Refusal =
 
 pub type Line {
   pub readonly edition_id: Int? = none,
+  pub readonly is_switched: Bool = false,          // Whether a bookseller chose that edition.
   pub readonly readers: Map<Int, Reader> = Map(),  // By member, in the order that they joined.
   pub readonly orders: List<Order> = [],           // An order's number is its place here.
   pub readonly retired: Set<Int> = Set(),          // The work's retired printings.
@@ -120,6 +121,11 @@ pub type Line {
   // rule along with the code.
   claim every method except [switch] {
     if has_accepted_order(old @orders) { @edition_id == old @edition_id }
+  }
+
+  // A line counts as switched until it next changes edition.
+  claim every method except [switch] {
+    @is_switched == (old @is_switched and @edition_id == old @edition_id)
   }
 
   // Orders are only added, and each one only moves forward.
@@ -193,12 +199,14 @@ pub spec fn follows(was: Order, order: Order) -> Bool {
 // Returns the line that has these parts, or none if they break its rules.
 pub fn Line.restore(
   edition_id: Int?,
+  is_switched: Bool,
   take readers: Map<Int, Reader>,
   take orders: List<Order>,
   take retired: Set<Int>,
 ) -> Line? {
   claim if result is some(line) {
     line.edition_id == edition_id
+      and line.is_switched == is_switched
       and identical(line.readers, old readers)
       and line.orders == old orders
       and identical(line.retired, old retired)
@@ -211,7 +219,7 @@ pub fn Line.restore(
   is_ordered_once = orders.sum(order => order.due) <= lacking(readers)
   is_usable = orders.all(order => order.due == 0 or can_use(order.printing_id, readers, retired))
   if not (is_one_edition and is_ordered_once and is_usable) { return none }
-  Line { edition_id, readers, orders, retired }
+  Line { edition_id, is_switched, readers, orders, retired }
 }
 
 fn lacking(readers: Map<Int, Reader>) -> Size { readers.count((_, reader) => reader.held is none) }
@@ -460,6 +468,19 @@ pub fn Line.receive(edit self, number: Size, parcel: Parcel, now: Moment) -> Cou
   // It only changes the edition if that gives everyone a copy.
   claim if @edition_id != old @edition_id { @waiting() == 0 }
 
+  // It doesn't undo a switch while everyone has a copy in hand or on order.
+  claim if old @is_switched and (old self).unsourced() == 0 { @edition_id == old @edition_id }
+
+  // Otherwise a right parcel that's enough for all of an unsettled line isn't wasted.
+  claim if succeeds
+      and is_right(parcel, (old @orders)[number], @retired)
+      and not @retired.has(parcel.printing_id)
+      and not (old self).is_settled()
+      and parcel.copies >= (old self).waiting()
+      and (not old @is_switched or (old self).unsourced() > 0) {
+    @edition_id == parcel.edition_id and @waiting() == 0
+  }
+
   // Its own order counts every copy as received, right or wrong, and expects that many fewer.
   claim if succeeds {
     was = (old @orders)[number]
@@ -489,9 +510,10 @@ pub fn Line.receive(edit self, number: Size, parcel: Parcel, now: Moment) -> Cou
 
   price_cents = @orders[number].price_cents
   is_wrong = @orders[number].is_wrong(parcel, @retired)
+  should_return = @should_return_to(parcel)
   @orders[number].take_in(parcel.copies, is_wrong, now)
   if is_wrong or not can_use(parcel.printing_id, @readers, @retired) { return parcel.copies }
-  if @should_return_to(parcel) { @move_to(parcel.edition_id) }
+  if should_return { @move_to(parcel.edition_id) }
   if @edition_id != parcel.edition_id { return parcel.copies }
 
   held = HeldCopy {
@@ -512,8 +534,10 @@ spec fn is_right(parcel: Parcel, order: Order, retired: Set<Int>) -> Bool {
     or (parcel.edition_id == order.edition_id and not retired.has(parcel.printing_id))
 }
 
-// A late parcel of an edition that the line has left can still serve everyone at once.
+// A late parcel of an edition that the line has left can still serve everyone at once. But a
+// bookseller's choice stands for as long as it covers the group.
 fn Line.should_return_to(self, parcel: Parcel) -> Bool {
+  if @is_switched and @unsourced() == 0 { return false }
   @edition_id != parcel.edition_id and not @is_settled() and parcel.copies >= @waiting()
 }
 
@@ -778,7 +802,7 @@ pub fn Line.take_back(edit self, member_id: Int, reason: SingleReason) {
 // and orders all that the line then needs.
 pub fn Line.switch(edit self, edition_id: Int, offers: [Offer], now: Moment) {
   claim succeeds == can_switch(old self, edition_id, offers)
-  claim if fails { identical(self, old self) }
+  claim if succeeds { @is_switched } else { identical(self, old self) }
 
   // Everyone stays, and has an unretired copy of the edition, in hand or on order.
   claim @readers.keys() == (old @readers).keys()
@@ -815,6 +839,7 @@ pub fn Line.switch(edit self, edition_id: Int, offers: [Offer], now: Moment) {
   @returns += take_back_others(edit @readers, edition_id, @retired)
   cancel_all(edit @orders)
   @edition_id = edition_id
+  @is_switched = true
   @place_orders(usable, now)
 }
 
@@ -1023,11 +1048,13 @@ fn Line.may_ask(self, offer: Offer) -> Bool {
 
 fn Line.move_to(edit self, edition_id: Int) {
   proved require @waiting() == @readers.size and not has_accepted_order(@orders)
+  proved require @edition_id != edition_id
   claim cancels_all(old @orders, @orders)
   claim @edition_id == edition_id and @on_order() == 0 and identical(@readers, old @readers)
 
   cancel_all(edit @orders)
   @edition_id = edition_id
+  @is_switched = false
 }
 
 fn cancel_all(edit orders: List<Order>) {

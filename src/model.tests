@@ -58,7 +58,7 @@ pub data Line {
   seats: List<Seat>,
   edition: Int? = none,
   let_down_at: Map<Int, Moment> = Map(),  // By dealer.
-  is_switched: Bool = false,  // Until it next changes edition.
+  is_switched: Bool = false,              // Until it next changes edition.
 }
 
 pub data Model {

@@ -270,7 +270,7 @@ fn open_offers(edit tx: Tx, work_id: Int) -> List<Offer> {
     """)
 }
 
-data LineRow is Row { edition_id: Int?, retired: List<Int> }
+data LineRow is Row { edition_id: Int?, is_switched: Bool, retired: List<Int> }
 data HeldCopyRow is Row { member_id: Int, held: HeldCopy }
 
 // Returns the line as it's stored, and as it is once its overdue orders have lapsed.
@@ -283,7 +283,7 @@ fn load(edit tx: Tx, work: LockedWork, id: Int) -> (Line, Line) {
 
 fn load_stored(edit tx: Tx, work_id: Int, id: Int) -> Line {
   found = row.required(tx.one<LineRow>("""
-    select edition_id,
+    select edition_id, is_switched,
       array(select id from {access.printings()} where work_id = {work_id} and is_retired) as retired
     from {access.all_lines()} where id = {id} and work_id = {work_id}
     """))
@@ -292,7 +292,8 @@ fn load_stored(edit tx: Tx, work_id: Int, id: Int) -> Line {
     from {access.all_orders()} where line_id = {id} order by number
     """)
 
-  Line.restore(found.edition_id, load_readers(edit tx, id), orders, Set.of(found.retired))
+  readers = load_readers(edit tx, id)
+  Line.restore(found.edition_id, found.is_switched, readers, orders, Set.of(found.retired))
     else fail error.other("line {id} is stored in a state that breaks its rules")
 }
 
@@ -327,7 +328,9 @@ fn save(edit tx: Tx, work: LockedWork, id: Int, before: Line, after: Line) {
   }
 
   tx.must_change("""
-    update {access.all_lines()} set edition_id = {after.edition_id}, unsourced = {after.unsourced()}
+    update {access.all_lines()}
+    set edition_id = {after.edition_id}, is_switched = {after.is_switched},
+      unsourced = {after.unsourced()}
     where id = {id}
     """)
 
