@@ -1,8 +1,7 @@
 # Notes
 
 ## Open questions
-1. When may a spare of another edition be given to a line on which nobody has a copy? The ticket doesn't say, and the spare would decide the whole group's edition. For now it's given only where a line could already change its edition (see **Spares**). So it's refused if a dealer has accepted an order, or if a line of several members has all its copies on order. A bookseller can switch such a line first.
-2. Should a parcel's other spares count toward covering a group? For now they don't, since rule 4 asks for copies on offer, and nothing keeps a spare for a line. So two spares can't start a line of two that has no edition, unless a copy is on offer too.
+None.
 
 ## Rules that must always hold
 1. Everyone in my group gets a copy with the same page and line numbering. Once a printing is retired, nobody is handed a copy that would put it beside another printing in their group.
@@ -29,6 +28,10 @@
 - A settled line whose edition runs out waits for a new offer of it, even if another edition could cover everyone, until a bookseller switches it. No line does that by itself.
 - A dealer who sends another printing in place of a retired one isn't at fault, if it's of the order's edition. That copy goes to a member if the line can use it.
 - Refused and lapsed copies count toward an offer's excess, since they never go back on offer. So a parcel can cut an order that its dealer could have filled, if they refused an earlier one because those copies were already in the post.
+- Rule 6 goes offer by offer. So a dealer who sends another printing doesn't have their orders on that printing's offer cut.
+- A spare of another edition is only given where the line could already change its edition (see **Spares**). So it's refused if a dealer has accepted an order, or if a line of several members has all its copies on order. A bookseller can switch such a line first.
+- A parcel's other spares don't count toward covering a group. So two spares can't start a line of two that has no edition, unless a copy is on offer too.
+- The other cases that REVIEWS.md lists for the owner stand, where the rules here don't change them.
 
 **Choosing**
 - The edition is the one whose copies cost least for the whole group, and a tie goes to the one recorded first. Within it the cheapest copies are ordered first, and then the oldest offer's.
@@ -53,7 +56,7 @@
 - A wrong parcel is all spare, whatever edition the line has. It comes off its order's `due`, so those copies are ordered again, and it counts against the dealer.
 - Members get a right parcel's copies in the order that they joined the line.
 - A right parcel that isn't of the line's edition is spare. But it takes an unsettled line to its own edition, if it's enough for everyone, unless that would undo a switch (see **Quotes and switches**).
-- Right copies that arrive after their order gave them back come off offer again. If the offer then has more copies ordered or arrived than it had, leaving out wrong ones, the excess is cut at once from its orders that haven't been accepted, newest first, on whichever lines they are. That isn't held against the dealer, and those copies don't go back on offer. The lines then look for copies, oldest first. An accepted order stands.
+- Right copies that arrive after their order gave them back come off offer again. Wrong ones don't, and don't count as arrived. If the offer then has more copies ordered or arrived than it had, the excess is cut at once from its orders that haven't been accepted, newest first, on whichever lines they are. That isn't held against the dealer, and those copies don't go back on offer. The lines then look for copies, oldest first. An accepted order stands.
 
 **Spares**
 - Spares are the shop's, and no line takes one by itself. A bookseller can give one to any member who's waiting, on any line of its work, even ahead of those who joined earlier.
@@ -90,9 +93,11 @@
 **Repeats**
 - A key belongs to the account that sent it. A request that was refused doesn't use it up.
 - For a day, a different request with a used key gets a 409, `key_reused`. After that it's taken as new, and the earlier parcel, spare or return still can't be repeated.
-- A key that was recorded by a build that kept none for good only lasts its day.
 
 **Groups and the catalog**
 - A group has one line for each work. Someone who's added to the group later has to be put on its lines. An organizer can take a member off a line while they have no copy.
 - Two editions of a work can always be merged. A printing can't be moved to another edition while a group has it or has it on order.
 - A group has up to 500 members. A dealer can't add an offer while they have 100 open for that work, though copies that are given back can reopen more. An offer is of 1 to 1,000 copies, at up to 100,000,000 cents each. A name or a title has up to 200 characters.
+
+**Data from older builds**
+- Where it wasn't recorded, an order counts as placed where its printing was filed at the upgrade, a parcel as right, and a line as not switched. A key from before they were kept for good only lasts its day.

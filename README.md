@@ -2,7 +2,7 @@
 
 A bookshop's HTTP service that fills reading groups' orders from secondhand dealers, and keeps each group on one edition. Its data is in Postgres, and any number of copies of the server can share it.
 
-The bookseller records each *work*, and sorts its *printings* into *editions*, within which they're interchangeable. Dealers *offer* copies. An organizer opens a *line* to get a work for their group. The service picks the cheapest edition that covers the group, places *orders*, and moves what's unfilled to the next dealer after a refusal or a deadline. The bookseller records each parcel's *arrival*, and its copies go to members who have none. Any others are *spares*, which the bookseller can give to members who are waiting. A printing that turns out not to match its edition can be *retired*, and is then interchangeable only with itself. The bookseller can take a copy back, as a *return*, or *switch* a stranded line to another edition, for which a *quote* gives the cost. NOTES.md has the finer rules.
+The bookseller records each *work*, and sorts its *printings* into *editions*, within which they're interchangeable. Dealers *offer* copies. An organizer opens a *line* to get a work for their group. The service picks the cheapest edition that covers the group, places *orders*, and moves what's unfilled to the next dealer after a refusal or a deadline. The bookseller records each parcel's *arrival*, and its copies go to members who have none, unless it's the *wrong* book. Any others are *spares*, which the bookseller can give to members who are waiting. A printing that turns out not to match its edition can be *retired*, and is then interchangeable only with itself. The bookseller can take a copy back, as a *return*, or *switch* a stranded line to another edition, for which a *quote* gives the cost. NOTES.md has the finer rules.
 
 ## Running it
 It needs Postgres 14 or later, and creates its own tables. It listens on 127.0.0.1:8080, unless you set HOST or PORT. Stop any older build before you start a newer one.
@@ -67,7 +67,7 @@ Every route but `GET /healthz` takes a bearer token. Organizers and dealers reac
 | | `POST /orders/:id/accept` | `copies`, which may be fewer than are `due` |
 | | `GET /offers`, `/orders`, `/orders/:id` | `?work_id=` for offers, and `?line_id=` and `?status=` for orders |
 
-A line's `unsourced` copies are those that it needs and no dealer has been asked for. Its `has_retired_copy` says whether any member has a retired printing, and if so it orders nothing until those copies are back. An order's `due` copies are those that it still expects. Its `status` is `placed` or `accepted` while any are, and then `delivered`, `refused`, `lapsed` or `canceled`.
+A line's `unsourced` copies are those that it needs and no dealer has been asked for. Its `has_retired_copy` says whether any member has a retired printing, and if so it orders nothing until those copies are back. An order's `due` copies are those that it still expects, and its `received` counts right and wrong ones alike. Its `status` is `placed` or `accepted` while any are, and then `delivered`, `refused`, `lapsed` or `canceled`.
 
 ## What's proved, and what's tested
 These rules are proved of a line once it's loaded (src/line.stet and src/sourcing.stet). Each is about one step, and a request can take several. In particular, lines look for copies after a change, and one that moves to another edition then cancels all its orders. So a return or a retirement can end with more orders canceled than its own rule says.
@@ -121,11 +121,13 @@ A line *may ask* for the copies of any offer, except one of a retired printing, 
 - Every copy received is a member's on some line, a spare or a return, so no spare is given twice.
 - No offer is ordered from beyond its size, and its `remaining` leaves out the copies that were ordered or have come in right parcels.
 - No order has had more right copies than were ordered, or more wrong ones.
-- No right parcel leaves its offer with both an unanswered order and more copies due or rightly sent than it had.
+- No right parcel leaves its offer with both an unanswered order and more copies due, or come in right parcels, than it had.
 - No new copy puts a retired printing beside another. A retired printing's offers are withdrawn, and no order that it rules out is open.
 
 **Only tested**
 - Loading, saving and locking, corrections to the catalog, and the replies, including which refusal is sent. So looking up a spare's printing and price, and saving how many are left, are only tested.
+- That a parcel, spare or return is recorded once, however late it's repeated (src/once.tests).
+- Looking up a parcel's edition, that a merge takes orders to the right edition and leaves a line switched, and upgrades.
 - Finding the overdue orders, the lines that a retirement affects, and the orders whose copies have already come.
 - That the cheapest edition and copies are chosen, a quote's `total_cents`, and which editions are considered for quotes.
 - Who goes first: that the oldest line gets copies first, that members get a parcel's copies and a switch's returns in the order that they joined, and that the newest orders are cut first.
@@ -133,4 +135,4 @@ A line *may ask* for the copies of any offer, except one of a retired printing, 
 - That the database's work grows in step with the number of waiting lines (src/store.tests).
 - Who may see and do what, on every route (src/main.tests). src/privacy.tests also plays scenes twice, and checks that a dealer's replies don't change with a rival's price, offer or acceptance, or with who is in a group, whose copy was taken back or who was given a spare. NOTES.md says what does show. How long a reply takes isn't compared.
 
-Random histories of up to four lines run on the server and on a plain model, which have to agree after each step, even with the clock some minutes off (src/histories.tests). The tests also include generated requests, crashes and lost replies, two real servers racing on one database, the largest group with its switch and its spares, a backlog of 1,000 lines, and a retirement that moves as many.
+Random histories of up to four lines run on the server and on a plain model, which have to agree after each step, even with the clock some minutes off and old requests repeated (src/histories.tests). So does each kind of correction to the catalog, followed by each kind of late parcel. The tests also include generated requests, crashes and lost replies, two real servers racing on one database, the largest group with its switch, its spares and its wrong parcel, a backlog of 1,000 lines, and a retirement and a merge that move as many.
