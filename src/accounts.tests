@@ -15,6 +15,12 @@ test "only a bookseller adds accounts and hands out tokens" {
   })
 }
 
+test "the health check needs no token, and the catalog does" {
+  with_server(() => {
+    expect anonymous().get("/healthz").status() == 200 and anonymous().get("/works").status() == 401
+  })
+}
+
 test "a new token ends the last one" {
   with_server(() => {
     ann = new_account("ann", "bookseller")
@@ -27,7 +33,8 @@ test "a new token ends the last one" {
 
 test "the first bookseller isn't told that ADMIN_TOKEN has been replaced" {
   with_server(() => {
-    expect bookseller().post("/accounts/1/token", "").status() == 409
+    refused = bookseller().post("/accounts/1/token", "")
+    expect refused.status() == 409 and refused.contains("token_is_a_setting")
     expect bookseller().get("/arrivals").status() == 200
   })
 }

@@ -211,6 +211,32 @@ test "an older line that loses such a copy looks for another before the parcel's
   })
 }
 
+test "copies that were refused count toward the excess, so the last order for the offer is cut" {
+  with_shop(shop => {
+    _ = new_offer(shop.dee, shop.oxford_1969, 2)
+    shop.abandon_line(1)
+    _ = shop.new_line(1)
+    expect refuse(shop.dee, 2).status() == 200
+    third = shop.new_line(1)
+    expect shop.orders(third) == ["Dee at 500: placed, 1 due"]
+
+    expect arrive("a", 1, shop.oxford_1969, 1).int_at("spare") == 1
+    expect shop.orders(third) == ["Dee at 500: canceled, 0 due"]
+    expect shop.ann.get("/lines/{third}").int_at("unsourced") == 1 and remaining_of(shop.dee) == [0]
+  })
+}
+
+test "a dealer who sends another printing keeps their order on that printing's offer" {
+  with_shop(shop => {
+    _ = new_offer(shop.dee, shop.oxford_1969, 2, 500)
+    _ = new_offer(shop.dee, shop.oxford_1990, 2, 600)
+    (first, second) = (shop.new_line(2), shop.new_line(2))
+    expect arrive("a", 1, shop.oxford_1990, 2).status() == 201
+    expect shop.charges(first) == [500, 500]
+    expect shop.orders(second) == ["Dee at 600: placed, 2 due"]
+  })
+}
+
 // ## Wrong parcels
 
 test "a wrong parcel is spare even if it's of the edition that the line now has" {
@@ -289,5 +315,21 @@ test "a wrong book takes nothing off offer" {
     shop.abandon_line(2)
     expect arrive("a", 1, shop.loeb_1999, 2).status() == 201 and remaining_of(shop.dee) == [2]
     expect arrive("b", 1, shop.oxford_1990, 1).status() == 201 and remaining_of(shop.dee) == [1]
+  })
+}
+
+test "a wrong parcel stays spare after a merge, though more of that printing are then right" {
+  with_shop(shop => {
+    _ = new_offer(shop.dee, shop.oxford_1969, 5, 500)
+    line_id = shop.new_line(2)
+    expect arrive("a", 1, shop.loeb_1999, 2).int_at("spare") == 2
+    expect bookseller().post("/editions/{shop.loeb}/merge", `{"edition_id":1}`).status() == 200
+    expect shop.ann.get("/lines/{line_id}").int_at("unsourced") == 2
+    expect shop.orders(line_id) == ["Dee at 500: delivered, 0 due"]
+    expect remaining_of(shop.dee) == [3]
+
+    expect arrive("b", 1, shop.loeb_1999, 2).status() == 201
+    expect shop.charges(line_id) == [500, 500] and shop.dee.get("/orders/1").int_at("received") == 4
+    expect column(bookseller().get("/arrivals"), "spare") == [2, 0]
   })
 }

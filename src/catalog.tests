@@ -44,6 +44,15 @@ test "only a bookseller adds to the catalog, and only under what's there" {
   })
 }
 
+test "a title has up to 200 characters, however many bytes they take" {
+  with_server(() => {
+    for (size, status) in [(200, 201), (201, 400)] {
+      body = json.object().text("title", "é".repeat(size)).finish()
+      expect bookseller().post("/works", body).status() == status
+    }
+  })
+}
+
 fn target(edition_id: Int) -> Text { json.object().int("edition_id", edition_id).finish() }
 
 test "once two editions are found to be interchangeable, a stranded group is filled from both" {

@@ -63,6 +63,18 @@ test "a line is for members of the organizer's own group, and there's one for ea
   })
 }
 
+test "a second line, a member who's put on twice and an empty group each have an error code" {
+  with_shop(shop => {
+    line_id = shop.new_line(1)
+    second = shop.request_line(1)
+    expect second.status() == 409 and second.contains("line_exists")
+    twice = shop.ann.post("/lines/{line_id}/members", `{"member_id":1}`)
+    expect twice.status() == 409 and twice.contains("already_reading")
+    empty = shop.request_line(new_group(shop.ann, 0))
+    expect empty.status() == 400 and empty.contains("no_members")
+  })
+}
+
 test "a member who joins later gets the group's edition, though another is cheaper" {
   with_shop(shop => {
     _ = new_offer(shop.dee, shop.oxford_1969, 1)

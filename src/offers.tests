@@ -1,8 +1,9 @@
 import keys
 import server/scenarios
+import server/test_db
 import ./scenes {
-  bookseller, new_account, new_edition, new_offer, new_printing, new_work, offer_json, test_keys,
-  with_server,
+  bookseller, new_account, new_edition, new_offer, new_printing, new_work, offer_json, remaining_of,
+  test_keys, with_server, with_shop,
 }
 
 with scenarios
@@ -44,5 +45,37 @@ test "a dealer at the limit can withdraw an offer to make another" {
     expect dee.post("/offers", offer_json(printing, 1, 1)).status() == 409
     expect dee.post("/offers/{ids[0]}/withdraw", "").status() == 200
     expect dee.post("/offers", offer_json(printing, 1, 1)).status() == 201
+  })
+}
+
+test "a copy that's given back can take a dealer past the limit, and then they withdraw two" {
+  with_shop(shop => {
+    _ = new_offer(shop.dee, shop.oxford_1969, 1)
+    line_id = shop.new_line(1)
+    ids = List.filled_by(100, _ => new_offer(shop.dee, shop.oxford_1969, 1))
+    expect shop.ann.delete("/lines/{line_id}/members/1").status() == 204
+    expect test_db.rows("select id from offer where remaining > 0 and not is_withdrawn").size == 101
+
+    expect shop.dee.post("/offers/{ids[0]}/withdraw", "").status() == 200
+    refused = shop.dee.post("/offers", offer_json(shop.oxford_1969, 1, 500))
+    expect refused.status() == 409 and refused.contains("too_many_offers")
+    expect shop.dee.post("/offers/{ids[1]}/withdraw", "").status() == 200
+    expect shop.dee.post("/offers", offer_json(shop.oxford_1969, 1, 500)).status() == 201
+  })
+}
+
+test "a withdrawn offer's order stands, and a copy that it gives back isn't ordered again" {
+  with_shop(shop => {
+    offer = new_offer(shop.dee, shop.oxford_1969, 2)
+    first = shop.new_line(2)
+    expect shop.dee.post("/offers/{offer}/withdraw", "").status() == 200
+    expect shop.orders(first) == ["Dee at 500: placed, 2 due"]
+
+    expect shop.ann.delete("/lines/{first}/members/1").status() == 204
+    expect shop.orders(first) == ["Dee at 500: placed, 1 due"] and remaining_of(shop.dee) == [1]
+    expect shop.dee.get("/offers").json_at("items.0.is_withdrawn") == "true"
+
+    second = shop.new_line(1)
+    expect shop.orders(second) == [] and shop.ann.get("/lines/{second}").int_at("unsourced") == 1
   })
 }

@@ -2,8 +2,8 @@ import keys
 import tasks
 import server/scenarios { Reply, TestClient, move_clock, wait }
 import ./scenes {
-  Shop, new_account, accept, arrive, bookseller, column, created_id, give_spare, new_offer,
-  restart_after, take_back, test_keys, with_shop,
+  Shop, accept, arrive, bookseller, column, created_id, give_spare, new_account, new_offer,
+  offer_json, restart_after, take_back, test_keys, with_shop,
 }
 
 with scenarios
@@ -127,5 +127,23 @@ test "a parcel is recorded once if its first try meets a fault, and several retr
       expect statuses.all(status => status is 201 | 409)
       expect shop.charges(1) == [500, none, none, none]
     }
+  })
+}
+
+test "any other write gets its first reply for a day, and is then done again" {
+  with_shop(shop => {
+    keyed = shop.dee.with_header("idempotency-key", "k")
+    body = offer_json(shop.oxford_1969, 2, 500)
+    first = keyed.post("/offers", body)
+    again = keyed.post("/offers", body)
+    expect first.status() == 201 and again.status() == 201 and again.body == first.body
+
+    dearer = keyed.post("/offers", offer_json(shop.oxford_1969, 2, 600))
+    expect dearer.status() == 409 and dearer.contains("key_reused")
+    expect column(shop.dee.get("/offers"), "price_cents") == [500]
+
+    move_clock(25h)
+    expect keyed.post("/offers", body).status() == 201
+    expect column(shop.dee.get("/offers"), "price_cents") == [500, 500]
   })
 }
