@@ -8,8 +8,8 @@ import server/row
 import server/verbs { Verbs }
 import ./access { Printing }
 import ./fields { Copies, Count, Paging }
-import ./line { Parcel }
 import ./once
+import ./order { Parcel }
 import ./orders { Place }
 import ./store
 

@@ -3,37 +3,16 @@
 import json { Json }
 import sql { Row }
 import ./fields { Cents, Copies, Count }
-import ./sourcing { Offer, left_of, supply }
-
-pub const time_to_answer = 48h
-pub const time_to_deliver = 24h * 14  // from when the dealer accepts
-
-// An order is open while it's placed or accepted.
-pub type OrderStatus = placed | accepted | delivered | refused | lapsed | canceled
-pub OrderStatus is Json
-pub OrderStatus is Row
-
-pub data Order is Row {
-  offer_id: Int,
-  dealer_id: Int,
-  printing_id: Int,
-  edition_id: Int,  // The one that it was placed in, even if its printing has been moved since.
-  price_cents: Cents,
-  status: OrderStatus,
-  ordered: Count,
-  due: Count,  // The copies that the line still expects.
-  received_right: Count = 0,
-  received_wrong: Count = 0,
-  released: Count = 0,  // The copies that were given back to the offer.
-  deadline: Moment,
-  fell_short_at: Moment? = none,  // When the dealer last failed to supply some of it.
+import ./order {
+  Order, Parcel, cancel_all, cancels_all, cut_down_to, cuts_accepted_last, fallen_through,
+  has_accepted_order, has_received_same, is_canceled, is_cut_from, is_cut_in_turn, is_from, is_new,
+  is_right, only_changes, only_cut, ordered_from, orders_follow,
 }
+import ./refusal { Refusal }
+import ./sourcing { Offer, left_of, supply }
 
 // A member's copy, the order that it came for, and what they're charged for it.
 pub data HeldCopy is Row { order_id: Int, printing_id: Int, edition_id: Int, price_cents: Cents }
-
-// Copies of one printing, which came for one order. Its edition is where that printing is filed.
-pub data Parcel { order_id: Int, printing_id: Int, edition_id: Int, copies: Copies }
 
 // What's on the shop's shelf of one parcel. `each` is a copy as its member would have it.
 pub data Spares is Row { each: HeldCopy, left: Count }
@@ -57,18 +36,6 @@ pub data Return { member_id: Int, held: HeldCopy, reason: Reason }
 
 // What a switch to the edition would take, and what members would get back.
 pub data Quote is Json { edition_id: Int, copies: Size, total_cents: Int, credit_cents: Int }
-
-pub type Refusal =
-  | already_reading
-  | not_reading
-  | has_copy
-  | no_copy
-  | order_closed
-  | already_accepted
-  | too_many_copies
-  | cannot_switch
-  | no_spare
-  | cannot_give
 
 pub type Line {
   pub readonly edition_id: Int? = none,
@@ -171,29 +138,6 @@ spec fn nobody_has_any(readers: Map<Int, Reader>, printings: Set<Int>) -> Bool {
   every _, reader in readers {
     if reader.held is some(held) { not printings.has(held.printing_id) }
   }
-}
-
-spec fn has_accepted_order(orders: [Order]) -> Bool {
-  any order in orders { order.status is :accepted and order.due > 0 }
-}
-
-pub spec fn orders_follow(before: [Order], after: [Order]) -> Bool {
-  after.size >= before.size and every number, was in before { follows(was, after[number]) }
-}
-
-// An order keeps its terms, never asks for more, and stays as it was closed. Copies only go back on
-// offer if they were still due, and the dealer hadn't accepted.
-pub spec fn follows(was: Order, order: Order) -> Bool {
-  has_same_terms = order.offer_id == was.offer_id
-    and order.dealer_id == was.dealer_id
-    and order.printing_id == was.printing_id
-    and order.edition_id == was.edition_id
-    and order.price_cents == was.price_cents
-    and order.ordered == was.ordered
-  has_same_terms
-    and 0 <= order.released - was.released <= was.due - order.due
-    and (was.due > 0 or order.status == was.status)
-    and (was.status is :placed or (order.status is not :placed and order.released == was.released))
 }
 
 // Returns the line that has these parts, or none if they break its rules.
@@ -302,12 +246,6 @@ pub fn Line.retire(edit self, printing_id: Int) {
   cancel_useless(edit @orders, @readers, @retired)
 }
 
-spec fn is_canceled(was: Order, order: Order) -> Bool {
-  order.status is :canceled
-    and order.due == 0
-    and order.released == was.released + if was.status is :placed { was.due } else { 0 }
-}
-
 fn cancel_useless(edit orders: List<Order>, readers: Map<Int, Reader>, retired: Set<Int>) {
   for edit order in orders {
     if order.due > 0 and not can_use(order.printing_id, readers, retired) { order.cut(order.due) }
@@ -352,14 +290,7 @@ pub fn Line.accept(edit self, number: Size, copies: Copies, now: Moment) {
   claim only_changes(old @orders, @orders, number)
   claim if fails { @orders == old @orders }
 
-  edit order = @orders[number]
-  if order.due == 0 { fail Refusal.order_closed }
-  if order.status is :accepted { fail Refusal.already_accepted }
-  if copies > order.due { fail Refusal.too_many_copies }
-  if copies < order.due { order.fell_short_at = now }
-  order.due = copies
-  order.status = :accepted
-  order.deadline = now + time_to_deliver
+  @orders[number].accept(copies, now)
 }
 
 // A dealer may also back out after accepting.
@@ -372,8 +303,7 @@ pub fn Line.refuse(edit self, number: Size, now: Moment) {
 
   claim only_changes(old @orders, @orders, number)
 
-  if @orders[number].due == 0 { fail Refusal.order_closed }
-  @orders[number].fall_through(:refused, now)
+  @orders[number].refuse(now)
 }
 
 // Closes each order whose deadline has come.
@@ -387,29 +317,7 @@ pub fn Line.lapse(edit self, now: Moment) {
     }
   }
 
-  for edit order in @orders {
-    if order.due > 0 and order.deadline <= now { order.fall_through(:lapsed, order.deadline) }
-  }
-}
-
-spec fn only_changes(before: [Order], after: [Order], number: Int) -> Bool {
-  after.size == before.size
-    and every other, was in before { other == number or after[other] == was }
-}
-
-spec fn has_received_same(was: Order, order: Order) -> Bool {
-  order.received_right == was.received_right and order.received_wrong == was.received_wrong
-}
-
-spec fn fallen_through(was: Order, status: OrderStatus, at: Moment) -> Order {
-  Order { ..was, status, due: 0, fell_short_at: at }
-}
-
-// The dealer evidently lacks these copies, so they don't go back on offer.
-fn Order.fall_through(edit self, status: OrderStatus, at: Moment) {
-  @status = status
-  @due = 0
-  @fell_short_at = at
+  for edit order in @orders { order.lapse(now) }
 }
 
 // ## Arrivals
@@ -528,34 +436,11 @@ pub fn Line.receive(edit self, number: Size, parcel: Parcel, now: Moment) -> Cou
   spare
 }
 
-// It's the printing that was ordered, or an unretired one of the order's edition.
-spec fn is_right(parcel: Parcel, order: Order, retired: Set<Int>) -> Bool {
-  parcel.printing_id == order.printing_id
-    or (parcel.edition_id == order.edition_id and not retired.has(parcel.printing_id))
-}
-
 // A late parcel of an edition that the line has left can still serve everyone at once. But a
 // bookseller's choice stands for as long as it covers the group.
 fn Line.should_return_to(self, parcel: Parcel) -> Bool {
   if @is_switched and @unsourced() == 0 { return false }
   @edition_id != parcel.edition_id and not @is_settled() and parcel.copies >= @waiting()
-}
-
-// A retired printing is an edition of its own.
-fn Order.is_wrong(self, parcel: Parcel, retired: Set<Int>) -> Bool {
-  parcel.printing_id != @printing_id
-    and (retired.has(parcel.printing_id) or parcel.edition_id != @edition_id)
-}
-
-// Wrong copies come off what's due too, so that they're sought from the next dealer.
-fn Order.take_in(edit self, copies: Copies, is_wrong: Bool, now: Moment) {
-  edit received = if is_wrong { @received_wrong } else { @received_right }
-  if copies > @ordered - received { fail Refusal.too_many_copies }
-  received += copies
-  if is_wrong { @fell_short_at = now }
-  if @due == 0 { return }
-  @due -= min(@due, copies)
-  if @due == 0 { @status = :delivered }
 }
 
 // Stops asking for copies that have come for another order. The dealer isn't at fault.
@@ -590,68 +475,6 @@ fn hand_out(edit readers: Map<Int, Reader>, held: HeldCopy, copies: Count) -> Co
   }
 
   left
-}
-
-// Cuts orders until no more than `needed` copies are due. Those that no dealer has accepted go
-// first.
-fn cut_down_to(edit orders: List<Order>, needed: Size) {
-  claim orders.sum(order => order.due) == min(needed, (old orders).sum(order => order.due))
-  claim only_cut(old orders, orders) and cuts_accepted_last(old orders, orders)
-
-  surplus = orders.sum(order => order.due) - needed
-  if surplus <= 0 { return }
-  rest = cut_newest(edit orders, surplus, skips_accepted: true)
-  _ = cut_newest(edit orders, rest, skips_accepted: false)
-}
-
-// Returns how many of `copies` it couldn't cut.
-fn cut_newest(edit orders: List<Order>, copies: Size, skips_accepted: Bool) -> Size {
-  claim orders.sum(order => order.due) == (old orders).sum(order => order.due) - (copies - result)
-  claim result <= copies and only_cut(old orders, orders)
-  claim if not skips_accepted and result > 0 { orders.all(order => order.due == 0) }
-  claim if copies == 0 { orders == old orders }
-  claim if skips_accepted {
-    every number, was in old orders {
-      if was.status is :accepted {
-        orders[number] == was
-      } else {
-        result == 0 or orders[number].due == 0
-      }
-    }
-  }
-
-  var left = copies
-  for edit order in reverse orders {
-    if skips_accepted and order.status is :accepted { continue }
-    share = min(left, order.due)
-    order.cut(share)
-    left -= share
-  }
-
-  left
-}
-
-spec fn only_cut(before: [Order], after: [Order]) -> Bool {
-  after.size == before.size and every number, was in before { is_cut_from(was, after[number]) }
-}
-
-spec fn cuts_accepted_last(before: [Order], after: [Order]) -> Bool {
-  every number, was in before { is_cut_in_turn(was, number, after) }
-}
-
-// Copies that may be in the post are only given up once no others are on order.
-spec fn is_cut_in_turn(was: Order, number: Int, after: [Order]) -> Bool {
-  was.status is not :accepted
-    or after[number].due == was.due
-    or every order in after { order.status is not :placed or order.due == 0 }
-}
-
-// A cut isn't the dealer's fault, so it isn't held against them.
-spec fn is_cut_from(was: Order, order: Order) -> Bool {
-  follows(was, order)
-    and has_received_same(was, order)
-    and order.fell_short_at == was.fell_short_at
-    and (order.status == was.status or order.status is :canceled)
 }
 
 // ## Spares
@@ -997,30 +820,6 @@ pub fn Line.source(edit self, offers: [Offer], now: Moment) {
   @place_orders(usable, now)
 }
 
-spec fn is_new(order: Order, now: Moment) -> Bool {
-  is_untouched = order.received_right == 0
-    and order.received_wrong == 0
-    and order.released == 0
-    and order.fell_short_at is none
-  is_untouched
-    and order.status is :placed
-    and order.due == order.ordered
-    and order.deadline == now + 48h
-}
-
-spec fn is_from(order: Order, offer: Offer) -> Bool {
-  order.offer_id == offer.id
-    and order.dealer_id == offer.dealer_id
-    and order.printing_id == offer.printing_id
-    and order.edition_id == offer.edition_id
-    and order.price_cents == offer.price_cents
-    and 1 <= order.ordered <= offer.remaining
-}
-
-spec fn ordered_from(orders: [Order], offer_id: Int) -> Int {
-  orders.sum(order => if order.offer_id == offer_id { order.ordered } else { 0 })
-}
-
 spec fn is_passed_over(orders: [Order], offer: Offer) -> Bool {
   any order in orders {
     order.dealer_id == offer.dealer_id and order.fell_short_at is some(at) and at >= offer.made_at
@@ -1057,18 +856,6 @@ fn Line.move_to(edit self, edition_id: Int) {
   @is_switched = false
 }
 
-fn cancel_all(edit orders: List<Order>) {
-  claim cancels_all(old orders, orders) and orders.sum(order => order.due) == 0
-
-  for edit order in orders { order.cut(order.due) }
-}
-
-spec fn cancels_all(before: [Order], after: [Order]) -> Bool {
-  only_cut(before, after) and every number, was in before {
-    if was.due > 0 { is_canceled(was, after[number]) } else { after[number] == was }
-  }
-}
-
 fn Line.place_orders(edit self, offers: [Offer], now: Moment) {
   proved require nobody_has_any(@readers, @retired)
   proved require every offer in offers { not @retired.has(offer.printing_id) }
@@ -1088,24 +875,5 @@ fn Line.place_orders(edit self, offers: [Offer], now: Moment) {
 
   edition_id = @edition_id else return
   picks = sourcing.cheapest_copies(offers, edition_id, @unsourced())
-  @orders += picks.map(pick => Order {
-    offer_id: pick.offer.id,
-    dealer_id: pick.offer.dealer_id,
-    printing_id: pick.offer.printing_id,
-    edition_id: pick.offer.edition_id,
-    price_cents: pick.offer.price_cents,
-    status: :placed,
-    ordered: pick.copies,
-    due: pick.copies,
-    deadline: now + time_to_answer,
-  })
-}
-
-// Stops expecting some copies. Once the dealer has accepted they may be in the post, so only until
-// then do they go back on offer.
-fn Order.cut(edit self, copies: Count) {
-  if copies == 0 { return }
-  if @status is :placed { @released += copies }
-  @due -= copies
-  if @due == 0 { @status = :canceled }
+  @orders += picks.map(pick => Order.place(pick, now))
 }

@@ -1,8 +1,9 @@
 // A bookshop's service that fills reading groups' orders from secondhand dealers, and keeps each
 // group on one edition. Any number of copies of it can share the database.
 //
-// line.stet and sourcing.stet have the rules, store.stet applies them to the rows, database.stet
-// has the tables, and access.stet says who may reach which. The other modules are routes.
+// line.stet, order.stet and sourcing.stet have the rules, and store.stet applies them to the rows.
+// database.stet has the tables, and access.stet says who may reach which. Each module that's named
+// in `add_routes` has the routes for one subject.
 
 import cores
 import keys

@@ -8,7 +8,9 @@ import server/row
 import server/verbs { Verbs }
 import ./access { Dealer, Orders }
 import ./fields { Copies, Paging }
-import ./line { Line, OrderStatus, Refusal }
+import ./line { Line }
+import ./order { OrderStatus }
+import ./refusal { Refusal }
 import ./store
 
 pub fn add_routes(edit router: http.Router<Text>) {

@@ -6,7 +6,9 @@ import server/db { Tx }
 import server/row
 import ./access
 import ./fields { Count }
-import ./line { HeldCopy, Line, Order, Quote, Reader, Refusal, Return, Spares }
+import ./line { HeldCopy, Line, Quote, Reader, Return, Spares }
+import ./order { Order, orders_follow }
+import ./refusal { Refusal }
 import ./sourcing { Offer }
 
 // Shows that this transaction has locked the work. Read its rows after getting one, and not before.
@@ -46,7 +48,7 @@ pub fn change_line<T: Owned>(
 ) -> T {
   (before, current) = load(edit tx, work, id)
   var changed = current
-  outcome = change(edit changed) catch refusal { fail refusal_error(refusal) }
+  outcome = change(edit changed) catch refusal { fail refusal.to_error() }
 
   // This comes before the offers are read, since a parcel can take copies off offer.
   save(edit tx, work, id, before, changed)
@@ -76,23 +78,6 @@ pub fn switch_line(edit tx: Tx, work: LockedWork, id: Int, edition_id: Int) {
 pub fn give_spare(edit tx: Tx, work: LockedWork, id: Int, member_id: Int, spares: Spares) -> Count {
   offers = open_offers(edit tx, work.id)
   change_line(edit tx, work, id, line => line.give_spare(member_id, spares, offers, work.now))
-}
-
-fn refusal_error(refusal: Refusal) -> error.Error {
-  match refusal {
-    :already_reading => error.conflict("That member is on the line.", code: "already_reading")
-    :not_reading => error.not_found("That member isn't on the line.")
-    :has_copy => error.conflict("That member has their copy.", code: "has_copy")
-    :no_copy => error.conflict("That member has no copy.", code: "no_copy")
-    :order_closed => error.conflict("That order is no longer open.", code: "order_closed")
-    :already_accepted => error.conflict("That order has been accepted.", code: "already_accepted")
-    :too_many_copies =>
-      error.conflict("That's more than the order has left.", code: "too_many_copies")
-    :cannot_switch =>
-      error.conflict("The line has no quote for that edition.", code: "cannot_switch")
-    :no_spare => error.conflict("That parcel has no spares left.", code: "no_spare")
-    :cannot_give => error.conflict("The line can't use that printing.", code: "cannot_give")
-  }
 }
 
 // Shares what's on offer among the lines that are short of copies, oldest line first. When a line
@@ -317,7 +302,7 @@ fn load_readers(edit tx: Tx, line_id: Int) -> Map<Int, Reader> {
 fn save(edit tx: Tx, work: LockedWork, id: Int, before: Line, after: Line) {
   // Whatever the change was, each overdue order is saved as lapsed, and gives back no copies.
   // No other order lapses.
-  proved require line.orders_follow(before.orders, after.orders)
+  proved require orders_follow(before.orders, after.orders)
   proved require every number, was in before.orders {
     order = after.orders[number]
     if was.due > 0 and was.deadline <= work.now {
