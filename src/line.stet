@@ -6,10 +6,10 @@ import ./fields { Cents, Copies, Count }
 import ./order {
   Order, Parcel, cancel_all, cancels_all, cut_down_to, cuts_accepted_last, fallen_through,
   has_accepted_order, has_received_same, is_canceled, is_cut_from, is_cut_in_turn, is_from, is_new,
-  is_right, only_changes, only_cut, ordered_from, orders_follow,
+  is_right, only_changes, only_cut, fit_within, has_room_for, has_taken_in, orders_follow,
 }
 import ./refusal { Refusal }
-import ./sourcing { Offer, left_of, supply }
+import ./sourcing { Offer, supply }
 
 // A member's copy, the order that it came for, and what they're charged for it.
 pub data HeldCopy is Row { order_id: Int, printing_id: Int, edition_id: Int, price_cents: Cents }
@@ -128,6 +128,15 @@ spec fn someone_has(readers: Map<Int, Reader>, printing_id: Int) -> Bool {
   }
 }
 
+// The line neither gains its first copy of one of the printings, nor loses its last.
+spec fn has_same_of(
+  printings: Set<Int>,
+  before: Map<Int, Reader>,
+  after: Map<Int, Reader>,
+) -> Bool {
+  every id in printings { someone_has(after, id) == someone_has(before, id) }
+}
+
 spec fn nobody_has_another(readers: Map<Int, Reader>, printing_id: Int) -> Bool {
   every _, reader in readers {
     if reader.held is some(held) { held.printing_id == printing_id }
@@ -195,9 +204,7 @@ pub fn Line.join(edit self, member_id: Int) {
   claim @orders == old @orders
   claim if succeeds { @readers.get(member_id) == Reader { held: none } }
   claim if fails { identical(@readers, old @readers) }
-  claim every other: Int {
-    other == member_id or @readers.get(other) == (old @readers).get(other)
-  }
+  claim only_changes_member(old @readers, @readers, member_id)
 
   if @readers.has(member_id) { fail Refusal.already_reading }
   @readers[member_id] = Reader {}
@@ -207,9 +214,7 @@ pub fn Line.join(edit self, member_id: Int) {
 pub fn Line.leave(edit self, member_id: Int) {
   claim succeeds == ((old @readers).get(member_id) == Reader { held: none })
   claim if succeeds { not @readers.has(member_id) } else { identical(@readers, old @readers) }
-  claim every other: Int {
-    other == member_id or @readers.get(other) == (old @readers).get(other)
-  }
+  claim only_changes_member(old @readers, @readers, member_id)
 
   // Orders are only cut by as much as is no longer needed.
   claim only_cut(old @orders, @orders) and cuts_accepted_last(old @orders, @orders)
@@ -219,6 +224,15 @@ pub fn Line.leave(edit self, member_id: Int) {
   if reader.held is not none { fail Refusal.has_copy }
   @readers.retain((id, _) => id != member_id)
   cut_down_to(edit @orders, lacking(@readers))
+}
+
+// No other member is added or removed, or has their copy or their charge changed.
+spec fn only_changes_member(
+  before: Map<Int, Reader>,
+  after: Map<Int, Reader>,
+  member_id: Int,
+) -> Bool {
+  every other: Int { other == member_id or after.get(other) == before.get(other) }
 }
 
 // ## Retired printings
@@ -325,103 +339,41 @@ pub fn Line.lapse(edit self, now: Moment) {
 // Hands a right parcel's copies to members who have none, even if its order has closed, and cuts
 // any orders that this leaves unneeded. Returns how many copies are spare.
 pub fn Line.receive(edit self, number: Size, parcel: Parcel, now: Moment) -> Count {
-  // An order can receive as many right copies as were ordered, and as many wrong ones besides.
-  claim {
-    was = (old @orders)[number]
-    so_far = if is_right(parcel, was, @retired) { was.received_right } else { was.received_wrong }
-    fails == (so_far + parcel.copies > was.ordered)
+  spec was = (old @orders)[number]
+  spec is_right_book = is_right(parcel, was, old @retired)
+  claim succeeds == has_room_for(was, parcel.copies, is_right_book)
+  claim if fails { identical(self, old self) }
+  claim if succeeds {
+    has_taken_in(was, @orders[number], parcel.copies, is_right_book, now)
   }
 
-  // Each copy either goes to one member or is spare. It's only spare if the parcel is wrong, or
-  // nobody waiting can use it.
+  claim if succeeds { cuts_others(old self, self, number, parcel.copies) }
+
+  // Each copy either goes to one member or is spare.
   claim if succeeds { (old self).waiting() - @waiting() + result == parcel.copies }
-  claim if succeeds and result > 0 {
-    not is_right(parcel, (old @orders)[number], @retired)
-      or @waiting() == 0
-      or @edition_id != parcel.edition_id
-      or not suits(parcel.printing_id, old @readers, @retired)
-  }
+  claim only_charges_for(parcel, was.price_cents, old @readers, @readers)
+  claim mixes_no_retired(old @readers, @readers, @retired)
+  claim has_same_of(@retired, old @readers, @readers)
 
-  // Nobody is charged for a wrong book, and it takes no line to its edition.
-  claim if not is_right(parcel, (old @orders)[number], @retired) {
+  // Nobody is charged for a wrong book, and it takes no line to its edition. A right one is used.
+  claim if not is_right_book {
     identical(@readers, old @readers) and @edition_id == old @edition_id
   }
 
-  // No copy that's handed out puts a retired printing beside another, or is a line's first of one.
-  claim every member_id, reader in @readers {
-    if reader.held is some(held) and (old @readers).get(member_id) != reader {
-      every _, other in @readers {
-        if other.held is some(beside) and beside.printing_id != held.printing_id {
-          not @retired.has(held.printing_id) and not @retired.has(beside.printing_id)
-        }
-      }
-    }
-  }
+  claim if succeeds and is_right_book { wastes_nothing(old self, self, parcel, result) }
 
-  claim every id in @retired { someone_has(@readers, id) == someone_has(old @readers, id) }
-
-  // A member who gets one is charged what the order was placed at. Their copy is recorded as what
-  // came, so by the line's own claim it can't be of another edition.
-  claim every member_id, reader in @readers {
-    if reader.held is some(held) and (old @readers).get(member_id) != reader {
-      held.price_cents == (old @orders)[number].price_cents
-        and held.order_id == parcel.order_id
-        and held.printing_id == parcel.printing_id
-        and held.edition_id == parcel.edition_id
-    }
-  }
-
-  claim every member_id: Int { @readers.has(member_id) == (old @readers).has(member_id) }
-
-  // It only changes the edition if that gives everyone a copy.
-  claim if @edition_id != old @edition_id { @waiting() == 0 }
-
-  // It doesn't undo a switch while everyone has a copy in hand or on order.
-  claim if old @is_switched and (old self).unsourced() == 0 { @edition_id == old @edition_id }
-
-  // Otherwise a right parcel that's enough for all of an unsettled line isn't wasted.
-  claim if succeeds
-      and is_right(parcel, (old @orders)[number], @retired)
-      and not @retired.has(parcel.printing_id)
-      and not (old self).is_settled()
-      and parcel.copies >= (old self).waiting()
-      and (not old @is_switched or (old self).unsourced() > 0) {
-    @edition_id == parcel.edition_id and @waiting() == 0
-  }
-
-  // Its own order counts every copy as received, right or wrong, and expects that many fewer.
-  claim if succeeds {
-    was = (old @orders)[number]
-    order = @orders[number]
-    right = if is_right(parcel, was, @retired) { parcel.copies } else { 0 }
-    order.received_right == was.received_right + right
-      and order.received_wrong == was.received_wrong + parcel.copies - right
-      and order.due == max(was.due - parcel.copies, 0)
-      and order.released == was.released
-      and order.fell_short_at
-        == if is_right(parcel, was, @retired) { was.fell_short_at } else { some(now) }
-      and order.status == if 0 < was.due <= parcel.copies { :delivered } else { was.status }
-  }
-
-  // No other order is credited with it, and they're only cut by as much as is no longer needed.
-  claim @orders.size == (old @orders).size
-  claim every other, was in old @orders {
-    other == number or (is_cut_from(was, @orders[other]) and is_cut_in_turn(was, other, @orders))
-  }
-
-  claim if succeeds {
-    still_due = (old self).on_order() - min((old @orders)[number].due, parcel.copies)
-    @on_order() == min(still_due, @waiting())
-  }
-
-  claim if fails { identical(self, old self) }
+  // It only changes the edition if that gives everyone a copy, and undoes no switch that stands.
+  claim if @edition_id != old @edition_id { @waiting() == 0 and not switch_stands(old self) }
 
   price_cents = @orders[number].price_cents
   is_wrong = @orders[number].is_wrong(parcel, @retired)
-  should_return = @should_return_to(parcel)
+
+  // This goes by the line as the parcel found it, so it's asked first. `take_in` lowers what's due
+  // and may close an accepted order, and the line would then seem short or unsettled.
+  should_follow = @should_follow_parcel(parcel)
   @orders[number].take_in(parcel.copies, is_wrong, now)
   if is_wrong or not can_use(parcel.printing_id, @readers, @retired) { return parcel.copies }
-  if should_return { @move_to(parcel.edition_id) }
+  if should_follow { @move_to(parcel.edition_id) }
   if @edition_id != parcel.edition_id { return parcel.copies }
 
   held = HeldCopy {
@@ -436,11 +388,75 @@ pub fn Line.receive(edit self, number: Size, parcel: Parcel, now: Moment) -> Cou
   spare
 }
 
-// A late parcel of an edition that the line has left can still serve everyone at once. But a
-// bookseller's choice stands for as long as it covers the group.
-fn Line.should_return_to(self, parcel: Parcel) -> Bool {
+// A late parcel takes the line to its own edition if it can serve everyone at once. That's usually
+// one that the line has left, but it can be any, if the printing has been moved since it was
+// ordered. A bookseller's choice stands for as long as it covers the group.
+fn Line.should_follow_parcel(self, parcel: Parcel) -> Bool {
   if @is_switched and @unsourced() == 0 { return false }
   @edition_id != parcel.edition_id and not @is_settled() and parcel.copies >= @waiting()
+}
+
+spec fn switch_stands(line: Line) -> Bool { line.is_switched and line.unsourced() == 0 }
+
+// A right parcel's copy is only spare if nobody waiting can use it. One that's enough for all of an
+// unsettled line serves it, whatever edition it had.
+spec fn wastes_nothing(before: Line, after: Line, parcel: Parcel, spare: Int) -> Bool {
+  is_usable = after.edition_id == parcel.edition_id
+    and suits(parcel.printing_id, before.readers, before.retired)
+  can_serve_all = not before.retired.has(parcel.printing_id)
+    and not before.is_settled()
+    and parcel.copies >= before.waiting()
+    and not switch_stands(before)
+  (spare == 0 or after.waiting() == 0 or not is_usable)
+    and (not can_serve_all or (after.edition_id == parcel.edition_id and after.waiting() == 0))
+}
+
+// The members are the same, and one who gets a copy is charged that price. Their copy is recorded
+// as what came, so by the line's own claim it can't be of another edition.
+spec fn only_charges_for(
+  parcel: Parcel,
+  price_cents: Int,
+  before: Map<Int, Reader>,
+  after: Map<Int, Reader>,
+) -> Bool {
+  has_same_members = every member_id: Int { after.has(member_id) == before.has(member_id) }
+  has_same_members and every member_id, reader in after {
+    if reader.held is some(held) and before.get(member_id) != reader {
+      held.price_cents == price_cents
+        and held.order_id == parcel.order_id
+        and held.printing_id == parcel.printing_id
+        and held.edition_id == parcel.edition_id
+    }
+  }
+}
+
+// No copy that a member has gained puts a retired printing beside another.
+spec fn mixes_no_retired(
+  before: Map<Int, Reader>,
+  after: Map<Int, Reader>,
+  retired: Set<Int>,
+) -> Bool {
+  every member_id, reader in after {
+    if reader.held is some(held) and before.get(member_id) != reader {
+      every _, other in after {
+        if other.held is some(beside) and beside.printing_id != held.printing_id {
+          not retired.has(held.printing_id) and not retired.has(beside.printing_id)
+        }
+      }
+    }
+  }
+}
+
+// No other order is credited with the copies, and they're only cut by as much as is no longer
+// needed.
+spec fn cuts_others(before: Line, after: Line, number: Size, copies: Int) -> Bool {
+  still_due = before.on_order() - min(before.orders[number].due, copies)
+  after.on_order() == min(still_due, after.waiting())
+    and after.orders.size == before.orders.size
+    and every other, was in before.orders {
+      other == number
+        or (is_cut_from(was, after.orders[other]) and is_cut_in_turn(was, other, after.orders))
+    }
 }
 
 // Stops asking for copies that have come for another order. The dealer isn't at fault.
@@ -500,9 +516,7 @@ pub fn Line.give_spare(
   }
 
   claim @readers.keys() == (old @readers).keys()
-  claim every other: Int {
-    other == member_id or @readers.get(other) == (old @readers).get(other)
-  }
+  claim only_changes_member(old @readers, @readers, member_id)
 
   // It never ends up beside another edition, or puts a retired printing beside another.
   claim if succeeds {
@@ -515,7 +529,7 @@ pub fn Line.give_spare(
     }
   }
 
-  claim every id in @retired { someone_has(@readers, id) == someone_has(old @readers, id) }
+  claim has_same_of(@retired, old @readers, @readers)
 
   // Orders are cut as when a member drops out.
   claim if @edition_id == old @edition_id {
@@ -524,20 +538,12 @@ pub fn Line.give_spare(
       and @on_order() == min((old self).on_order(), @waiting())
   }
 
-  // For another edition they're all canceled, and new ones are placed as `source` would place them.
+  // For another edition they're all canceled, and new ones are placed.
   claim if @edition_id != old @edition_id {
     cancels_all(old @orders, @orders[..(old @orders).size])
   }
 
-  claim every order in @orders[(old @orders).size..] {
-    is_new(order, now) and any offer in offers {
-      is_from(order, offer) and is_askable(old @orders, @retired, offer)
-    }
-  }
-
-  claim every id: Int {
-    ordered_from(@orders[(old @orders).size..], id) <= left_of(offers, id)
-  }
+  claim may_place(old self, @orders[(old @orders).size..], offers, now)
 
   held = spares.each
   reader = @readers.get(member_id) else fail Refusal.not_reading
@@ -591,9 +597,7 @@ pub fn Line.take_back(edit self, member_id: Int, reason: SingleReason) {
     @readers.get(member_id) == Reader { held: none } and @readers.keys() == (old @readers).keys()
   }
 
-  claim every other: Int {
-    other == member_id or @readers.get(other) == (old @readers).get(other)
-  }
+  claim only_changes_member(old @readers, @readers, member_id)
 
   // It only cancels the orders for a retired printing that nobody has any more.
   claim @edition_id == old @edition_id and only_cut(old @orders, @orders)
@@ -645,17 +649,7 @@ pub fn Line.switch(edit self, edition_id: Int, offers: [Offer], now: Moment) {
 
   // The open orders are all canceled, with no blame.
   claim if succeeds { cancels_all(old @orders, @orders[..(old @orders).size]) }
-
-  // The new ones are placed just as `source` would place them.
-  claim every order in @orders[(old @orders).size..] {
-    is_new(order, now) and any offer in offers {
-      is_from(order, offer) and is_askable(old @orders, @retired, offer)
-    }
-  }
-
-  claim every id: Int {
-    ordered_from(@orders[(old @orders).size..], id) <= left_of(offers, id)
-  }
+  claim may_place(old self, @orders[(old @orders).size..], offers, now)
 
   if @quote(edition_id, offers) is none { fail Refusal.cannot_switch }
   usable = offers.filter(offer => @may_ask(offer))
@@ -755,17 +749,7 @@ spec fn keeps(reader: Reader, edition_id: Int, retired: Set<Int>) -> Bool {
 
 // Orders the copies that are still unsourced, and first chooses an edition if it has to.
 pub fn Line.source(edit self, offers: [Offer], now: Moment) {
-  // The orders that it adds are on the terms of an offer, from a dealer who may be asked.
-  claim every order in @orders[(old @orders).size..] {
-    is_new(order, now) and any offer in offers {
-      is_from(order, offer) and is_askable(old @orders, @retired, offer)
-    }
-  }
-
-  // Together they ask no offer for more copies than it has left.
-  claim every id: Int {
-    ordered_from(@orders[(old @orders).size..], id) <= left_of(offers, id)
-  }
+  claim may_place(old self, @orders[(old @orders).size..], offers, now)
 
   // An edition is only chosen if it covers everyone.
   claim if @edition_id != old @edition_id { @on_order() == @readers.size }
@@ -820,6 +804,16 @@ pub fn Line.source(edit self, offers: [Offer], now: Moment) {
   @place_orders(usable, now)
 }
 
+// Each added order is new, and on the terms of an offer that the line may ask. Together they fit
+// within what's on offer.
+spec fn may_place(line: Line, added: [Order], offers: [Offer], now: Moment) -> Bool {
+  fit_within(added, offers) and every order in added {
+    is_new(order, now) and any offer in offers {
+      is_from(order, offer) and is_askable(line.orders, line.retired, offer)
+    }
+  }
+}
+
 spec fn is_passed_over(orders: [Order], offer: Offer) -> Bool {
   any order in orders {
     order.dealer_id == offer.dealer_id and order.fell_short_at is some(at) and at >= offer.made_at
@@ -864,10 +858,7 @@ fn Line.place_orders(edit self, offers: [Offer], now: Moment) {
     is_new(order, now) and any offer in offers { is_from(order, offer) }
   }
 
-  claim every id: Int {
-    ordered_from(@orders[(old @orders).size..], id) <= left_of(offers, id)
-  }
-
+  claim fit_within(@orders[(old @orders).size..], offers)
   claim @edition_id == old @edition_id and identical(@readers, old @readers)
   claim if @edition_id is some(edition_id) {
     @on_order() == min(@waiting(), (old self).on_order() + supply(offers, edition_id))

@@ -4,7 +4,7 @@ import json { Json }
 import sql { Row }
 import ./fields { Cents, Copies, Count }
 import ./refusal { Refusal }
-import ./sourcing { Offer, Pick }
+import ./sourcing { Offer, Pick, left_of }
 
 const time_to_answer = 48h
 const time_to_deliver = 24h * 14  // from when the dealer accepts
@@ -97,7 +97,12 @@ pub spec fn is_from(order: Order, offer: Offer) -> Bool {
     and 1 <= order.ordered <= offer.remaining
 }
 
-pub spec fn ordered_from(orders: [Order], offer_id: Int) -> Int {
+// Together the orders ask no offer for more copies than it has left.
+pub spec fn fit_within(orders: [Order], offers: [Offer]) -> Bool {
+  every id: Int { ordered_from(orders, id) <= left_of(offers, id) }
+}
+
+spec fn ordered_from(orders: [Order], offer_id: Int) -> Int {
   orders.sum(order => if order.offer_id == offer_id { order.ordered } else { 0 })
 }
 
@@ -160,6 +165,29 @@ pub fn Order.take_in(edit self, copies: Copies, is_wrong: Bool, now: Moment) {
   if @due == 0 { return }
   @due -= min(@due, copies)
   if @due == 0 { @status = :delivered }
+}
+
+// An order can receive as many right copies as were ordered, and as many wrong ones besides.
+pub spec fn has_room_for(order: Order, copies: Int, are_right: Bool) -> Bool {
+  so_far = if are_right { order.received_right } else { order.received_wrong }
+  so_far + copies <= order.ordered
+}
+
+// It counts every copy as received, right or wrong, and expects that many fewer.
+pub spec fn has_taken_in(
+  was: Order,
+  order: Order,
+  copies: Int,
+  are_right: Bool,
+  now: Moment,
+) -> Bool {
+  right = if are_right { copies } else { 0 }
+  order.received_right == was.received_right + right
+    and order.received_wrong == was.received_wrong + copies - right
+    and order.due == max(was.due - copies, 0)
+    and order.released == was.released
+    and order.fell_short_at == if are_right { was.fell_short_at } else { some(now) }
+    and order.status == if 0 < was.due <= copies { :delivered } else { was.status }
 }
 
 // ## Cutting
