@@ -51,12 +51,7 @@ fn record_arrival(
     copies: new.copies,
   }
 
-  spare = store.change_line(
-    edit tx,
-    work,
-    place.line_id,
-    line => line.receive(place.number, parcel, work.now),
-  )
+  spare = store.receive_parcel(edit tx, work, place.line_id, place.number, parcel)
   Created(row.required(tx.execute_one<Arrival>("""
     insert into {access.arrivals_for_staff(staff)} (order_id, printing_id, copies, spare, arrived_at)
     values ({id}, {printing.id}, {new.copies}, {spare}, {work.now}) returning *

@@ -31,7 +31,7 @@ pub fn Line.receive(edit self, number: Size, parcel: Parcel, now: Moment) -> Cou
   claim if @edition_id != old @edition_id { @waiting() == 0 and not switch_stands(old self) }
 
   price_cents = @orders[number].price_cents
-  is_wrong = @orders[number].is_wrong(parcel, @retired)
+  is_wrong = @is_wrong(number, parcel)
 
   // This goes by the line as the parcel found it, so it's asked first. `take_in` lowers what's due
   // and may close an accepted order, and the line would then seem short or unsettled.
@@ -51,6 +51,10 @@ pub fn Line.receive(edit self, number: Size, parcel: Parcel, now: Moment) -> Cou
   spare = hand_out(edit @readers, held, parcel.copies)
   cut_down_to(edit @orders, lacking(@readers))
   spare
+}
+
+pub fn Line.is_wrong(self, number: Size, parcel: Parcel) -> Bool {
+  @orders[number].is_wrong(parcel, @retired)
 }
 
 // A late parcel takes the line to its own edition if it can serve everyone at once. That's usually

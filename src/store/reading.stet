@@ -4,15 +4,7 @@ part of store
 data LineRow is Row { edition_id: Int?, is_switched: Bool, retired: List<Int> }
 data HeldCopyRow is Row { member_id: Int, held: HeldCopy }
 
-// Returns the line as it's stored, and as it is once its overdue orders have lapsed.
-fn load(edit tx: Tx, work: LockedWork, id: Int) -> (Line, Line) {
-  stored = load_stored(edit tx, work.id, id)
-  var current = copy stored
-  current.lapse(work.now)
-  (stored, current)
-}
-
-fn load_stored(edit tx: Tx, work_id: Int, id: Int) -> Line {
+fn load(edit tx: Tx, work_id: Int, id: Int) -> Line {
   found = row.required(tx.one<LineRow>("""
     select edition_id, is_switched,
       array(select id from {access.printings()} where work_id = {work_id} and is_retired) as retired
