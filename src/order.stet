@@ -22,8 +22,8 @@ pub data Order is Row {
   price_cents: Cents,
   status: OrderStatus,
   ordered: Count,
-  due: Count,  // The copies that the line still expects.
-  received_right: Count = 0,
+  due: Count,          // The copies that the line still expects.
+  received: Size = 0,  // Right and wrong copies alike.
   received_wrong: Count = 0,
   released: Count = 0,  // The copies that were given back to the offer.
   deadline: Moment,
@@ -58,7 +58,7 @@ pub spec fn only_changes(before: [Order], after: [Order], number: Int) -> Bool {
 }
 
 pub spec fn has_received_same(was: Order, order: Order) -> Bool {
-  order.received_right == was.received_right and order.received_wrong == was.received_wrong
+  order.received == was.received and order.received_wrong == was.received_wrong
 }
 
 // ## Placing
@@ -78,7 +78,7 @@ pub fn Order.place(pick: Pick, now: Moment) -> Order {
 }
 
 pub spec fn is_new(order: Order, now: Moment) -> Bool {
-  is_untouched = order.received_right == 0
+  is_untouched = order.received == 0
     and order.received_wrong == 0
     and order.released == 0
     and order.fell_short_at is none
@@ -144,6 +144,12 @@ pub spec fn has_accepted_order(orders: [Order]) -> Bool {
 
 // ## Parcels
 
+fn Order.received_right(self) -> Int { @received - @received_wrong }
+
+// Copies that went back on offer may turn up all the same, and then the dealer no longer has them.
+// A wrong parcel's copies aren't the offer's.
+pub fn Order.taken_from_offer(self) -> Int { max(@ordered - @released, @received_right()) }
+
 // A retired printing is only right if it's the one that was ordered.
 pub fn Order.is_wrong(self, parcel: Parcel, retired: Set<Int>) -> Bool {
   parcel.printing_id != @printing_id
@@ -158,10 +164,14 @@ pub spec fn is_right(parcel: Parcel, order: Order, retired: Set<Int>) -> Bool {
 
 // Wrong copies come off what's due too, so that they're sought from the next dealer.
 pub fn Order.take_in(edit self, copies: Copies, is_wrong: Bool, now: Moment) {
-  edit received = if is_wrong { @received_wrong } else { @received_right }
-  if copies > @ordered - received { fail Refusal.too_many_copies }
-  received += copies
-  if is_wrong { @fell_short_at = now }
+  so_far = if is_wrong { Int(@received_wrong) } else { @received_right() }
+  if copies > @ordered - so_far { fail Refusal.too_many_copies }
+  @received += copies
+  if is_wrong {
+    @received_wrong += copies
+    @fell_short_at = now
+  }
+
   if @due == 0 { return }
   @due -= min(@due, copies)
   if @due == 0 { @status = :delivered }
@@ -169,7 +179,7 @@ pub fn Order.take_in(edit self, copies: Copies, is_wrong: Bool, now: Moment) {
 
 // An order can receive as many right copies as were ordered, and as many wrong ones besides.
 pub spec fn has_room_for(order: Order, copies: Int, are_right: Bool) -> Bool {
-  so_far = if are_right { order.received_right } else { order.received_wrong }
+  so_far = if are_right { order.received - order.received_wrong } else { order.received_wrong }
   so_far + copies <= order.ordered
 }
 
@@ -181,9 +191,9 @@ pub spec fn has_taken_in(
   are_right: Bool,
   now: Moment,
 ) -> Bool {
-  right = if are_right { copies } else { 0 }
-  order.received_right == was.received_right + right
-    and order.received_wrong == was.received_wrong + copies - right
+  wrong = if are_right { 0 } else { copies }
+  order.received == was.received + copies
+    and order.received_wrong == was.received_wrong + wrong
     and order.due == max(was.due - copies, 0)
     and order.released == was.released
     and order.fell_short_at == if are_right { was.fell_short_at } else { some(now) }

@@ -10,11 +10,7 @@ fn load(edit tx: Tx, work_id: Int, id: Int) -> Line {
       array(select id from {access.printings()} where work_id = {work_id} and is_retired) as retired
     from {access.all_lines()} where id = {id} and work_id = {work_id}
     """))
-  orders = tx.all<Order>("""
-    select *, received - received_wrong as received_right
-    from {access.all_orders()} where line_id = {id} order by number
-    """)
-
+  orders = tx.all<Order>("select * from {access.all_orders()} where line_id = {id} order by number")
   readers = load_readers(edit tx, id)
   Line.restore(found.edition_id, found.is_switched, readers, orders, Set.of(found.retired))
     else fail error.other("line {id} is stored in a state that breaks its rules")
@@ -88,12 +84,12 @@ data Excess is Row { offer_id: Int, copies: Size }
 // The offers that have an unanswered order, and more copies ordered or arrived than they had.
 fn overdrawn_offers(edit tx: Tx, work: LockedWork) -> List<Excess> {
   tx.all<Excess>("""
-    select offer.id as offer_id, sum({taken})::bigint - copies as copies
+    select offer.id as offer_id, sum({taken_from_offer})::bigint - copies as copies
     from {access.all_offers()} join {access.all_orders()} on dealer_order.offer_id = offer.id
     where remaining = 0 and offer.id in (
       select offer_id from {access.all_orders()}
       where work_id = {work.id} and due > 0 and status = 'placed')
-    group by offer.id, copies having sum({taken}) > copies
+    group by offer.id, copies having sum({taken_from_offer}) > copies
     """)
 }
 

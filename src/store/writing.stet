@@ -137,30 +137,23 @@ fn insert_order(edit tx: Tx, work: LockedWork, line_id: Int, number: Int, order:
 fn update_order(edit tx: Tx, line_id: Int, number: Int, was: Order, order: Order) {
   tx.must_change("""
     update {access.all_orders()}
-    set status = {order.status}, due = {order.due},
-      received = {Int(order.received_right) + order.received_wrong},
+    set status = {order.status}, due = {order.due}, received = {order.received},
       received_wrong = {order.received_wrong}, released = {order.released},
       deadline = {order.deadline}, fell_short_at = {order.fell_short_at}
     where line_id = {line_id} and number = {number}
     """)
-  if taken_from_offer(order) != taken_from_offer(was) { recount_offer(edit tx, order.offer_id) }
+  if order.taken_from_offer() != was.taken_from_offer() { recount_offer(edit tx, order.offer_id) }
 }
 
-// Copies that went back on offer may turn up all the same, and then the dealer no longer has them.
-// A wrong parcel's copies aren't the offer's.
-fn taken_from_offer(order: Order) -> Int {
-  max(order.ordered - order.released, order.received_right)
-}
-
-// `taken_from_offer`, for an order's row.
-const taken: Sql = "greatest(ordered - released, received - received_wrong)"
+// `Order.taken_from_offer`, for the statements that add it up over an offer's rows.
+const taken_from_offer: Sql = "greatest(ordered - released, received - received_wrong)"
 
 // Another line may have ordered those copies in the meantime, so this stops at 0.
 fn recount_offer(edit tx: Tx, id: Int) {
   tx.must_change("""
     update {access.all_offers()}
     set remaining = greatest(0, copies - (
-      select sum({taken}) from {access.all_orders()} where offer_id = {id}))
+      select sum({taken_from_offer}) from {access.all_orders()} where offer_id = {id}))
     where id = {id}
     """)
 }
