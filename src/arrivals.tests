@@ -2,8 +2,8 @@ import keys
 import tasks
 import server/scenarios { becomes_true }
 import ./scenes {
-  Shop, accept, arrive, bookseller, column, give_spare, new_edition, new_offer, new_printing,
-  new_work, refuse, remaining_of, restart_after, retire, switch, test_keys, with_shop,
+  Shop, accept, arrive, bookseller, column, give_spare, join, leave, merge, new_edition, new_offer,
+  new_printing, new_work, refuse, remaining_of, restart_after, retire, switch, test_keys, with_shop,
 }
 
 with scenarios
@@ -143,7 +143,7 @@ fn Shop.abandon_line(self, size: Int) {
   view = @ann.get("/lines/{line_id}")
   for i in 0..size {
     member_id = view.int_at("members.{i}.id")
-    expect @ann.delete("/lines/{line_id}/members/{member_id}").status() == 204
+    expect leave(@ann, line_id, member_id).status() == 204
   }
 }
 
@@ -193,17 +193,14 @@ test "an accepted order for such copies stands, and an older one is cut instead"
 test "an older line that loses such a copy looks for another before the parcel's own line does" {
   with_shop(shop => {
     older = shop.new_line(1)
-    _ = shop.ann.delete("/lines/{older}/members/1")
+    _ = leave(shop.ann, older, 1)
     _ = new_offer(shop.dee, shop.oxford_1969, 1, 500)
     shop.abandon_line(1)
-    _ = shop.ann.post("/lines/{older}/members", `{"member_id":1}`)
+    _ = join(shop.ann, older, 1)
 
     // The newer line fills again, and Eli's one copy is too few for it until Dee's has come.
-    _ = shop.ann.post("/groups/2/members", scenes.named("Newcomer"))
-    for member_id in [2, 3] {
-      _ = shop.ann.post("/lines/2/members", "\{\"member_id\":{member_id}}")
-    }
-
+    _ = join(shop.ann, 2, 2)
+    _ = shop.add_newcomer(2)
     _ = new_offer(shop.eli, shop.oxford_1969, 1, 800)
     expect arrive("a", 1, shop.oxford_1969, 1).int_at("spare") == 0
     expect shop.orders(older) == ["Dee at 500: canceled, 0 due", "Eli at 800: placed, 1 due"]
@@ -323,7 +320,7 @@ test "a wrong parcel stays spare after a merge, though more of that printing are
     _ = new_offer(shop.dee, shop.oxford_1969, 5, 500)
     line_id = shop.new_line(2)
     expect arrive("a", 1, shop.loeb_1999, 2).int_at("spare") == 2
-    expect bookseller().post("/editions/{shop.loeb}/merge", `{"edition_id":1}`).status() == 200
+    expect merge(shop.loeb, shop.oxford).status() == 200
     expect shop.ann.get("/lines/{line_id}").int_at("unsourced") == 2
     expect shop.orders(line_id) == ["Dee at 500: delivered, 0 due"]
     expect remaining_of(shop.dee) == [3]

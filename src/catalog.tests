@@ -3,8 +3,9 @@ import keys
 import tasks
 import server/scenarios { move_clock, wait }
 import ./scenes {
-  Shop, arrive, bookseller, new_offer, with_shop, new_account, new_edition, new_printing, new_work,
-  test_keys, with_server, column, offer_json, remaining_of, retire,
+  Shop, arrive, bookseller, column, join, merge, move, new_account, new_edition, new_member,
+  new_offer, new_printing, new_work, offer_json, remaining_of, retire, test_keys, with_server,
+  with_shop,
 }
 
 with scenarios
@@ -53,8 +54,6 @@ test "a title has up to 200 characters, however many bytes they take" {
   })
 }
 
-fn target(edition_id: Int) -> Text { json.object().int("edition_id", edition_id).finish() }
-
 test "once two editions are found to be interchangeable, a stranded group is filled from both" {
   with_shop(shop => {
     _ = new_offer(shop.dee, shop.oxford_1969, 2, 400)
@@ -64,9 +63,8 @@ test "once two editions are found to be interchangeable, a stranded group is fil
     _ = new_offer(shop.eli, shop.loeb_1999, 1, 700)
     expect shop.due() == [0, 0, 0]
 
-    merge = "/editions/{shop.oxford}/merge"
-    expect bookseller().post(merge, target(shop.loeb)).int_at("id") == shop.loeb
-    expect bookseller().post(merge, target(shop.loeb)).status() == 404
+    expect merge(shop.oxford, shop.loeb).int_at("id") == shop.loeb
+    expect merge(shop.oxford, shop.loeb).status() == 404
     expect arrive("b", 2, shop.loeb_1999, 1).int_at("spare") == 0
     expect shop.charges(line_id) == [400, 700]
   })
@@ -77,22 +75,21 @@ test "a printing can be moved to another edition, unless that would split a grou
     _ = new_offer(shop.dee, shop.oxford_1969, 1)
     _ = new_offer(shop.eli, shop.loeb_1999, 1)
     _ = shop.new_line(2)
-    move = "/printings/{shop.loeb_1999}/move"
-    expect bookseller().post(move, target(shop.oxford)).int_at("edition_id") == shop.oxford
+    expect move(shop.loeb_1999, shop.oxford).int_at("edition_id") == shop.oxford
     expect shop.due() == [1, 1, 0]
 
-    expect bookseller().post(move, target(shop.loeb)).contains("printing_in_use")
+    expect move(shop.loeb_1999, shop.loeb).contains("printing_in_use")
     _ = arrive("a", 2, shop.loeb_1999, 1)
-    expect bookseller().post(move, target(shop.loeb)).contains("printing_in_use")
+    expect move(shop.loeb_1999, shop.loeb).contains("printing_in_use")
   })
 }
 
 test "a correction stays within one work" {
   with_shop(shop => {
-    other = target(new_edition(new_work("Odes"), "Teubner"))
-    expect bookseller().post("/editions/{shop.oxford}/merge", other).status() == 404
-    expect bookseller().post("/printings/{shop.loeb_1999}/move", other).status() == 404
-    expect bookseller().post("/editions/{shop.loeb}/merge", target(shop.loeb)).status() == 400
+    other = new_edition(new_work("Odes"), "Teubner")
+    expect merge(shop.oxford, other).status() == 404
+    expect move(shop.loeb_1999, other).status() == 404
+    expect merge(shop.loeb, shop.loeb).status() == 400
   })
 }
 
@@ -197,7 +194,7 @@ test "a group that has the retired printing beside another gets nothing more" {
   })
 }
 
-test "a dealer who sends a retired printing in place of another has sent another edition" {
+test "a dealer who sends a retired printing in place of another has sent a wrong parcel" {
   with_shop(shop => {
     _ = new_offer(shop.eli, shop.oxford_1969, each(2, 4), 800)
     _ = new_offer(shop.fay, shop.oxford_1969, 2, 900)
@@ -214,15 +211,10 @@ test "a printing stays retired through a move or a merge, and can't be moved fro
     line_id = shop.new_line(2)
     _ = arrive("a", 1, shop.oxford_1990, 1)
     for printing in [shop.oxford_1969, shop.oxford_1990] { _ = retire(printing) }
-    expect bookseller()
-        .post("/printings/{shop.oxford_1969}/move", target(shop.loeb))
-        .json_at("is_retired")
-      == "true"
-    expect bookseller()
-      .post("/printings/{shop.oxford_1990}/move", target(shop.loeb))
-      .contains("printing_in_use")
+    expect move(shop.oxford_1969, shop.loeb).json_at("is_retired") == "true"
+    expect move(shop.oxford_1990, shop.loeb).contains("printing_in_use")
 
-    expect bookseller().post("/editions/{shop.oxford}/merge", target(shop.loeb)).status() == 200
+    expect merge(shop.oxford, shop.loeb).status() == 200
     expect shop.dee.post("/offers", offer_json(shop.oxford_1990, 1, 500)).status() == 409
     expect arrive("b", 1, shop.loeb_1999, 1).int_at("spare") == 1
     expect shop.charges(line_id) == [500, none]
@@ -272,10 +264,6 @@ test "a parcel that's recorded just as its printing is retired counts as before 
 
 // ## Correcting the catalog while a parcel is in the post
 
-fn move(printing: Int, edition: Int) {
-  expect bookseller().post("/printings/{printing}/move", target(edition)).status() == 200
-}
-
 // Dee's order 1, for two of 1969 at 900, has lapsed. Line 1 has ordered Eli's Penguins instead.
 fn with_lapsed_order(scene: fn(Shop)) {
   with_shop(shop => {
@@ -296,7 +284,7 @@ fn Shop.expect_served_by_dee(self, edition: Int) {
 
 test "a parcel of the edition that the ordered printing was moved to is wrong" {
   with_lapsed_order(shop => {
-    move(shop.oxford_1969, shop.loeb)
+    expect move(shop.oxford_1969, shop.loeb).status() == 200
     expect arrive("a", 1, shop.loeb_1999, 2).int_at("spare") == 2
     expect shop.orders(1) == ["Dee at 900: lapsed, 0 due", "Eli at 300: placed, 2 due"]
   })
@@ -304,7 +292,7 @@ test "a parcel of the edition that the ordered printing was moved to is wrong" {
 
 test "a parcel of the edition that the ordered printing was moved from is right" {
   with_lapsed_order(shop => {
-    move(shop.oxford_1969, shop.loeb)
+    expect move(shop.oxford_1969, shop.loeb).status() == 200
     expect arrive("a", 1, shop.oxford_1990, 2).int_at("spare") == 0
     shop.expect_served_by_dee(shop.oxford)
   })
@@ -312,7 +300,7 @@ test "a parcel of the edition that the ordered printing was moved from is right"
 
 test "a parcel of the ordered printing is right, and of the edition that it's now filed in" {
   with_lapsed_order(shop => {
-    move(shop.oxford_1969, shop.loeb)
+    expect move(shop.oxford_1969, shop.loeb).status() == 200
     expect arrive("a", 1, shop.oxford_1969, 2).int_at("spare") == 0
     shop.expect_served_by_dee(shop.loeb)
   })
@@ -320,7 +308,7 @@ test "a parcel of the ordered printing is right, and of the edition that it's no
 
 test "a merge carries an order's edition along" {
   with_lapsed_order(shop => {
-    expect bookseller().post("/editions/{shop.oxford}/merge", target(shop.loeb)).status() == 200
+    expect merge(shop.oxford, shop.loeb).status() == 200
     expect arrive("a", 1, shop.loeb_1999, 2).int_at("spare") == 0
     shop.expect_served_by_dee(shop.loeb)
   })
@@ -333,12 +321,11 @@ test "a dealer isn't blamed for sending the order's edition after its printing w
     line_id = shop.new_line(2)
     _ = scenes.accept(shop.dee, 1, 2)
     _ = retire(shop.oxford_1969)
-    move(shop.oxford_1969, shop.loeb)
+    expect move(shop.oxford_1969, shop.loeb).status() == 200
     _ = arrive("a", 1, shop.oxford_1990, 2)
     expect shop.charges(line_id) == [500, 500]
 
-    _ = shop.ann.post("/groups/1/members", scenes.named("Newcomer"))
-    expect shop.ann.post("/lines/{line_id}/members", `{"member_id":3}`).int_at("unsourced") == 0
+    expect join(shop.ann, line_id, new_member(shop.ann, 1)).int_at("unsourced") == 0
     expect shop.orders(line_id)[2..] == ["Dee at 600: placed, 1 due"]
   })
 }

@@ -241,7 +241,7 @@ test "an order from before an upgrade counts as placed where its printing was th
     values (1, 0, 1, 1, 1, 1, 500, 'lapsed', 2, 0, now())
     """
   test_db.run(main.main, Migrations.steps[..steps_at_first_release], inserts: [old_rows], () => {
-    expect scenes.bookseller().post("/printings/1/move", `{"edition_id":1}`).status() == 200
+    expect scenes.move(1, 1).status() == 200
     expect arrive("a", 1, 3, 1).int_at("spare") == 1 and arrive("b", 1, 2, 1).int_at("spare") == 0
   })
 }

@@ -9,7 +9,7 @@ import server/scenarios { Reply, TestClient, move_clock, wait }
 import server/test_db
 import ./model { Model, Quote, Seat, Status, Step, places }
 import ./scenes {
-  Shop, bookseller, column, created_id, new_account, new_edition, new_group, new_offer,
+  Shop, bookseller, column, leave, merge, move, new_account, new_edition, new_group, new_offer,
   new_printing, new_work, offer_json, test_keys, with_clock_off, with_shop,
 }
 
@@ -141,8 +141,6 @@ fn draw_step(edit rng: random.Rng, model: Model, mix: [Kind]) -> Step? {
 // Each line has a group of its own.
 fn member_id(line: Int, member: Int) -> Int { line * group_size + member + 1 }
 
-fn with_int(name: Str, value: Int) -> Text { json.object().int(name, value).finish() }
-
 fn Run.dealer_of(self, order: Int) -> TestClient {
   @dealers[@model.offers[@model.orders[order].offer].dealer]
 }
@@ -158,16 +156,13 @@ fn Run.send(self, step: Step, key: Str) -> Reply {
       body = json.object().int("work_id", @shop.work).put("member_ids", ids).finish()
       @shop.ann.post("/groups/{new_group(@shop.ann, group_size)}/lines", body)
     }
-    :join(line, member) =>
-      @shop.ann.post("/lines/{line + 1}/members", with_int("member_id", member_id(line, member)))
-    :leave(line, member) => @shop.ann.delete("/lines/{line + 1}/members/{member_id(line, member)}")
+    :join(line, member) => scenes.join(@shop.ann, line + 1, member_id(line, member))
+    :leave(line, member) => scenes.leave(@shop.ann, line + 1, member_id(line, member))
     :accept(order, copies) => scenes.accept(@dealer_of(order), @order_ids[order], copies)
     :refuse(order) => scenes.refuse(@dealer_of(order), @order_ids[order])
     :arrive(order, printing, copies) => scenes.arrive(key, @order_ids[order], printing, copies)
-    :merge(edition, into) =>
-      bookseller().post("/editions/{edition}/merge", with_int("edition_id", into))
-    :move(printing, into) =>
-      bookseller().post("/printings/{printing}/move", with_int("edition_id", into))
+    :merge(edition, into) => scenes.merge(edition, into)
+    :move(printing, into) => scenes.move(printing, into)
     :retire(printing) => scenes.retire(printing)
     :take_back(line, member, is_leaving) => {
       reason = if is_leaving { "leaving" } else { "damaged" }
@@ -445,7 +440,6 @@ test "a line isn't left short if it opens just as the copies that it lacks turn 
     _ = new_offer(shop.eli, shop.loeb_1999, 1, 900)
     first = shop.new_line(1)
     group = new_group(shop.ann, 2)
-    target = with_int("edition_id", shop.oxford)
 
     (opened, freed) = simulate(
       only: [],
@@ -453,9 +447,9 @@ test "a line isn't left short if it opens just as the copies that it lacks turn 
         () => shop.request_line(group),
         () => match windfall {
           :new_offer => shop.fay.post("/offers", offer_json(shop.oxford_1990, 1, 500))
-          :member_leaves => shop.ann.delete("/lines/{first}/members/1")
-          :editions_merge => bookseller().post("/editions/{shop.loeb}/merge", target)
-          :printing_moves => bookseller().post("/printings/{shop.loeb_1999}/move", target)
+          :member_leaves => leave(shop.ann, first, 1)
+          :editions_merge => merge(shop.loeb, shop.oxford)
+          :printing_moves => move(shop.loeb_1999, shop.oxford)
         },
       ),
     )

@@ -2,8 +2,8 @@ import keys
 import tasks
 import server/scenarios
 import ./scenes {
-  arrive, column, created_id, named, new_account, new_group, new_offer, remaining_of, test_keys,
-  with_shop, bookseller, retire,
+  arrive, bookseller, column, join, leave, new_account, new_group, new_member, new_offer,
+  remaining_of, retire, test_keys, with_shop,
 }
 
 with scenarios
@@ -68,7 +68,7 @@ test "a second line, a member who's put on twice and an empty group each have an
     line_id = shop.new_line(1)
     second = shop.request_line(1)
     expect second.status() == 409 and second.contains("line_exists")
-    twice = shop.ann.post("/lines/{line_id}/members", `{"member_id":1}`)
+    twice = join(shop.ann, line_id, 1)
     expect twice.status() == 409 and twice.contains("already_reading")
     empty = shop.request_line(new_group(shop.ann, 0))
     expect empty.status() == 400 and empty.contains("no_members")
@@ -78,18 +78,17 @@ test "a second line, a member who's put on twice and an empty group each have an
 test "a member who joins later gets the group's edition, though another is cheaper" {
   with_shop(shop => {
     _ = new_offer(shop.dee, shop.oxford_1969, 1)
-    path = "/lines/{shop.new_line(1)}/members"
+    line_id = shop.new_line(1)
     _ = arrive("a", 1, shop.oxford_1969, 1)
     _ = new_offer(shop.eli, shop.oxford_1990, 5, 900)
     _ = new_offer(shop.fay, shop.loeb_1999, 5, 100)
 
-    expect created_id(shop.ann.post("/groups/1/members", named("Newcomer"))) == 2
-    expect shop.ann.post(path, `{"member_id":2}`).status() == 201
-    expect shop.ann.post(path, `{"member_id":2}`).status() == 409
+    expect shop.add_newcomer(line_id) == 2
+    expect join(shop.ann, line_id, 2).status() == 409
     expect shop.due() == [0, 1, 0]
 
     _ = new_group(shop.ann, 1)
-    expect shop.ann.post(path, `{"member_id":3}`).status() == 404
+    expect join(shop.ann, line_id, 3).status() == 404
   })
 }
 
@@ -97,8 +96,8 @@ test "the copy of a member who drops out goes to a group that's waiting" {
   with_shop(shop => {
     _ = new_offer(shop.dee, shop.oxford_1969, 3)
     (first, second) = (shop.new_line(3), shop.new_line(1))
-    expect shop.ann.delete("/lines/{first}/members/2").status() == 204
-    expect shop.ann.delete("/lines/{first}/members/2").status() == 404
+    expect leave(shop.ann, first, 2).status() == 204
+    expect leave(shop.ann, first, 2).status() == 404
     orders = shop.dee.get("/orders")
     expect column(orders, "line_id") == [first, second] and column(orders, "due") == [2, 1]
   })
@@ -107,7 +106,7 @@ test "the copy of a member who drops out goes to a group that's waiting" {
 test "a group that shrinks can be covered by fewer copies" {
   with_shop(shop => {
     _ = new_offer(shop.dee, shop.oxford_1969, 2)
-    _ = shop.ann.delete("/lines/{shop.new_line(3)}/members/1")
+    _ = leave(shop.ann, shop.new_line(3), 1)
     expect shop.due() == [2, 0, 0]
   })
 }
@@ -117,7 +116,7 @@ test "a member who has a copy can't drop out, and so be charged again" {
     _ = new_offer(shop.dee, shop.oxford_1969, 2)
     line_id = shop.new_line(1)
     _ = arrive("a", 1, shop.oxford_1969, 1)
-    expect shop.ann.delete("/lines/{line_id}/members/1").status() == 409
+    expect leave(shop.ann, line_id, 1).status() == 409
     expect shop.charges(line_id) == [500]
   })
 }
@@ -138,8 +137,7 @@ test "wherever a line is shown, it says whether a member has a retired printing"
 
     // A newcomer waits, since no copy on offer would match.
     _ = new_offer(shop.eli, shop.oxford_1969, 9)
-    member_id = created_id(shop.ann.post("/groups/1/members", named("Newcomer")))
-    joined = shop.ann.post("/lines/{first}/members", "\{\"member_id\":{member_id}}")
+    joined = join(shop.ann, first, new_member(shop.ann, 1))
     expect joined.json_at("has_retired_copy") == "true" and joined.int_at("unsourced") == 1
   })
 }

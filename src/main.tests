@@ -6,8 +6,9 @@ import server/request_search
 import server/scenarios { becomes_true, wait }
 import server/test_db
 import ./scenes {
-  accept, arrive, bookseller, column, created_id, named, new_account, new_edition, new_offer,
-  new_printing, new_work, refuse, restart_after, test_keys, with_shop,
+  accept, arrive, bookseller, column, created_id, join, leave, merge, named, new_account,
+  new_edition, new_member, new_offer, new_printing, new_work, refuse, restart_after, test_keys,
+  with_shop,
 }
 
 with scenarios
@@ -47,14 +48,11 @@ fn set_up_customer(name: Str, reads_pages: Bool) -> Customer {
   _ = dealer.post("/offers/{offers[3]}/withdraw", "")
 
   group = created_id(organizer.post("/groups", named("{name} circle")))
-  members = List.filled_by(
-    5,
-    i => created_id(organizer.post("/groups/{group}/members", named("{name} {i}"))),
-  )
+  members = List.filled_by(5, i => new_member(organizer, group, "{name} {i}"))
   line_id = created_id(organizer.post("/groups/{group}/lines", "\{\"work_id\":{work}}"))
   expect scenes.switch(line_id, oxford).status() == 200
-  _ = organizer.delete("/lines/{line_id}/members/{members[3]}")
-  _ = organizer.post("/lines/{line_id}/members", "\{\"member_id\":{members[3]}}")
+  _ = leave(organizer, line_id, members[3])
+  _ = join(organizer, line_id, members[3])
 
   // The test can't make up a page's cursor. Every list is sorted by id, so one will do for all.
   if reads_pages {
@@ -84,7 +82,7 @@ fn set_up_customer(name: Str, reads_pages: Bool) -> Customer {
 
   // These are spare because they're of another edition, until that's merged.
   spares = created_id(arrive("{name} reissue", placed[1], new_printing(reissue), 2))
-  _ = bookseller().post("/editions/{reissue}/merge", "\{\"edition_id\":{oxford}}")
+  _ = merge(reissue, oxford)
   expect scenes.give_spare("{name} spare", line_id, members[4], spares).status() == 200
 
   Customer {

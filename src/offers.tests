@@ -2,8 +2,8 @@ import keys
 import server/scenarios
 import server/test_db
 import ./scenes {
-  bookseller, new_account, new_edition, new_offer, new_printing, new_work, offer_json, remaining_of,
-  test_keys, with_server, with_shop,
+  bookseller, leave, new_account, new_edition, new_offer, new_printing, new_work, offer_json,
+  remaining_of, test_keys, with_server, with_shop,
 }
 
 with scenarios
@@ -53,7 +53,7 @@ test "a copy that's given back can take a dealer past the limit, and then they w
     _ = new_offer(shop.dee, shop.oxford_1969, 1)
     line_id = shop.new_line(1)
     ids = List.filled_by(100, _ => new_offer(shop.dee, shop.oxford_1969, 1))
-    expect shop.ann.delete("/lines/{line_id}/members/1").status() == 204
+    expect leave(shop.ann, line_id, 1).status() == 204
     expect test_db.rows("select id from offer where remaining > 0 and not is_withdrawn").size == 101
 
     expect shop.dee.post("/offers/{ids[0]}/withdraw", "").status() == 200
@@ -71,7 +71,7 @@ test "a withdrawn offer's order stands, and a copy that it gives back isn't orde
     expect shop.dee.post("/offers/{offer}/withdraw", "").status() == 200
     expect shop.orders(first) == ["Dee at 500: placed, 2 due"]
 
-    expect shop.ann.delete("/lines/{first}/members/1").status() == 204
+    expect leave(shop.ann, first, 1).status() == 204
     expect shop.orders(first) == ["Dee at 500: placed, 1 due"] and remaining_of(shop.dee) == [1]
     expect shop.dee.get("/offers").json_at("items.0.is_withdrawn") == "true"
 

@@ -2,8 +2,8 @@ import keys
 import tasks
 import server/scenarios { Reply, TestClient, move_clock, wait }
 import ./scenes {
-  Shop, accept, arrive, bookseller, column, created_id, give_spare, new_account, new_offer,
-  offer_json, restart_after, take_back, test_keys, with_shop,
+  Shop, accept, arrive, bookseller, column, created_id, give_spare, join, leave, new_account,
+  new_offer, offer_json, restart_after, take_back, test_keys, with_shop,
 }
 
 with scenarios
@@ -39,9 +39,9 @@ test "a spare or a return that's repeated after a day is recorded once" {
     _ = new_offer(shop.dee, shop.oxford_1969, 2, 800)
     line_id = shop.new_line(2)
     _ = accept(shop.dee, 1, 2)
-    for member in [1, 2] { _ = shop.ann.delete("/lines/{line_id}/members/{member}") }
+    for member in [1, 2] { _ = leave(shop.ann, line_id, member) }
     parcel = created_id(arrive("p", 1, shop.oxford_1969, 2))
-    _ = shop.ann.post("/lines/{line_id}/members", `{"member_id":1}`)
+    _ = join(shop.ann, line_id, 1)
     expect give_spare("s", line_id, 1, parcel).status() == 200
     expect take_back("r", line_id, 1, "damaged").status() == 201
     move_clock(25h)

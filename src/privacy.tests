@@ -4,8 +4,8 @@ import keys
 import server/scenarios { TestClient }
 import server/two_worlds
 import ./scenes {
-  accept, arrive, named, new_account, new_group, new_offer, new_shop, offer_json, refuse, test_keys,
-  with_server, with_shop,
+  accept, arrive, leave, named, new_account, new_group, new_offer, new_shop, offer_json, refuse,
+  test_keys, with_server, with_shop,
 }
 
 with scenarios
@@ -151,7 +151,7 @@ test "a dealer or the organizer whose parcel it was can't tell who was given a s
     _ = new_offer(shop.dee, shop.oxford_1969, 3)
     _ = bo.post("/groups/{new_group(bo, 1)}/lines", `{"work_id":1}`)
     line_id = shop.new_line(2)
-    _ = bo.delete("/lines/1/members/1")
+    _ = leave(bo, 1, 1)
     expect arrive("a", 1, shop.oxford_1969, 1).int_at("spare") == 1
     _ = worlds.secretly_either(
       owner: shop.ann,

@@ -2,8 +2,8 @@ import keys
 import tasks
 import server/scenarios { wait }
 import ./scenes {
-  accept, arrive, bookseller, column, new_account, new_offer, remaining_of, restart_after, retire,
-  return_json, take_back, test_keys, with_shop,
+  accept, arrive, bookseller, column, join, move, new_account, new_offer, remaining_of,
+  restart_after, retire, return_json, take_back, test_keys, with_shop,
 }
 
 with scenarios
@@ -61,7 +61,7 @@ test "a member who leaves with a return is credited, and nothing is ordered unle
     }
 
     expect shop.ann.get("/returns").json_at("items") == "[{returned.body}]"
-    expect shop.ann.post("/lines/{line_id}/members", `{"member_id":2}`).status() == 201
+    expect join(shop.ann, line_id, 2).status() == 201
     expect shop.orders(line_id) == ["Dee at 500: delivered, 0 due", "Dee at 500: placed, 1 due"]
     expect shop.ann.get("/returns").json_at("items") == "[{returned.body}]"
   })
@@ -101,8 +101,7 @@ test "a line is free of a retired printing once its last copy is back, and so is
     expect shop.orders(line_id) == ["Dee at 500: canceled, 0 due", "Fay at 900: placed, 2 due"]
     expect shop.ann.get("/lines/{line_id}").int_at("edition_id") == shop.loeb
     expect arrive("c", 1, shop.oxford_1990, 1).int_at("spare") == 1
-    target = "\{\"edition_id\":{shop.loeb}}"
-    expect bookseller().post("/printings/{shop.oxford_1990}/move", target).status() == 200
+    expect move(shop.oxford_1990, shop.loeb).status() == 200
   })
 }
 

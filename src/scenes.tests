@@ -48,12 +48,13 @@ pub fn new_printing(edition: Int) -> Int {
   created_id(bookseller().post("/editions/{edition}/printings", named("A printing")))
 }
 
+pub fn new_member(organizer: TestClient, group: Int, name: Str = "Newcomer") -> Int {
+  created_id(organizer.post("/groups/{group}/members", named(name)))
+}
+
 pub fn new_group(organizer: TestClient, size: Int) -> Int {
   group = created_id(organizer.post("/groups", named("Latin circle")))
-  for n in 1..=size {
-    _ = created_id(organizer.post("/groups/{group}/members", named("Member {n}")))
-  }
-
+  for n in 1..=size { _ = new_member(organizer, group, "Member {n}") }
   group
 }
 
@@ -110,6 +111,21 @@ pub fn Shop.request_line(self, group: Int) -> Reply {
 // Opens a line for a new group of this size.
 pub fn Shop.new_line(self, size: Int) -> Int { created_id(@request_line(new_group(@ann, size))) }
 
+pub fn join(organizer: TestClient, line: Int, member: Int) -> Reply {
+  organizer.post("/lines/{line}/members", json.object().int("member_id", member).finish())
+}
+
+pub fn leave(organizer: TestClient, line: Int, member: Int) -> Reply {
+  organizer.delete("/lines/{line}/members/{member}")
+}
+
+// Adds a member to the line's group, puts them on the line, and returns their id.
+pub fn Shop.add_newcomer(self, line: Int) -> Int {
+  member = new_member(@ann, @ann.get("/lines/{line}").int_at("group_id"))
+  expect join(@ann, line, member).status() == 201
+  member
+}
+
 // How many copies are left of each of the dealer's offers.
 pub fn remaining_of(dealer: TestClient) -> List<Int> { column(dealer.get("/offers"), "remaining") }
 
@@ -145,9 +161,15 @@ pub fn refuse(dealer: TestClient, order: Int) -> Reply { dealer.post("/orders/{o
 
 pub fn retire(printing: Int) -> Reply { bookseller().post("/printings/{printing}/retire", "") }
 
-pub fn switch(line: Int, edition: Int) -> Reply {
-  bookseller().post("/lines/{line}/switch", json.object().int("edition_id", edition).finish())
+fn post_edition(path: Str, edition: Int) -> Reply {
+  bookseller().post(path, json.object().int("edition_id", edition).finish())
 }
+
+pub fn merge(edition: Int, into: Int) -> Reply { post_edition("/editions/{edition}/merge", into) }
+
+pub fn move(printing: Int, to: Int) -> Reply { post_edition("/printings/{printing}/move", to) }
+
+pub fn switch(line: Int, edition: Int) -> Reply { post_edition("/lines/{line}/switch", edition) }
 
 // Time passes quickest while the server is off.
 pub fn restart_after(time: Duration) {

@@ -2,9 +2,9 @@ import keys
 import tasks
 import server/scenarios { TestClient, wait }
 import ./scenes {
-  Shop, accept, arrive, bookseller, column, created_id, give_spare, named, new_account, new_edition,
-  new_group, new_offer, new_printing, new_work, refuse, remaining_of, restart_after, spare_json,
-  switch, take_back, test_keys, with_shop,
+  Shop, accept, arrive, bookseller, column, created_id, give_spare, leave, move, new_account,
+  new_edition, new_group, new_offer, new_printing, new_work, refuse, remaining_of, restart_after,
+  spare_json, switch, take_back, test_keys, with_shop,
 }
 
 with scenarios
@@ -30,13 +30,6 @@ fn with_spares(scene: fn(Shop)) {
   })
 }
 
-// Puts a new member on line 1.
-fn Shop.add_reader(self) -> Int {
-  member = created_id(@ann.post("/groups/1/members", named("Newcomer")))
-  _ = created_id(@ann.post("/lines/1/members", "\{\"member_id\":{member}}"))
-  member
-}
-
 // Another organizer opens line 2 for members 3 to 5, which orders Eli's two and Fay's one.
 fn Shop.open_second_line(self) -> TestClient {
   _ = new_offer(@fay, @oxford_1969, 1, 900)
@@ -59,7 +52,7 @@ fn expect_refusal(status: Int, says: Str, line_id: Int, member: Int, arrival: In
 
 test "a bookseller gives a spare once, at its order's price, and the member's order is canceled" {
   with_spares(shop => {
-    member = shop.add_reader()
+    member = shop.add_newcomer(1)
     expect shop.orders(1)[2..] == ["Eli at 800: placed, 1 due"]
     (path, body) = ("/lines/1/spares", spare_json(member, parcel))
     for other in [shop.ann, shop.eli] {
@@ -79,7 +72,7 @@ test "a bookseller gives a spare once, at its order's price, and the member's or
     expect_refusal(409, "has_copy", 1, member, parcel)
 
     // It isn't held against Eli, and the line doesn't take the other spare by itself.
-    _ = shop.add_reader()
+    _ = shop.add_newcomer(1)
     expect shop.orders(1)[3..] == ["Eli at 800: placed, 1 due"] and shelf() == [0, 1]
   })
 }
@@ -117,7 +110,7 @@ test "another line's members get spares out of turn, until there are none" {
 
 test "the copy that a spare frees is ordered at once by a line that's waiting" {
   with_spares(shop => {
-    (member, _) = (shop.add_reader(), shop.add_reader())
+    (member, _) = (shop.add_newcomer(1), shop.add_newcomer(1))
     second = shop.new_line(1)
     expect shop.orders(second) == []
     _ = give_spare("a", 1, member, parcel)
@@ -147,7 +140,7 @@ test "a switch credits a spare, and only its member's organizer sees the return"
 
 test "a spare needs a member of the line and a parcel of its work, and isn't one again if returned" {
   with_spares(shop => {
-    member = shop.add_reader()
+    member = shop.add_newcomer(1)
     _ = refuse(shop.eli, 3)
     expect shop.ann.get("/lines/1").int_at("unsourced") == 1
 
@@ -155,7 +148,7 @@ test "a spare needs a member of the line and a parcel of its work, and isn't one
     teubner = new_printing(new_edition(odes, "Teubner"))
     _ = new_offer(shop.fay, teubner, 1)
     _ = shop.ann.post("/groups/{new_group(shop.ann, 1)}/lines", "\{\"work_id\":{odes}}")
-    _ = shop.ann.delete("/lines/2/members/4")
+    _ = leave(shop.ann, 2, 4)
     expect arrive("a", 4, teubner, 1).int_at("spare") == 1
 
     for arrival in [parcel, dees_parcel] { expect_refusal(404, "isn't on the line", 1, 4, arrival) }
@@ -181,22 +174,22 @@ test "a spare needs a member of the line and a parcel of its work, and isn't one
 
 test "a spare is the printing that came, under the edition that it's now filed in" {
   with_spares(shop => {
-    member = shop.add_reader()
+    member = shop.add_newcomer(1)
     misdelivered = created_id(arrive("a", 3, shop.loeb_1999, 1))
     expect_refusal(409, "cannot_give", 1, member, misdelivered)
 
-    _ = bookseller().post("/printings/{shop.loeb_1999}/move", `{"edition_id":1}`)
+    _ = move(shop.loeb_1999, shop.oxford)
     given = give_spare("b", 1, member, misdelivered)
     expect given.int_at("members.2.printing_id") == shop.loeb_1999
     expect shop.charges(1) == [500, 500, 800]
-    expect bookseller().post("/printings/{shop.loeb_1999}/move", `{"edition_id":2}`).status() == 409
+    expect move(shop.loeb_1999, shop.loeb).status() == 409
   })
 }
 
 test "a spare isn't given if its printing or the other members' is retired" {
   is_spare_retired = each(true, false)
   with_spares(shop => {
-    member = shop.add_reader()
+    member = shop.add_newcomer(1)
     _ = scenes.retire(if is_spare_retired { shop.oxford_1990 } else { shop.oxford_1969 })
     expect_refusal(409, "cannot_give", 1, member, parcel)
   })
@@ -218,8 +211,8 @@ test "a spare starts a line that has no edition, once there's enough on offer fo
 test "of two members who are given the last spare at once, one gets it and is charged" {
   set_time_limit(5m)
   with_spares(shop => {
-    _ = give_spare("a", 1, shop.add_reader(), parcel)
-    takers = [(1, shop.add_reader()), (shop.new_line(1), 5)]
+    _ = give_spare("a", 1, shop.add_newcomer(1), parcel)
+    takers = [(1, shop.add_newcomer(1)), (shop.new_line(1), 5)]
     statuses = simulate(
       only: [],
       () => tasks.map_index(2, i => give_spare("{i}", takers[i].0, takers[i].1, parcel).status()),
@@ -236,7 +229,7 @@ test "a member who's given a spare just as their own copy arrives gets one, and 
   set_time_limit(5m)
   with_spares(shop => {
     _ = new_offer(shop.fay, shop.oxford_1969, 1, 600)
-    member = shop.add_reader()
+    member = shop.add_newcomer(1)
     (given, _) = simulate(
       only: [],
       () => tasks.all(
@@ -257,7 +250,7 @@ test "a member who's given a spare just as their own copy arrives gets one, and 
 test "a spare that's given again after a fault only counts once" {
   set_time_limit(5m)
   with_spares(shop => {
-    member = shop.add_reader()
+    member = shop.add_newcomer(1)
     _ = simulate(() => give_spare("a", 1, member, parcel))
     expect give_spare("a", 1, member, parcel).status() == 200
     expect shop.charges(1) == [500, 500, 800] and shelf() == [0, 1] and shop.due() == [0, 0, 0]

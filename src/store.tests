@@ -1,8 +1,8 @@
 import keys
 import server/scenarios { checkpoint, move_clock, wait }
 import ./scenes {
-  Shop, accept, bookseller, column, created_id, named, new_edition, new_offer, new_printing, refuse,
-  remaining_of, test_keys, with_clock_off, with_shop,
+  Shop, accept, bookseller, column, new_edition, new_offer, new_printing, refuse, remaining_of,
+  test_keys, with_clock_off, with_shop,
 }
 
 with scenarios
@@ -55,13 +55,6 @@ test "an offer that's made after a refusal is used, though a slow clock dated it
   })
 }
 
-// Adds a member to the line's group, and puts them on the line.
-fn Shop.grow(self, line: Int) {
-  group = @ann.get("/lines/{line}").int_at("group_id")
-  member = created_id(@ann.post("/groups/{group}/members", named("Newcomer")))
-  _ = created_id(@ann.post("/lines/{line}/members", "\{\"member_id\":{member}}"))
-}
-
 test "copies that a line gives back can move an older one, whose copies then fill the oldest" {
   with_shop(shop => {
     penguin = new_edition(shop.work, "Penguin")
@@ -70,7 +63,7 @@ test "copies that a line gives back can move an older one, whose copies then fil
     _ = accept(shop.dee, 1, 1)
     _ = new_offer(shop.dee, shop.oxford_1969, 1)
     _ = new_offer(shop.eli, shop.oxford_1990, 1)
-    for line in [oldest, older, older] { shop.grow(line) }
+    for line in [oldest, older, older] { _ = shop.add_newcomer(line) }
 
     // Eli's next two copies are too few for the older line, and the newest passes over them.
     _ = new_offer(shop.eli, shop.oxford_1990, 2)
@@ -108,7 +101,7 @@ fn Shop.open_lines_that_will_move(self, count: Int) {
   lines = List.filled_by(count, _ => @new_line(1))
   move_clock(24h)
   offer = new_offer(@dee, @oxford_1969, count)
-  for line in lines { @grow(line) }
+  for line in lines { _ = @add_newcomer(line) }
   _ = @dee.post("/offers/{offer}/withdraw", "")
 }
 

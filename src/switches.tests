@@ -4,8 +4,8 @@ import tasks
 import server/scenarios { move_clock }
 import ./line { Quote }
 import ./scenes {
-  Shop, accept, arrive, bookseller, column, new_account, new_edition, new_offer, new_printing,
-  new_work, refuse, remaining_of, retire, switch, test_keys, with_shop,
+  Shop, accept, arrive, bookseller, column, leave, merge, new_account, new_edition, new_offer,
+  new_printing, new_work, refuse, remaining_of, retire, switch, test_keys, with_shop,
 }
 
 with scenarios
@@ -98,7 +98,7 @@ test "a line has no quote for its own edition without a retired copy, and none w
     _ = new_offer(shop.eli, shop.loeb_1999, 9, 600)
     line_id = shop.new_line(1)
     expect shop.quotes(line_id) == [(shop.loeb, 1, 600, 0)]
-    _ = shop.ann.delete("/lines/{line_id}/members/1")
+    _ = leave(shop.ann, line_id, 1)
     expect shop.quotes(line_id) == []
   })
 }
@@ -335,7 +335,7 @@ test "nor does it once the switched line has gone on to the next dealer" {
 test "nor once the line's new edition has been merged into another" {
   with_switched_line(shop => {
     reissue = new_edition(shop.work, "Loeb reissue")
-    _ = bookseller().post("/editions/{shop.loeb}/merge", "\{\"edition_id\":{reissue}}")
+    _ = merge(shop.loeb, reissue)
     shop.expect_late_parcel_is_spare(reissue)
   })
 }
