@@ -4,7 +4,6 @@
 import json { Json }
 import keys
 import random
-import tasks
 import server/scenarios { Reply, TestClient, move_clock, wait }
 import server/test_db
 import ./model { Model, Quote, Seat, Status, Step, places }
@@ -245,11 +244,32 @@ data SeenLine is Json {
   members: List<SeenMember>,
 }
 
+data SeenReturn is Json {
+  line_id: Int,
+  member_id: Int,
+  order_id: Int?,
+  printing_id: Int?,
+  credited_cents: Int?,
+  reason: Text,
+}
+
+// Offers and orders come first, since the others need the ids that those comparisons find.
 fn Run.expect_same(edit self) {
+  @expect_same_offers()
+  @expect_same_orders()
+  @expect_same_lines()
+  @expect_same_quotes()
+  @expect_same_returns()
+  @expect_same_spares()
+}
+
+fn Run.expect_same_offers(edit self) {
   offers = bookseller().get("/offers?work_id={@shop.work}")
   @offer_ids = column(offers, "id")
   expect column(offers, "remaining") == places(@model.offers.size).map(at => @model.remaining(at))
+}
 
+fn Run.expect_same_orders(edit self) {
   orders = bookseller().get("/orders")
   @order_ids = column(orders, "id")
   expect json.decode<List<SeenOrder>>(orders.json_at("items"))
@@ -263,7 +283,9 @@ fn Run.expect_same(edit self) {
       due: order.due,
       received: order.right + order.wrong,
     })
+}
 
+fn Run.expect_same_lines(self) {
   for at, line in @model.lines {
     expect json.decode<SeenLine>(@shop.ann.get("/lines/{at + 1}").body) == SeenLine {
       edition_id: line.edition,
@@ -279,16 +301,14 @@ fn Run.expect_same(edit self) {
   }
 }
 
-data SeenReturn is Json {
-  line_id: Int,
-  member_id: Int,
-  order_id: Int?,
-  printing_id: Int?,
-  credited_cents: Int?,
-  reason: Text,
+fn Run.expect_same_quotes(self) {
+  for at in places(@model.lines.size) {
+    quotes = @shop.ann.get("/lines/{at + 1}/quotes").json_at("items")
+    expect json.decode<List<Quote>>(quotes) == @model.quotes(at)
+  }
 }
 
-fn Run.expect_same_returns_and_quotes(self) {
+fn Run.expect_same_returns(self) {
   expect json.decode<List<SeenReturn>>(@shop.ann.get("/returns").json_at("items"))
     == @model.returns.map(returned => SeenReturn {
       line_id: returned.line + 1,
@@ -298,11 +318,6 @@ fn Run.expect_same_returns_and_quotes(self) {
       credited_cents: returned.seat.cents,
       reason: returned.reason,
     })
-
-  for at in places(@model.lines.size) {
-    quotes = @shop.ann.get("/lines/{at + 1}/quotes").json_at("items")
-    expect json.decode<List<Quote>>(quotes) == @model.quotes(at)
-  }
 }
 
 fn Run.expect_same_spares(self) {
@@ -361,8 +376,6 @@ fn play_history(seed: u64, weight: fn(Kind) -> Size, pace: Int) {
         else => run.take_step(1s, step, edit rng)
       })
 
-      if mix.has(:switch) { run.expect_same_returns_and_quotes() }
-      if mix.has(:give_spare) { run.expect_same_spares() }
       expect_nobody_left_short()
       expect_nobody_asked_for_what_has_come()
     }
@@ -426,35 +439,5 @@ test "the server agrees with a plain model, whatever is corrected while a parcel
     opening: List<Step> = [:make_offer(0, 1, 2, 900), :open_line(2), :make_offer(1, 5, 2, 300)]
     parcels: List<Step> = [:arrive(0, sent, 2), :arrive(0, 1, 2), :arrive(0, sent, 1)]
     for step in opening + [closing] + correction + parcels { run.take_step(1s, step, edit rng) }
-  })
-}
-
-type Windfall = new_offer | member_leaves | editions_merge | printing_moves
-
-// Whichever request comes second has to notice what the first did, or the line would wait for good.
-test "a line isn't left short if it opens just as the copies that it lacks turn up" {
-  set_time_limit(5m)
-  windfall = each(Windfall.all)
-  with_shop(shop => {
-    _ = new_offer(shop.dee, shop.oxford_1969, 2)
-    _ = new_offer(shop.eli, shop.loeb_1999, 1, 900)
-    first = shop.new_line(1)
-    group = new_group(shop.ann, 2)
-
-    (opened, freed) = simulate(
-      only: [],
-      () => tasks.all(
-        () => shop.request_line(group),
-        () => match windfall {
-          :new_offer => shop.fay.post("/offers", offer_json(shop.oxford_1990, 1, 500))
-          :member_leaves => leave(shop.ann, first, 1)
-          :editions_merge => merge(shop.loeb, shop.oxford)
-          :printing_moves => move(shop.loeb_1999, shop.oxford)
-        },
-      ),
-    )
-
-    expect opened.status() == 201 and freed.status() < 300
-    expect column(shop.ann.get("/lines"), "unsourced") == [0, 0]
   })
 }

@@ -1,8 +1,9 @@
 import keys
+import tasks
 import server/scenarios { checkpoint, move_clock, wait }
 import ./scenes {
-  Shop, accept, bookseller, column, new_edition, new_offer, new_printing, refuse, remaining_of,
-  test_keys, with_clock_off, with_shop,
+  Shop, accept, bookseller, column, leave, merge, move, new_edition, new_group, new_offer,
+  new_printing, offer_json, refuse, remaining_of, test_keys, with_clock_off, with_shop,
 }
 
 with scenarios
@@ -28,7 +29,7 @@ test "a line whose order is overdue gets the next copies before a newer line, an
   with_shop(shop => {
     for dealer in [shop.dee, shop.eli] { _ = new_offer(dealer, shop.oxford_1969, 2) }
     oldest = shop.new_line(2)
-    group = scenes.new_group(shop.ann, 2)
+    group = new_group(shop.ann, 2)
     move_clock(48h + 1m)
     _ = shop.request_line(group)
     expect column(shop.eli.get("/orders"), "line_id") == [oldest]
@@ -74,6 +75,36 @@ test "copies that a line gives back can move an older one, whose copies then fil
     lines = shop.ann.get("/lines")
     expect column(lines, "edition_id") == [penguin, shop.oxford, shop.loeb]
     expect column(lines, "unsourced") == [0, 0, 0]
+  })
+}
+
+type Windfall = new_offer | member_leaves | editions_merge | printing_moves
+
+// Whichever request comes second has to notice what the first did, or the line would wait for good.
+test "a line isn't left short if it opens just as the copies that it lacks turn up" {
+  set_time_limit(5m)
+  windfall = each(Windfall.all)
+  with_shop(shop => {
+    _ = new_offer(shop.dee, shop.oxford_1969, 2)
+    _ = new_offer(shop.eli, shop.loeb_1999, 1, 900)
+    first = shop.new_line(1)
+    group = new_group(shop.ann, 2)
+
+    (opened, freed) = simulate(
+      only: [],
+      () => tasks.all(
+        () => shop.request_line(group),
+        () => match windfall {
+          :new_offer => shop.fay.post("/offers", offer_json(shop.oxford_1990, 1, 500))
+          :member_leaves => leave(shop.ann, first, 1)
+          :editions_merge => merge(shop.loeb, shop.oxford)
+          :printing_moves => move(shop.loeb_1999, shop.oxford)
+        },
+      ),
+    )
+
+    expect opened.status() == 201 and freed.status() < 300
+    expect column(shop.ann.get("/lines"), "unsourced") == [0, 0]
   })
 }
 
