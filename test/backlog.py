@@ -1,15 +1,11 @@
 #!/usr/bin/env python3
 """One offer moves many lines to another edition, behind as many older lines that can't use it."""
-import time
-
-from shop import ADMIN, account, add, group, items, ok, server
+from shop import account, add, group, items, new_work, ok, server, timed
 
 LINES = 500
 
 with server():
-    work = add(ADMIN, "/works", title="Aeneid")
-    editions = [add(ADMIN, f"/works/{work}/editions", name="Edition") for _ in range(3)]
-    sold_out, outgrown, plentiful = [add(ADMIN, f"/editions/{id}/printings", name="1969") for id in editions]
+    work, _, [sold_out, outgrown, plentiful] = new_work(editions=3)
     organizer, dealer = account("organizer"), account("dealer")
 
     # The older groups are tied to an edition that has run out.
@@ -28,7 +24,6 @@ with server():
         newcomer = add(organizer, f"/groups/{circle}/members", name="Newcomer")
         add(organizer, f"/lines/{line}/members", member_id=newcomer)
 
-    began = time.monotonic()
-    add(dealer, "/offers", printing_id=plentiful, copies=2 * LINES, price_cents=500)
-    print(f"the offer: {time.monotonic() - began:.2f} s")
+    with timed("the offer"):
+        add(dealer, "/offers", printing_id=plentiful, copies=2 * LINES, price_cents=500)
     assert [line["unsourced"] for line in items(organizer, "/lines")] == [1] * LINES + [0] * LINES

@@ -1,22 +1,15 @@
 #!/usr/bin/env python3
 """The largest group, filled a copy at a time, and a work that many groups are waiting for."""
-from shop import ADMIN, account, add, group, items, ok, server, timed
+from shop import ADMIN, account, add, group, items, new_work, ok, server, timed
 
 MEMBERS, OFFERS_EACH, WAITING_GROUPS, TOP_PRICE = 500, 100, 500, 100_000_000
-
-
-def new_work():
-    work = add(ADMIN, "/works", title="Aeneid")
-    edition = add(ADMIN, f"/works/{work}/editions", name="Oxford")
-    return work, add(ADMIN, f"/editions/{edition}/printings", name="1969")
-
 
 with server():
     organizer = account("organizer")
     dealers = [account("dealer") for _ in range(10)]
     largest = group(organizer, MEMBERS, name="\U0001d504" * 200)
 
-    work, printing = new_work()
+    work, _, [printing] = new_work()
     for dealer in dealers:
         for _ in range(OFFERS_EACH):
             add(dealer, "/offers", printing_id=printing, copies=1, price_cents=TOP_PRICE)
@@ -28,7 +21,7 @@ with server():
     with timed("show the line"):
         assert ok(organizer, "GET", f"/lines/{line}")["on_order"] == MEMBERS
 
-    work, printing = new_work()
+    work, _, [printing] = new_work()
     add(dealers[0], "/offers", printing_id=printing, copies=1000, price_cents=TOP_PRICE)
     line = add(organizer, f"/groups/{largest}/lines", work_id=work)
     [order] = items(ADMIN, f"/orders?line_id={line}")
@@ -36,7 +29,7 @@ with server():
         add(ADMIN, f"/orders/{order['id']}/arrivals", printing_id=printing, copies=MEMBERS)
     assert ok(organizer, "GET", f"/lines/{line}")["with_copy"] == MEMBERS
 
-    work, printing = new_work()
+    work, _, [printing] = new_work()
     for _ in range(WAITING_GROUPS):
         add(organizer, f"/groups/{group(organizer, 2)}/lines", work_id=work)
     with timed("an offer that covers none of 500 lines"):

@@ -1,23 +1,15 @@
 #!/usr/bin/env python3
 """The largest order gets the wrong books and then the right ones, and a merge carries many orders."""
-from shop import ADMIN, account, add, call, group, items, ok, server, timed
+from shop import ADMIN, account, add, call, group, items, new_work, ok, server, timed
 
 MEMBERS, LINES = 500, 1000
-
-
-def new_work():
-    """Returns a work, its two editions, and a printing of each."""
-    work = add(ADMIN, "/works", title="Aeneid")
-    editions = [add(ADMIN, f"/works/{work}/editions", name=name) for name in ["Oxford", "Loeb"]]
-    return work, editions, [add(ADMIN, f"/editions/{id}/printings", name="First") for id in editions]
-
 
 with server():
     organizer = account("organizer")
     dealers = [account("dealer") for _ in range(6)]
 
     # The wrong parcel is replaced by 500 orders of one copy, which the right one then cancels.
-    work, _, (oxford, loeb) = new_work()
+    work, _, [oxford, loeb] = new_work(editions=2)
     add(dealers[0], "/offers", printing_id=oxford, copies=MEMBERS, price_cents=500)
     for at in range(MEMBERS):
         add(dealers[1 + at % 5], "/offers", printing_id=oxford, copies=1, price_cents=800)
@@ -31,7 +23,7 @@ with server():
     assert ok(dealers[0], "GET", f"/orders/{order['id']}")["received"] == 2 * MEMBERS
     assert {member["charged_cents"] for member in ok(organizer, "GET", f"/lines/{line}")["members"]} == {500}
 
-    work, editions, (oxford, loeb) = new_work()
+    work, editions, [oxford, loeb] = new_work(editions=2)
     add(dealers[0], "/offers", printing_id=oxford, copies=LINES, price_cents=500)
     for _ in range(LINES):
         line = add(organizer, f"/groups/{group(organizer, 1)}/lines", work_id=work)

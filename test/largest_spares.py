@@ -1,17 +1,13 @@
 #!/usr/bin/env python3
 """The largest group is started by a spare, and then gets all of its copies from the shelf."""
-from shop import ADMIN, account, add, group, items, ok, server, timed
+from shop import ADMIN, account, add, group, items, new_work, ok, server, timed
 
 MEMBERS, TOP_PRICE = 500, 100_000_000
 
 with server():
     organizer = account("organizer")
     dealers = [account("dealer") for _ in range(6)]
-    work = add(ADMIN, "/works", title="Aeneid")
-    oxford, loeb = [
-        add(ADMIN, f"/editions/{add(ADMIN, f'/works/{work}/editions', name=name)}/printings", name=name)
-        for name in ["Oxford", "Loeb"]
-    ]
+    work, _, [oxford, loeb] = new_work(editions=2)
 
     # A dealer sends the wrong edition, so all 500 copies are spare.
     add(dealers[5], "/offers", printing_id=loeb, copies=MEMBERS, price_cents=TOP_PRICE)

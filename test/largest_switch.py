@@ -1,13 +1,8 @@
 #!/usr/bin/env python3
 """The largest group is quoted among many editions, and switched while many lines want its copies."""
-from shop import ADMIN, account, add, group, items, ok, server, timed
+from shop import ADMIN, account, add, group, items, new_edition, new_work, ok, server, timed
 
 MEMBERS, EDITIONS, TOP_PRICE = 500, 500, 100_000_000
-
-
-def new_edition(work):
-    edition = add(ADMIN, f"/works/{work}/editions", name="Edition")
-    return edition, add(ADMIN, f"/editions/{edition}/printings", name="Printing")
 
 
 def offer_singly(printing):
@@ -21,8 +16,7 @@ with server():
     largest = group(organizer, MEMBERS, name="\U0001d504" * 200)
 
     # Everyone has a copy, and the next edition comes from 500 offers.
-    work = add(ADMIN, "/works", title="Aeneid")
-    (_, first), (loeb, second) = new_edition(work), new_edition(work)
+    work, [_, loeb], [first, second] = new_work(editions=2)
     add(dealers[0], "/offers", printing_id=first, copies=MEMBERS, price_cents=TOP_PRICE)
     line = add(organizer, f"/groups/{largest}/lines", work_id=work)
     [order] = items(ADMIN, f"/orders?line_id={line}")
@@ -38,7 +32,7 @@ with server():
 
     # The line gives those orders back, and 500 lines are waiting. They've all refused the dealer
     # who has the next edition, so they can't take that first.
-    penguin, third = new_edition(work)
+    penguin, [third] = new_edition(work)
     add(dealers[5], "/offers", printing_id=third, copies=MEMBERS, price_cents=1)
     add(dealers[5], "/offers", printing_id=third, copies=MEMBERS, price_cents=2)
     for _ in range(MEMBERS):
@@ -50,7 +44,8 @@ with server():
     assert all(each["unsourced"] == 0 for each in items(organizer, "/lines"))
 
     for at in range(EDITIONS):
-        add(dealers[at % 10], "/offers", printing_id=new_edition(work)[1], copies=1000, price_cents=TOP_PRICE)
+        _, [printing] = new_edition(work)
+        add(dealers[at % 10], "/offers", printing_id=printing, copies=1000, price_cents=TOP_PRICE)
     with timed("list 500 quotes"):
         quotes = items(organizer, f"/lines/{line}/quotes")
     assert [quote["total_cents"] for quote in quotes] == [MEMBERS * TOP_PRICE] * EDITIONS

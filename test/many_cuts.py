@@ -1,15 +1,8 @@
 #!/usr/bin/env python3
 """One parcel, or one retirement, cuts as many orders as it can."""
-from shop import ADMIN, account, add, group, items, ok, server, timed
+from shop import ADMIN, account, add, group, items, new_work, ok, server, timed
 
 MEMBERS, LINES = 500, 1000
-
-
-def new_work():
-    """Returns a work, and two printings of one edition."""
-    work = add(ADMIN, "/works", title="Aeneid")
-    edition = add(ADMIN, f"/works/{work}/editions", name="Oxford")
-    return work, [add(ADMIN, f"/editions/{edition}/printings", name=name) for name in ["1969", "1972"]]
 
 
 def open_orders(offer):
@@ -23,7 +16,7 @@ with server():
     circles = [group(organizer, 1) for _ in range(LINES)]
 
     # The largest order is given back, other lines order its copies, and then they all arrive.
-    work, (printing, _) = new_work()
+    work, _, [printing] = new_work()
     cheap = add(dealers[0], "/offers", printing_id=printing, copies=MEMBERS, price_cents=500)
     dear = add(dealers[1], "/offers", printing_id=printing, copies=MEMBERS, price_cents=800)
     line = add(organizer, f"/groups/{largest}/lines", work_id=work)
@@ -36,7 +29,7 @@ with server():
         add(ADMIN, f"/orders/{order['id']}/arrivals", printing_id=printing, copies=MEMBERS)
     assert (len(open_orders(cheap)), len(open_orders(dear))) == (0, MEMBERS)
 
-    work, (printing, misfiled) = new_work()
+    work, _, [printing, misfiled] = new_work(printings_each=2)
     cheap = add(dealers[0], "/offers", printing_id=misfiled, copies=LINES, price_cents=500)
     dear = add(dealers[1], "/offers", printing_id=printing, copies=LINES, price_cents=800)
     for circle in circles:
@@ -46,7 +39,7 @@ with server():
     assert (len(open_orders(cheap)), len(open_orders(dear))) == (0, LINES)
 
     # Half of the largest group has the printing, and the rest have an order each, some for another.
-    work, (printing, misfiled) = new_work()
+    work, _, [printing, misfiled] = new_work(printings_each=2)
     cheap = add(dealers[0], "/offers", printing_id=misfiled, copies=MEMBERS // 2, price_cents=500)
     for at in range(MEMBERS // 2):
         add(dealers[at % 5], "/offers", printing_id=[printing, misfiled][at % 2], copies=1, price_cents=800)

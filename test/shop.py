@@ -56,6 +56,19 @@ def account(role):
     return ok(ADMIN, "POST", f"/accounts/{id}/token")["token"]
 
 
+def new_edition(work, printings=1):
+    """Returns the edition and its printings."""
+    id = add(ADMIN, f"/works/{work}/editions", name="Edition")
+    return id, [add(ADMIN, f"/editions/{id}/printings", name="Printing") for _ in range(printings)]
+
+
+def new_work(editions=1, printings_each=1):
+    """Returns the work, its editions, and all their printings, edition by edition."""
+    work = add(ADMIN, "/works", title="Aeneid")
+    added = [new_edition(work, printings_each) for _ in range(editions)]
+    return work, [id for id, _ in added], [id for _, printings in added for id in printings]
+
+
 def group(organizer, size, name="Member"):
     id = add(organizer, "/groups", name="Circle")
     for _ in range(size):

@@ -3,13 +3,12 @@
 import random
 from concurrent.futures import ThreadPoolExecutor
 
-from shop import ADMIN, PORT, account, add, call, group, items, ok, server
+from shop import ADMIN, PORT, account, add, call, group, items, new_work, ok, server
 
 with server(PORT), server(PORT + 1), ThreadPoolExecutor(12) as pool:
     rng = random.Random(1)
-    work = add(ADMIN, "/works", title="Aeneid")
-    editions = [add(ADMIN, f"/works/{work}/editions", name=name) for name in ["Oxford", "Loeb"]]
-    edition_of = {add(ADMIN, f"/editions/{id}/printings", name="Printing"): id for id in editions * 2}
+    work, editions, _ = new_work(editions=2, printings_each=2)
+    edition_of = {each["id"]: each["edition_id"] for each in items(ADMIN, f"/works/{work}/printings")}
     dealers = [account("dealer") for _ in range(4)]
     organizer = account("organizer")
     groups = [group(organizer, 12) for _ in range(8)]
