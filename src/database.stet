@@ -1,8 +1,10 @@
-// The tables, and the rules that the database itself keeps.
+// The database's history, as the steps that made its tables. For the rules that hold today, read
+// database_rules.stet. Each rule that's written out here has since been dropped.
 import server/db
 import server/db_rules
 import server/idempotency_sql
 import server/jobs_sql
+import ./database_rules as rules
 
 pub type Migrations {}
 
@@ -154,37 +156,9 @@ pub Migrations is db.Schema {
         create index held_copy_by_printing on held_copy (printing_id)
         """,
     ),
-    // line.stet's rules are proved on values. These check the rows that were really saved.
-    db_rules.always(
-      "copies_are_one_edition",
-      "line",
-      """
-        not exists (
-          select 1 from held_copy join printing on printing.id = held_copy.printing_id
-          where held_copy.line_id = line.id and printing.edition_id is distinct from line.edition_id)
-        """,
-    ),
-    db_rules.always(
-      "orders_are_one_edition",
-      "line",
-      """
-        not exists (
-          select 1 from dealer_order join printing on printing.id = dealer_order.printing_id
-          where dealer_order.line_id = line.id and dealer_order.due > 0
-            and printing.edition_id is distinct from line.edition_id)
-        """,
-    ),
-    // `unsourced` can't be negative, so this also says that no copy is on order twice.
-    db_rules.always(
-      "line_adds_up",
-      "line",
-      """
-        unsourced = (select count(*) from reader where line_id = line.id)
-          - (select count(*) from held_copy where line_id = line.id)
-          - (select coalesce(sum(due), 0) from dealer_order where line_id = line.id)
-        """,
-    ),
-    // Nor can `remaining`, so no dealer is asked for more than they offered.
+    rules.copies_are_one_edition,
+    rules.orders_are_one_edition,
+    rules.line_adds_up,
     db_rules.always(
       "offer_adds_up",
       "offer",
@@ -216,13 +190,7 @@ pub Migrations is db.Schema {
         where id in (select offer_id from dealer_order where received > ordered - released)
         """,
     ),
-    db_rules.always(
-      "offer_is_not_overdrawn",
-      "offer",
-      """
-        copies >= (select coalesce(sum(ordered - released), 0) from dealer_order where offer_id = offer.id)
-        """,
-    ),
+    rules.offer_is_not_overdrawn,
     db_rules.always(
       "remaining_adds_up",
       "offer",
@@ -266,42 +234,9 @@ pub Migrations is db.Schema {
     // An older build would hand out a retired printing, so it mustn't start.
     db.step("add_is_retired", "alter table printing add is_retired boolean not null default false")
       .block_rollback(),
-    db_rules.on_insert(
-      "retired_is_not_mixed",
-      "held_copy",
-      """
-        not exists (
-          select 1 from held_copy join printing on printing.id in (held_copy.printing_id, new.printing_id)
-          where held_copy.line_id = new.line_id and held_copy.printing_id <> new.printing_id
-            and printing.is_retired)
-        """,
-    ),
-    db_rules.always(
-      "retired_is_not_offered",
-      "offer",
-      """
-        is_withdrawn
-          or not exists (select 1 from printing where printing.id = offer.printing_id and is_retired)
-        """,
-    ),
-    // Where a retired printing is on order or in hand, every open order and every copy is of it,
-    // and there's at least one copy.
-    db_rules.always(
-      "orders_suit_retired",
-      "line",
-      """
-        not exists (
-          select 1 from dealer_order join printing on printing.id = dealer_order.printing_id
-          where dealer_order.line_id = line.id and dealer_order.due > 0 and printing.is_retired
-            and array[printing.id] is distinct from (
-              select array_agg(distinct printing_id) from held_copy where line_id = line.id))
-        and not exists (
-          select 1 from held_copy join printing on printing.id = held_copy.printing_id
-          where held_copy.line_id = line.id and printing.is_retired and exists (
-            select 1 from dealer_order
-            where line_id = line.id and due > 0 and printing_id <> printing.id))
-        """,
-    ),
+    rules.retired_is_not_mixed,
+    rules.retired_is_not_offered,
+    rules.orders_suit_retired,
     db.step(
       "create_returns",
       """
@@ -318,8 +253,8 @@ pub Migrations is db.Schema {
         create index return_by_order on returned_copy (order_id, member_id)
         """,
     ),
-    db_rules.on_update("return_is_final", "returned_copy", "false"),
-    db_rules.on_delete("return_is_kept", "returned_copy", "false"),
+    rules.return_is_final,
+    rules.return_is_kept,
     // A copy that has come is spare, a member's or returned, so none can be credited twice.
     db_rules.drop("arrivals_add_up"),
     db_rules.always(
@@ -332,7 +267,6 @@ pub Migrations is db.Schema {
           + (select count(*) from returned_copy where order_id = dealer_order.id)
         """,
     ),
-    // The return has to be dated by this very change, so that an earlier one can't stand in for it.
     db_rules.drop("charge_is_kept"),
     db_rules.on_delete(
       "charge_is_kept_or_credited",
@@ -348,12 +282,7 @@ pub Migrations is db.Schema {
             and returned.returned_at = work.changed_at)
         """,
     ),
-    // No copy is taken back for a switch that leaves anyone without one on order.
-    db_rules.on_insert(
-      "switch_covers_everyone",
-      "returned_copy",
-      "new.reason <> 'switched' or (select unsourced from line where id = new.line_id) = 0",
-    ),
+    rules.switch_covers_everyone,
     // A spare may have come for another line, so a copy names its order by id, and no longer by its
     // number on the member's line. The rules in the way of that are dropped, and then put back.
     db.step(
@@ -369,7 +298,7 @@ pub Migrations is db.Schema {
           where line_id = held_copy.line_id and number = held_copy.order_number)
         """,
     ),
-    db_rules.on_update("charge_never_changes", "held_copy", "false"),
+    rules.charge_never_changes,
     db_rules.drop("arrivals_add_up_with_returns"),
     db_rules.drop("charge_is_kept_or_credited"),
     db.step(
@@ -379,30 +308,8 @@ pub Migrations is db.Schema {
         create index held_copy_by_order on held_copy (order_id)
         """,
     ),
-    // A copy that has come is spare, a member's or returned, so none is given or credited twice.
-    db_rules.always(
-      "arrivals_add_up_across_lines",
-      "dealer_order",
-      """
-        received = (select coalesce(sum(spare), 0) from arrival where order_id = dealer_order.id)
-          + (select count(*) from held_copy where order_id = dealer_order.id)
-          + (select count(*) from returned_copy where order_id = dealer_order.id)
-        """,
-    ),
-    db_rules.on_delete(
-      "charge_is_kept_or_returned",
-      "held_copy",
-      """
-        exists (
-          select 1 from dealer_order
-            join work on work.id = dealer_order.work_id
-            join returned_copy returned on returned.order_id = dealer_order.id
-          where dealer_order.id = old.order_id
-            and returned.line_id = old.line_id and returned.member_id = old.member_id
-            and returned.printing_id = old.printing_id and returned.credited_cents = old.price_cents
-            and returned.returned_at = work.changed_at)
-        """,
-    ),
+    rules.arrivals_add_up_across_lines,
+    rules.charge_is_kept_or_returned,
     // An older build wouldn't look here, and would record a late repeat again.
     db.step(
       "create_done_request",
@@ -433,15 +340,7 @@ pub Migrations is db.Schema {
         create index order_by_edition on dealer_order (edition_id)
         """,
     ),
-    // Only a merge deletes an edition.
-    db_rules.on_update(
-      "order_keeps_its_edition",
-      "dealer_order",
-      """
-        new.edition_id = old.edition_id
-          or not exists (select 1 from edition where id = old.edition_id)
-        """,
-    ),
+    rules.order_keeps_its_edition,
     // An order can receive its copies in wrong parcels, and then again in right ones. `received`
     // counts both, and only the right ones are the offer's.
     db.step(
@@ -456,26 +355,9 @@ pub Migrations is db.Schema {
         """,
     ).block_rollback(),
     db_rules.drop("remaining_adds_up"),
-    db_rules.always(
-      "remaining_adds_up_with_right_copies",
-      "offer",
-      """
-        remaining = greatest(0, copies - (
-          select coalesce(sum(greatest(ordered - released, received - received_wrong)), 0)
-          from dealer_order where offer_id = offer.id))
-        """,
-    ),
+    rules.remaining_adds_up_with_right_copies,
     db_rules.drop("parcel_cuts_excess"),
-    db_rules.on_update(
-      "right_parcel_cuts_excess",
-      "dealer_order",
-      """
-        new.received - new.received_wrong = old.received - old.received_wrong or not exists (
-          select 1 from dealer_order where offer_id = new.offer_id
-          having bool_or(status = 'placed')
-            and sum(due + received - received_wrong) > (select copies from offer where id = new.offer_id))
-        """,
-    ),
+    rules.right_parcel_cuts_excess,
     // Earlier switches don't count. An older build wouldn't clear this when a line moves on.
     db.step("add_is_switched", "alter table line add is_switched boolean not null default false")
       .block_rollback(),

@@ -3,7 +3,7 @@ import sql
 import server/scenarios { wait }
 import server/test_db
 import ./main
-import ./scenes { arrive, new_offer, test_keys, with_shop }
+import ./scenes { arrive, new_offer, test_keys, with_server, with_shop }
 
 with scenarios
 with Keys, keys.KeyChecks = test_keys()
@@ -20,12 +20,31 @@ fn expect_refused(rule: Str, statements: [sql.Statement]) {
       db.transaction(tx => {
         for statement in statements { tx.execute(statement) }
       }) catch e {
-        expect "{e.detail()}".contains(rule)
+        // This compares the whole name, since a rule's name may contain that of one that was
+        // dropped.
+        expect "{e.detail()}".trim_suffix(")").ends_with(" {rule}")
         return
       }
     }
 
     panic("the database took a write that breaks {rule}")
+  })
+}
+
+// If this fails, bring database_rules.stet up to date as well as this list.
+test "the rules in force are just those of database_rules.stet" {
+  with_server(() => {
+    in_force = test_db.rows("""
+      select substr(proname, length('st_rule_') + 1) from pg_proc
+      where starts_with(proname, 'st_rule_') order by proname
+      """)
+    expect in_force.filter_map(row => row[0]) == [
+      "arrivals_add_up_across_lines", "charge_is_kept_or_returned", "charge_never_changes",
+      "copies_are_one_edition", "line_adds_up", "offer_is_not_overdrawn", "order_keeps_its_edition",
+      "orders_are_one_edition", "orders_suit_retired", "remaining_adds_up_with_right_copies",
+      "retired_is_not_mixed", "retired_is_not_offered", "return_is_final", "return_is_kept",
+      "right_parcel_cuts_excess", "switch_covers_everyone",
+    ]
   })
 }
 
@@ -44,11 +63,11 @@ test "the database refuses an order that nobody needs, or that wasn't offered" {
     "update dealer_order set ordered = 4",
     "update offer set remaining = 0",
   ])
-  expect_refused("remaining_adds_up", ["update offer set remaining = 2"])
+  expect_refused("remaining_adds_up_with_right_copies", ["update offer set remaining = 2"])
 }
 
 test "the database refuses a parcel that leaves its dealer asked for the same copies" {
-  expect_refused("parcel_cuts_excess", [
+  expect_refused("right_parcel_cuts_excess", [
     """
       insert into dealer_order (
         line_id, number, work_id, offer_id, dealer_id, printing_id, edition_id, price_cents, status,
@@ -263,8 +282,8 @@ test "the database refuses a stored token for the first bookseller" {
 test "the database refuses a second charge, a changed one, and a copy that's unaccounted for" {
   expect_refused("charged_once", ["insert into held_copy select * from held_copy"])
   expect_refused("charge_never_changes", ["update held_copy set price_cents = 1"])
-  expect_refused("arrivals_add_up", ["update arrival set spare = 1"])
-  expect_refused("charge_is_kept", [
+  expect_refused("arrivals_add_up_across_lines", ["update arrival set spare = 1"])
+  expect_refused("charge_is_kept_or_returned", [
     "delete from held_copy",
     "update line set unsourced = 1",
     "update arrival set spare = 1",

@@ -2,8 +2,8 @@
 // group on one edition. Any number of copies of it can share the database.
 //
 // line.stet, order.stet and sourcing.stet have the rules, and store.stet applies them to the rows.
-// database.stet has the tables, and access.stet says who may reach which. Each module that's named
-// in `add_routes` has the routes for one subject.
+// database.stet has the tables, database_rules.stet has what they're checked for, and access.stet
+// says who may reach which rows. Each module in `add_routes` has the routes for one subject.
 
 import cores
 import keys
