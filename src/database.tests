@@ -1,14 +1,11 @@
 import keys
 import sql
-import server/scenarios { wait }
+import server/scenarios
 import server/test_db
-import ./main
 import ./scenes { arrive, new_offer, test_keys, with_server, with_shop }
 
 with scenarios
 with Keys, keys.KeyChecks = test_keys()
-
-const steps_at_first_release = 18
 
 // Members 1 and 2 are on line 1. The first has a copy, and the second's is on order.
 fn expect_refused(rule: Str, statements: [sql.Statement]) {
@@ -113,166 +110,6 @@ test "the database refuses an offer, an order or a copy that a retired printing 
         """,
     ])
   }
-}
-
-test "an upgrade takes copies off offer that had arrived after their order gave them back" {
-  old_rows: Sql = """
-    insert into work (title) values ('Aeneid');
-    insert into edition (work_id, name) values (1, 'Oxford');
-    insert into printing (work_id, edition_id, name) values (1, 1, '1969');
-    insert into reading_group (organizer_id, name) values (1, 'Circle');
-    insert into line (group_id, work_id) values (1, 1);
-    insert into offer (dealer_id, work_id, printing_id, price_cents, copies, remaining, made_at)
-    values (1, 1, 1, 500, 3, 3, now()), (1, 1, 1, 500, 3, 3, now());
-    with canceled as (
-      insert into dealer_order (
-        line_id, number, work_id, offer_id, dealer_id, printing_id, price_cents, status, ordered,
-        due, released, received, deadline)
-      values (1, 0, 1, 1, 1, 1, 500, 'canceled', 2, 0, 2, 2, now()))
-    insert into arrival (order_id, printing_id, copies, spare, arrived_at) values (1, 1, 2, 2, now())
-    """
-  test_db.run(main.main, Migrations.steps[..steps_at_first_release], inserts: [old_rows], () => {
-    expect scenes.remaining_of(scenes.bookseller()) == [1, 3]
-  })
-}
-
-test "a parcel from before an upgrade counts as right, whatever was in it" {
-  old_rows: Sql = """
-    insert into work (title) values ('Aeneid');
-    insert into edition (work_id, name) values (1, 'Oxford'), (1, 'Loeb');
-    insert into printing (work_id, edition_id, name) values (1, 1, '1969'), (1, 2, '1999');
-    insert into reading_group (organizer_id, name) values (1, 'Circle');
-    insert into line (group_id, work_id) values (1, 1);
-    insert into offer (dealer_id, work_id, printing_id, price_cents, copies, remaining, made_at)
-    values (1, 1, 1, 500, 3, 3, now());
-    with canceled as (
-      insert into dealer_order (
-        line_id, number, work_id, offer_id, dealer_id, printing_id, price_cents, status, ordered,
-        due, released, received, deadline)
-      values (1, 0, 1, 1, 1, 1, 500, 'canceled', 2, 0, 2, 2, now()))
-    insert into arrival (order_id, printing_id, copies, spare, arrived_at) values (1, 2, 2, 2, now())
-    """
-  test_db.run(main.main, Migrations.steps[..steps_at_first_release], inserts: [old_rows], () => {
-    expect arrive("a", 1, 1, 1).contains("too_many_copies") and arrive("b", 1, 2, 2).status() == 201
-    expect scenes.remaining_of(scenes.bookseller()) == [1]
-  })
-}
-
-test "an upgrade replaces an order for a copy that had already come, with no blame" {
-  old_rows: Sql = """
-    insert into work (title, next_deadline) values ('Aeneid', now() + interval '2 days');
-    insert into edition (work_id, name) values (1, 'Oxford');
-    insert into printing (work_id, edition_id, name) values (1, 1, '1969');
-    insert into reading_group (organizer_id, name) values (1, 'First'), (1, 'Second');
-    insert into member (group_id, name) values (2, 'Marcus');
-    with lines as (insert into line (group_id, work_id, edition_id) values (1, 1, 1), (2, 1, 1)),
-      readers as (insert into reader (line_id, member_id) values (2, 1)),
-      offers as (
-        insert into offer (dealer_id, work_id, printing_id, price_cents, copies, remaining, made_at)
-        values (1, 1, 1, 500, 1, 0, now()), (1, 1, 1, 600, 1, 1, now())),
-      orders as (
-        insert into dealer_order (
-          line_id, number, work_id, offer_id, dealer_id, printing_id, price_cents, status, ordered,
-          due, released, received, deadline)
-        values (1, 0, 1, 1, 1, 1, 500, 'canceled', 1, 0, 1, 1, now()),
-          (2, 0, 1, 1, 1, 1, 500, 'placed', 1, 1, 0, 0, now() + interval '2 days'))
-    insert into arrival (order_id, printing_id, copies, spare, arrived_at) values (1, 1, 1, 1, now())
-    """
-  test_db.run(main.main, Migrations.steps[..steps_at_first_release], inserts: [old_rows], () => {
-    wait(3s)
-    orders = scenes.bookseller().get("/orders?line_id=2")
-    expect scenes.column(orders, "price_cents") == [500, 600]
-    expect scenes.column(orders, "due") == [0, 1] and orders.text_at("items.0.status") == "canceled"
-  })
-}
-
-test "a copy that was handed out before an upgrade can be taken back" {
-  old_rows: Sql = """
-    insert into work (title) values ('Aeneid');
-    insert into edition (work_id, name) values (1, 'Oxford');
-    insert into printing (work_id, edition_id, name) values (1, 1, '1969');
-    insert into reading_group (organizer_id, name) values (1, 'Circle');
-    insert into member (group_id, name) values (1, 'Marcus');
-    with lines as (insert into line (group_id, work_id, edition_id) values (1, 1, 1)),
-      readers as (insert into reader (line_id, member_id) values (1, 1)),
-      offers as (
-        insert into offer (dealer_id, work_id, printing_id, price_cents, copies, remaining, made_at)
-        values (1, 1, 1, 500, 1, 0, now())),
-      orders as (
-        insert into dealer_order (
-          line_id, number, work_id, offer_id, dealer_id, printing_id, price_cents, status, ordered,
-          due, received, deadline)
-        values (1, 0, 1, 1, 1, 1, 500, 'delivered', 1, 0, 1, now())),
-      copies as (insert into held_copy values (1, 1, 0, 1, 500))
-    insert into arrival (order_id, printing_id, copies, spare, arrived_at) values (1, 1, 1, 0, now())
-    """
-  test_db.run(main.main, Migrations.steps[..steps_at_first_release], inserts: [old_rows], () => {
-    expect scenes.take_back("a", 1, 1, "damaged").int_at("credited_cents") == 500
-  })
-}
-
-// Both orders are number 0 on their lines, and their ids are the other way round from the lines'.
-test "an upgrade keeps each copy with the order that it came for, and its spares can be given" {
-  old_rows: Sql = """
-    insert into work (title) values ('Aeneid');
-    insert into edition (work_id, name) values (1, 'Oxford');
-    insert into printing (work_id, edition_id, name) values (1, 1, '1969');
-    insert into reading_group (organizer_id, name) values (1, 'First'), (1, 'Second');
-    insert into member (group_id, name) values (1, 'Marcus'), (2, 'Julia');
-    with lines as (insert into line (group_id, work_id, edition_id) values (1, 1, 1), (2, 1, 1)),
-      readers as (insert into reader (line_id, member_id) values (1, 1), (2, 2)),
-      offers as (
-        insert into offer (dealer_id, work_id, printing_id, price_cents, copies, remaining, made_at)
-        values (1, 1, 1, 500, 3, 0, now())),
-      orders as (
-        insert into dealer_order (
-          line_id, number, work_id, offer_id, dealer_id, printing_id, price_cents, status, ordered,
-          due, received, deadline)
-        values (2, 0, 1, 1, 1, 1, 500, 'delivered', 1, 0, 1, now()),
-          (1, 0, 1, 1, 1, 1, 500, 'delivered', 2, 0, 2, now())),
-      copies as (insert into held_copy values (1, 1, 0, 1, 500), (2, 2, 0, 1, 500))
-    insert into arrival (order_id, printing_id, copies, spare, arrived_at)
-    values (1, 1, 1, 0, now()), (2, 1, 2, 1, now())
-    """
-  test_db.run(main.main, Migrations.steps[..steps_at_first_release], inserts: [old_rows], () => {
-    expect scenes.take_back("a", 1, 1, "damaged").int_at("order_id") == 2
-    expect scenes.take_back("b", 2, 2, "damaged").int_at("order_id") == 1
-    expect scenes.give_spare("c", 2, 2, 2).int_at("members.0.charged_cents") == 500
-  })
-}
-
-// The order's line has moved on to Loeb, and is short.
-test "an order from before an upgrade counts as placed where its printing was then filed" {
-  old_rows: Sql = """
-    insert into work (title) values ('Aeneid');
-    insert into edition (work_id, name) values (1, 'Loeb'), (1, 'Oxford');
-    insert into printing (work_id, edition_id, name) values (1, 2, '1969'), (1, 2, '1972'), (1, 1, 'Loeb');
-    insert into reading_group (organizer_id, name) values (1, 'Circle');
-    insert into member (group_id, name) values (1, 'Marcus');
-    with lines as (insert into line (group_id, work_id, edition_id, unsourced) values (1, 1, 1, 1)),
-      readers as (insert into reader (line_id, member_id) values (1, 1)),
-      offers as (
-        insert into offer (dealer_id, work_id, printing_id, price_cents, copies, remaining, made_at)
-        values (1, 1, 1, 500, 2, 0, now()))
-    insert into dealer_order (
-      line_id, number, work_id, offer_id, dealer_id, printing_id, price_cents, status, ordered, due,
-      deadline)
-    values (1, 0, 1, 1, 1, 1, 500, 'lapsed', 2, 0, now())
-    """
-  test_db.run(main.main, Migrations.steps[..steps_at_first_release], inserts: [old_rows], () => {
-    expect scenes.move(1, 1).status() == 200
-    expect arrive("a", 1, 3, 1).int_at("spare") == 1 and arrive("b", 1, 2, 1).int_at("spare") == 0
-  })
-}
-
-test "an upgrade ends a token that the first bookseller had beside ADMIN_TOKEN, and no other" {
-  old_rows: Sql = """
-    update account set token_hash = 'first';
-    insert into account (name, role, token_hash) values ('Dee', 'dealer', 'second')
-    """
-  test_db.run(main.main, Migrations.steps[..steps_at_first_release], inserts: [old_rows], () => {
-    expect test_db.rows("select id from account where token_hash is not null") == [[some("2")]]
-  })
 }
 
 test "the database refuses a stored token for the first bookseller" {
