@@ -7,7 +7,7 @@ import server/http { Created, SignedIn, Staff }
 import server/row
 import server/verbs { Verbs }
 import ./access { Edition, Printing, Work }
-import ./fields { Name, Paging }
+import ./fields { Name, Named, Paging, Target }
 import ./store { LockedWork }
 
 pub fn add_routes(edit router: http.Router<Text>) {
@@ -38,8 +38,6 @@ fn list_works(_: SignedIn<Text>, paging: Paging) -> Page<Work> {
   db.page<Work>(access.works(), "id", paging.page())
 }
 
-data Named is Json { name: Name }
-
 fn add_edition(staff: Staff<Text>, edit tx: Tx, id: Int, new: Named) -> Created<Edition> {
   work = error.found(tx.find<Work>(access.works(), id))
   Created(row.required(tx.execute_one<Edition>("""
@@ -67,8 +65,6 @@ fn list_printings(_: SignedIn<Text>, edit tx: Tx, id: Int, paging: Paging) -> Pa
 }
 
 // ## Corrections
-
-data Target is Json { edition_id: Int }
 
 // Two editions have turned out to be interchangeable. The first one's printings, lines and orders
 // go to the target, and it's deleted.

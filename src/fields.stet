@@ -1,4 +1,5 @@
 // The kinds of value that requests may hold.
+import json { Json }
 import server/owned
 
 // A list's `after` and `limit`, from the query string.
@@ -14,3 +15,10 @@ pub type Count = Int where 0 <= it <= max_copies
 pub type Copies = Int where 1 <= it <= max_copies
 
 pub type Cents = Int where 0 <= it <= 100_000_000
+
+// ## Bodies that several routes take
+
+pub data Named is Json { name: Name }
+
+// The edition that something is to be merged into, moved to or switched to.
+pub data Target is Json { edition_id: Int }

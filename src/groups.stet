@@ -8,7 +8,7 @@ import server/row
 import server/row_ids { Id }
 import server/verbs { Verbs }
 import ./access { Groups, Members, Organizer }
-import ./fields { Name, Paging }
+import ./fields { Named, Paging }
 
 pub fn add_routes(edit router: http.Router<Text>) {
   router.change("POST /groups", add_group)
@@ -20,7 +20,6 @@ pub fn add_routes(edit router: http.Router<Text>) {
 // All of a group's members are loaded for each change to one of its lines.
 pub const max_members = 500
 
-data Named is Json { name: Name }
 pub data Group is Json, Row { id: Id<Groups>, organizer_id: Int, name: Text }
 data Member is Json, Row { id: Id<Members>, name: Text }
 

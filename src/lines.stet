@@ -4,14 +4,14 @@ import format
 import json { Json }
 import sql { Row }
 import server/db { Page, Tx }
-import server/http { Created, MaybeStaff }
+import server/http { Created, MaybeStaff, Staff }
 import server/row
 import server/row_ids { Id }
 import server/verbs { Verbs }
 import ./access { Lines, Members, Organizer }
 import ./fields { Paging }
 import ./groups { Group }
-import ./store
+import ./store { LockedWork }
 
 pub fn add_routes(edit router: http.Router<Text>) {
   router.change("POST /groups/:id/lines", open_line)
@@ -41,6 +41,16 @@ fn summaries(lines: sql.Rows<Lines>) -> sql.Rows<Summary> {
       where held_copy.line_id = line.id and printing.is_retired) as has_retired_copy
     from {lines}
     """
+}
+
+// Fails with 404 unless the line is one of `lines`. A line's work never changes, so this needs no
+// lock.
+pub fn work_of(edit tx: Tx, lines: sql.Rows<Lines>, id: Int) -> Int {
+  error.found(tx.one<Int>("select work_id from {lines} where id = {id}"))
+}
+
+pub fn lock_work_of(edit tx: Tx, lines: sql.Rows<Lines>, id: Int) -> LockedWork {
+  store.lock_work(edit tx, work_of(edit tx, lines, id))
 }
 
 // Without `member_ids`, it's for everyone who's in the group now.
@@ -81,8 +91,7 @@ fn join_line(organizer: Organizer, edit tx: Tx, id: Int, new: Joining) -> Create
 fn not_in_group() -> error.Error { error.not_found("That member isn't in the group.") }
 
 fn leave_line(organizer: Organizer, edit tx: Tx, id: Int, member_id: Int) {
-  summary = error.found(tx.find<Summary>(summaries(organizer.lines()), id))
-  work = store.lock_work(edit tx, summary.work_id)
+  work = lock_work_of(edit tx, organizer.lines(), id)
   store.change_line(edit tx, work, id, line => line.leave(member_id))
 }
 
@@ -118,7 +127,11 @@ fn show_line(user: MaybeStaff<Text>, edit tx: Tx, id: Int) -> LineView {
   view(edit tx, access.visible_lines(user), access.visible_members(user), id)
 }
 
-pub fn view(edit tx: Tx, lines: sql.Rows<Lines>, people: sql.Rows<Members>, id: Int) -> LineView {
+pub fn view_for_staff(edit tx: Tx, staff: Staff<Text>, id: Int) -> LineView {
+  view(edit tx, access.lines_for_staff(staff), access.members_for_staff(staff), id)
+}
+
+fn view(edit tx: Tx, lines: sql.Rows<Lines>, people: sql.Rows<Members>, id: Int) -> LineView {
   summary = error.found(tx.find<Summary>(summaries(lines), id))
   members = tx.all<MemberView>("""
     select member.id, member.name, held_copy.member_id is not null as has_copy,

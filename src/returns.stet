@@ -1,5 +1,4 @@
 // A bookseller takes back a member's copy. Each one that's taken back is on record for good.
-import error
 import json { Json }
 import sql { Row }
 import server/db { Page, Tx }
@@ -9,6 +8,7 @@ import server/verbs { Verbs }
 import ./access
 import ./fields { Cents, Paging }
 import ./line { Reason, SingleReason }
+import ./lines
 import ./once
 import ./store
 
@@ -39,16 +39,15 @@ fn record_return(
   new: NewReturn,
 ) -> Created<ReturnView> {
   once.refuse_repeat(edit tx, staff, key, "return {id} {new.member_id} {new.reason.name}")
-  lines = access.lines_for_staff(staff)
-  work_id = error.found(tx.one<Int>("select work_id from {lines} where id = {id}"))
-  work = store.lock_work(edit tx, work_id)
+  every_line = access.lines_for_staff(staff)
+  work = lines.lock_work_of(edit tx, every_line, id)
   store.change_line(edit tx, work, id, line => line.take_back(new.member_id, new.reason))
 
   // The work is still locked, so this is the line's latest.
   Created(
     row.required(
       tx.one<ReturnView>(
-        "select * from {access.returns_on(lines)} where line_id = {id} order by id desc limit 1"
+        "select * from {access.returns_on(every_line)} where line_id = {id} order by id desc limit 1"
       )
     )
   )

@@ -12,22 +12,15 @@ import ./store
 
 pub fn add_routes(edit router: http.Router<Text>) {
   // Without a key, a late retry would give another spare to a member who has returned the first.
-  router.change("POST /lines/:id/spares", hand_over, key: :required)
+  router.change("POST /lines/:id/spares", give, key: :required)
 }
 
-data Handover is Json { member_id: Int, arrival_id: Int }
+data SpareToGive is Json { member_id: Int, arrival_id: Int }
 
-fn hand_over(
-  staff: Staff<Text>,
-  edit tx: Tx,
-  id: Int,
-  key: once.Key,
-  handover: Handover,
-) -> LineView {
-  once.refuse_repeat(edit tx, staff, key, "spare {id} {handover.member_id} {handover.arrival_id}")
-  (every_line, arrivals) = (access.lines_for_staff(staff), access.arrivals_for_staff(staff))
-  work_id = error.found(tx.one<Int>("select work_id from {every_line} where id = {id}"))
-  work = store.lock_work(edit tx, work_id)
+fn give(staff: Staff<Text>, edit tx: Tx, id: Int, key: once.Key, given: SpareToGive) -> LineView {
+  once.refuse_repeat(edit tx, staff, key, "spare {id} {given.member_id} {given.arrival_id}")
+  work = lines.lock_work_of(edit tx, access.lines_for_staff(staff), id)
+  arrivals = access.arrivals_for_staff(staff)
 
   // The printing is the one that came, which may not be the one that was ordered.
   spares = tx.one<Spares>("""
@@ -36,11 +29,11 @@ fn hand_over(
     from {arrivals}
       join {access.orders_for_staff(staff)} on dealer_order.id = arrival.order_id
       join {access.printings()} on printing.id = arrival.printing_id
-    where arrival.id = {handover.arrival_id} and dealer_order.work_id = {work.id}
+    where arrival.id = {given.arrival_id} and dealer_order.work_id = {work.id}
     """)
     else fail error.not_found("That isn't a parcel of the line's work.")
 
-  left = store.give_spare(edit tx, work, id, handover.member_id, spares)
-  tx.must_change("update {arrivals} set spare = {left} where id = {handover.arrival_id}")
-  lines.view(edit tx, every_line, access.members_for_staff(staff), id)
+  left = store.give_spare(edit tx, work, id, given.member_id, spares)
+  tx.must_change("update {arrivals} set spare = {left} where id = {given.arrival_id}")
+  lines.view_for_staff(edit tx, staff, id)
 }

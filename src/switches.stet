@@ -1,13 +1,11 @@
 // A line that's stranded can be switched to another edition. A quote says what that would cost.
-import error
-import json { Json }
 import sql { Row }
 import server/db { Page, Tx }
 import server/http { MaybeStaff, Staff }
 import server/verbs { Verbs }
 import ./access
 import ./catalog
-import ./fields { Paging }
+import ./fields { Paging, Target }
 import ./line { Quote }
 import ./lines { LineView }
 import ./store
@@ -20,8 +18,7 @@ pub fn add_routes(edit router: http.Router<Text>) {
 data EditionId is Row { id: Int }
 
 fn list_quotes(user: MaybeStaff<Text>, edit tx: Tx, id: Int, paging: Paging) -> Page<Quote> {
-  work_id =
-    error.found(tx.one<Int>("select work_id from {access.visible_lines(user)} where id = {id}"))
+  work_id = lines.work_of(edit tx, access.visible_lines(user), id)
   quotes = Map.of(store.quotes(edit tx, work_id, id), quote => (quote.edition_id, quote))
 
   // Quotes aren't rows, so their editions are what's paged.
@@ -30,13 +27,9 @@ fn list_quotes(user: MaybeStaff<Text>, edit tx: Tx, id: Int, paging: Paging) -> 
   Page { items: page.items.map(edition => quotes[edition.id]), next: page.next }
 }
 
-data Target is Json { edition_id: Int }
-
 fn switch_line(staff: Staff<Text>, edit tx: Tx, id: Int, target: Target) -> LineView {
-  every_line = access.lines_for_staff(staff)
-  work_id = error.found(tx.one<Int>("select work_id from {every_line} where id = {id}"))
-  work = store.lock_work(edit tx, work_id)
+  work = lines.lock_work_of(edit tx, access.lines_for_staff(staff), id)
   _ = catalog.edition_of(edit tx, work, target.edition_id)
   store.switch_line(edit tx, work, id, target.edition_id)
-  lines.view(edit tx, every_line, access.members_for_staff(staff), id)
+  lines.view_for_staff(edit tx, staff, id)
 }

@@ -48,7 +48,7 @@ pub fn Line.receive(edit self, number: Size, parcel: Parcel, now: Moment) -> Cou
     price_cents,
   }
 
-  spare = hand_out(edit @readers, held, parcel.copies)
+  spare = serve_waiting(edit @readers, held, parcel.copies)
   cut_down_to(edit @orders, lacking(@readers))
   spare
 }
@@ -139,7 +139,7 @@ pub fn Line.cut_unanswered(edit self, number: Size, copies: Count) {
 }
 
 // Serves members in the order that they joined, and returns how many copies are left.
-fn hand_out(edit readers: Map<Int, Reader>, held: HeldCopy, copies: Count) -> Count {
+fn serve_waiting(edit readers: Map<Int, Reader>, held: HeldCopy, copies: Count) -> Count {
   claim result <= copies and (result == 0 or lacking(readers) == 0)
   claim lacking(readers) == lacking(old readers) - (copies - result)
   claim every member_id: Int {
