@@ -147,7 +147,7 @@ fn Shop.abandon_line(self, size: Int) {
   }
 }
 
-test "an order for a copy that has come for another line is replaced at once, with no blame" {
+test "an order for a copy that came for another line is replaced, and its dealer hasn't fallen short" {
   with_shop(shop => {
     for cents in [500, 600] { _ = new_offer(shop.dee, shop.oxford_1969, 1, cents) }
     _ = new_offer(shop.eli, shop.oxford_1969, 1, 800)
@@ -286,7 +286,7 @@ test "the right copies can follow the wrong ones, and no more of either than wer
       expect refused.status() == 409 and refused.contains("too_many_copies")
     }
 
-    // The wrong ones still count against Dee.
+    // Dee has still fallen short, by sending the wrong ones.
     _ = scenes.take_back("d", line_id, 1, "damaged")
     expect shop.orders(line_id)[2..] == ["Eli at 800: placed, 1 due"]
   })

@@ -128,7 +128,7 @@ test "a group that has a retired printing keeps it, and the next group isn't sen
   })
 }
 
-test "an accepted order for a retired printing is replaced with no blame, and its copies are spare" {
+test "retiring replaces an accepted order, whose copies are spare and whose dealer hasn't fallen short" {
   with_shop(shop => {
     _ = new_offer(shop.dee, shop.oxford_1990, 2, 500)
     _ = new_offer(shop.eli, shop.oxford_1969, 2, 800)
@@ -314,7 +314,7 @@ test "a merge carries an order's edition along" {
   })
 }
 
-test "a dealer isn't blamed for sending the order's edition after its printing was moved" {
+test "a dealer doesn't fall short by sending the order's edition after its printing was moved" {
   with_shop(shop => {
     _ = new_offer(shop.dee, shop.oxford_1969, 2, 500)
     _ = new_offer(shop.dee, shop.oxford_1990, 5, 600)

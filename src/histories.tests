@@ -326,7 +326,8 @@ fn Run.expect_same_spares(self) {
 }
 
 // Asks the rows themselves, in case the model has misread a rule in the same way as the server. A
-// line may use any offer from a dealer who has never let it down, unless it has a retired copy.
+// line may use any offer from a dealer who has never fallen short on it, unless it has a retired
+// copy.
 fn expect_nobody_left_short() {
   expect test_db.rows("""
     select line.id, printing.edition_id

@@ -244,7 +244,7 @@ test "late copies of a retired printing don't bring a group back to their editio
   expect line.edition_id == 2 and line.owed() == [(2, 2)]
 }
 
-test "sending a retired printing in place of another is held against the dealer, but not the reverse" {
+test "a dealer falls short by sending a retired printing in place of another, but not the reverse" {
   var line = line_of_two_printings()
   line.retire(9)
   expect line.receive(0, misfiled, start) == 1 and line.receive(1, parcel(1, 1), start) == 0
@@ -354,7 +354,7 @@ test "a spare only chooses an edition that has enough on offer for the others" {
   expect line.edition_id == 1 and line.charges() == [none, 300, none] and line.owed() == [(1, 2)]
 }
 
-test "a spare takes a line that's short to its edition, but not by a dealer who let it down" {
+test "a spare takes a line that's short to its edition, but not by a dealer who fell short" {
   var line = line_for(3)
   line.source([offer(1, 1, 1), offer(2, 1, 2)], start)
   line.refuse(1, start)
@@ -513,7 +513,7 @@ fn World.expect_no_harm(edit self) {
   expect open.all(order => order.due > 0 and order.deadline > @now)
   expect @offers.all(listed => 0 <= @taken_from(listed) <= listed.remaining)
 
-  // Nobody is left out while a dealer who has never failed the group has a copy that would do.
+  // Nobody is left out while a dealer who has never fallen short has a copy that would do.
   if editions.first() is some(edition_id) and @line.unsourced() > 0 {
     for listed in @on_offer()
         .filter(listed => listed.edition_id == edition_id and listed.remaining > 0) {

@@ -57,8 +57,8 @@ pub data Quote is Json { edition_id: Int, copies: Int, total_cents: Int, credit_
 pub data Line {
   seats: List<Seat>,
   edition: Int? = none,
-  let_down_at: Map<Int, Moment> = Map(),  // By dealer.
-  is_switched: Bool = false,              // Until it next changes edition.
+  fell_short_at: Map<Int, Moment> = Map(),  // By dealer.
+  is_switched: Bool = false,                // Until it next changes edition.
 }
 
 pub data Model {
@@ -124,7 +124,7 @@ pub fn Model.copies_for(self, line: Int, edition: Int?) -> List<Int> {
     .filter(at => {
       offer = @offers[at]
       is_passed_over =
-        @lines[line].let_down_at.get(offer.dealer) is some(then) and then >= offer.made_at
+        @lines[line].fell_short_at.get(offer.dealer) is some(then) and then >= offer.made_at
       edition == @edition(offer.printing) and not offer.is_withdrawn and not is_passed_over
     })
     .sorted_by(at => @offers[at].cents)
@@ -205,7 +205,7 @@ fn Model.change(edit self, step: Step) -> Int {
     :accept(at, copies) => {
       order = @orders[at]
       if order.status is not :placed or copies > order.due { return 409 }
-      if copies < order.due { @let_down(at, @now) }
+      if copies < order.due { @fall_short(at, @now) }
       @orders[at] = Order { ..order, status: :accepted, due: copies, deadline: @now + 24h * 14 }
       200
     }
@@ -326,14 +326,14 @@ fn Model.is_in_use(self, printing: Int) -> Bool {
     or @lines.any(line => line.seats.any(seat => seat.printing == printing))
 }
 
-fn Model.let_down(edit self, order: Int, at: Moment) {
+fn Model.fall_short(edit self, order: Int, at: Moment) {
   dealer = @offers[@orders[order].offer].dealer
-  edit latest = @lines[@orders[order].line].let_down_at.get_or_insert(dealer, at)
+  edit latest = @lines[@orders[order].line].fell_short_at.get_or_insert(dealer, at)
   if at > latest { latest = at }
 }
 
 fn Model.fall_through(edit self, order: Int, status: Status, at: Moment) {
-  @let_down(order, at)
+  @fall_short(order, at)
   @orders[order].status = status
   @orders[order].due = 0
 }
@@ -356,7 +356,7 @@ fn Model.arrive(edit self, at: Int, printing: Int, copies: Int) {
 
   is_barred = @is_barred(line, printing)
   if is_wrong {
-    @let_down(at, @now)
+    @fall_short(at, @now)
   } else if not is_barred and not @is_settled(line) and copies >= @waiting(line) {
     if not must_stay { @set_edition(line, edition) }
   }

@@ -27,7 +27,10 @@ pub data Order is Row {
   received_wrong: Count = 0,
   released: Count = 0,  // The copies that were given back to the offer.
   deadline: Moment,
-  fell_short_at: Moment? = none,  // When the dealer last failed to supply some of it.
+
+  // A dealer falls short by refusing, accepting only part, missing the deadline or sending a wrong
+  // parcel. This is when they last did.
+  fell_short_at: Moment? = none,
 }
 
 // Copies of one printing, which came for one order. Its edition is where that printing is filed.
@@ -256,7 +259,7 @@ pub fn cancel_all(edit orders: List<Order>) {
   for edit order in orders { order.cut(order.due) }
 }
 
-// A cut isn't the dealer's fault, so it isn't held against them.
+// A cut is the line's doing, so the dealer hasn't fallen short.
 pub spec fn is_cut_from(was: Order, order: Order) -> Bool {
   follows(was, order)
     and has_received_same(was, order)

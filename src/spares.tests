@@ -71,7 +71,7 @@ test "a bookseller gives a spare once, at its order's price, and the member's or
     expect give_spare("a", 1, member, parcel).body == given.body and shelf() == [0, 1]
     expect_refusal(409, "has_copy", 1, member, parcel)
 
-    // It isn't held against Eli, and the line doesn't take the other spare by itself.
+    // Eli hasn't fallen short, and the line doesn't take the other spare by itself.
     _ = shop.add_newcomer(1)
     expect shop.orders(1)[3..] == ["Eli at 800: placed, 1 due"] and shelf() == [0, 1]
   })

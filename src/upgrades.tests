@@ -131,7 +131,7 @@ test "a parcel from before an upgrade counts as right, whatever was in it" {
   })
 }
 
-test "an upgrade replaces an order for a copy that had already come, with no blame" {
+test "an upgrade replaces an order for a copy that had come, and its dealer hasn't fallen short" {
   offers = [old_offer(copies: 1, remaining: 0), old_offer(copies: 1, remaining: 1, cents: 600)]
   ordered_again = [
     old_line(2),

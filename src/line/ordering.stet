@@ -82,8 +82,8 @@ spec fn askable(orders: [Order], retired: Set<Int>, offers: [Offer]) -> [Offer] 
   offers.filter(offer => is_askable(orders, retired, offer))
 }
 
-// A dealer who has let this line down isn't asked again, except for an offer that they've made
-// since.
+// A dealer who has fallen short on this line isn't asked again, except for an offer that they've
+// made since.
 fn Line.may_ask(self, offer: Offer) -> Bool {
   claim result == is_askable(@orders, @retired, offer)
 

@@ -128,7 +128,7 @@ spec fn cuts_others(before: Line, after: Line, number: Size, copies: Int) -> Boo
     }
 }
 
-// Stops asking for copies that have come for another order. The dealer isn't at fault.
+// Stops asking for copies that have come for another order. The dealer hasn't fallen short.
 pub fn Line.cut_unanswered(edit self, number: Size, copies: Count) {
   require @orders[number].status is :placed and copies <= @orders[number].due
   claim @orders[number].due == (old @orders)[number].due - copies

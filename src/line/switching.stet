@@ -26,7 +26,7 @@ pub fn Line.switch(edit self, edition_id: Int, offers: [Offer], now: Moment) {
 
   claim every returned in @returns[(old @returns).size..] { returned.reason is :switched }
 
-  // The open orders are all canceled, with no blame.
+  // The open orders are all canceled, and their dealers haven't fallen short.
   claim if succeeds { cancels_all(old @orders, @orders[..(old @orders).size]) }
   claim may_place(old self, @orders[(old @orders).size..], offers, now)
 
