@@ -18,7 +18,7 @@ kit/bin/with-database tmp/main > server.log 2>&1 &
 until curl -sf 127.0.0.1:8080/healthz; do sleep 1; done
 ```
 
-In the same shell, this takes a group of two from an empty database to its first copy.
+In the same shell, this takes a group of two to its first copy. Its ids assume an empty database, so run it once.
 
 ```sh
 post() { curl -s "127.0.0.1:8080$2" -H "Authorization: Bearer $1" -H "Idempotency-Key: $(openssl rand -hex 8)" --json "$3"; echo; }
